@@ -1,0 +1,3 @@
+// Finds where an automatic braking rule stops being good enough.
+
+pub module
