@@ -1,0 +1,43 @@
+// Decides whether the car and the target touch at any instant of a tick.
+//
+// The target is treated as a point, and the car as a zone that's grown by the target's size. Over
+// one tick the point moves along a straight line. All lengths are in micrometers.
+
+pub type Coordinate = Int where -2_100_000_000 <= it <= 2_100_000_000
+pub type Extent = Int where 0 <= it <= 100_000_000
+
+// Braking bends the real path away from the straight line, by at most a * t^2 / 8. At the hardest
+// braking that's allowed, that's 250 micrometers, so the zone is this much longer at each end.
+pub const skin = 500
+
+// `gap` runs from the car's front to the target's rear, and `offset` from center line to center
+// line.
+pub data Place { gap: Coordinate, offset: Coordinate }
+
+// `length` is the sum of the two bodies' lengths, and `reach` is half the sum of their widths.
+pub data Zone { length: Extent, reach: Extent }
+
+// Whether the point is in the zone when `part / whole` of the tick has gone by.
+pub spec fn is_inside_at(zone: Zone, from: Place, to: Place, part: Int, whole: Int) -> Bool {
+  gap = from.gap * whole + (to.gap - from.gap) * part
+  offset = from.offset * whole + (to.offset - from.offset) * part
+  (-zone.length - skin) * whole <= gap <= skin * whole
+    and -zone.reach * whole <= offset <= zone.reach * whole
+}
+
+// A line misses a rectangle exactly when they're apart along the road, across it, or at right
+// angles to the line.
+pub fn Zone.is_touched(self, from: Place, to: Place) -> Bool {
+  rear = -@length - skin
+  if min(from.gap, to.gap) > skin or max(from.gap, to.gap) < rear { return false }
+  if min(from.offset, to.offset) > @reach or max(from.offset, to.offset) < -@reach { return false }
+
+  along = i128(to.gap - from.gap)
+  across = i128(to.offset - from.offset)
+  front_term = across * (skin - from.gap)
+  rear_term = across * (rear - from.gap)
+  left_term = along * (@reach - from.offset)
+  right_term = along * (-@reach - from.offset)
+  min(front_term, rear_term) <= max(left_term, right_term)
+    and min(left_term, right_term) <= max(front_term, rear_term)
+}
