@@ -28,6 +28,12 @@ pub spec fn is_inside_at(zone: Zone, from: Place, to: Place, part: Int, whole: I
 // A line misses a rectangle exactly when they're apart along the road, across it, or at right
 // angles to the line.
 pub fn Zone.is_touched(self, from: Place, to: Place) -> Bool {
+  claim every part: Int, whole: Int {
+    if 0 <= part <= whole and whole > 0 and is_inside_at(self, from, to, part, whole) { result }
+  } by {
+    not_apart(self, from, to, part, whole)
+  }
+
   rear = -@length - skin
   if min(from.gap, to.gap) > skin or max(from.gap, to.gap) < rear { return false }
   if min(from.offset, to.offset) > @reach or max(from.offset, to.offset) < -@reach { return false }
@@ -40,4 +46,37 @@ pub fn Zone.is_touched(self, from: Place, to: Place) -> Bool {
   right_term = along * (-@reach - from.offset)
   min(front_term, rear_term) <= max(left_term, right_term)
     and min(left_term, right_term) <= max(front_term, rear_term)
+}
+
+// If the point is ever in the zone, none of the three directions separates them.
+proof fn not_apart(zone: Zone, from: Place, to: Place, part: Int, whole: Int) {
+  require 0 <= part <= whole, whole > 0, is_inside_at(zone, from, to, part, whole)
+
+  spec along = to.gap - from.gap
+  spec across = to.offset - from.offset
+  spec front = skin - from.gap
+  spec rear = -zone.length - skin - from.gap
+  spec left = zone.reach - from.offset
+  spec right = -zone.reach - from.offset
+
+  claim min(0, along) <= front and rear <= max(0, along)
+  claim min(0, across) <= left and right <= max(0, across)
+  claim min(across * front, across * rear) <= max(along * left, along * right)
+  claim min(along * left, along * right) <= max(across * front, across * rear)
+
+  reaches(rear, front, along, part, whole)
+  reaches(right, left, across, part, whole)
+  scaled(rear, front, along, across, part, whole)
+  scaled(right, left, across, along, part, whole)
+}
+
+proof fn reaches(low: Int, high: Int, move: Int, part: Int, whole: Int) {
+  require 0 <= part <= whole, whole > 0, low * whole <= move * part <= high * whole
+  claim min(0, move) <= high and low <= max(0, move)
+}
+
+proof fn scaled(low: Int, high: Int, move: Int, factor: Int, part: Int, whole: Int) {
+  require whole > 0, low * whole <= move * part <= high * whole
+  claim min(factor * high, factor * low) * whole <= factor * move * part
+  claim factor * move * part <= max(factor * high, factor * low) * whole
 }
