@@ -1,0 +1,49 @@
+// One meeting between the car, which drives straight ahead, and one other road user, the target.
+
+import ./contact { Zone }
+import ./units { Deceleration, Dimension, Position, SideSpeed, Speed, Time, Window, micrometers }
+
+// A rectangle that's lined up with the road: `length` is along it, and `width` is across it.
+pub data Body { length: Dimension, width: Dimension }
+
+pub const passenger_car = Body { length: 4.5, width: 1.8 }
+
+// The target brakes from `start`, until it's down to `final_speed`.
+pub data Slowing { start: Time = 0, deceleration: Deceleration = 0, final_speed: Speed = 0 }
+
+// The target moves sideways from `start`, until its offset is `to`.
+pub data Shift { start: Time = 0, speed: SideSpeed = 0, to: Position = 0 }
+
+pub data Encounter {
+  car_speed: Speed,
+  // From the car's front to the target's rear, at the start. It's negative once they draw level.
+  gap: Position,
+  // From the car's center line to the target's, at the start. Left is positive.
+  offset: Position = 0,
+  target: Body = passenger_car,
+  // Along the road, in the car's direction.
+  target_speed: Speed = 0,
+  slowing: Slowing = Slowing {},
+  shift: Shift = Shift {},
+  // When the sensor can't see the target, as if it were behind a parked van.
+  hidden: Window = Window {},
+  // The hardest braking that the road allows the car.
+  grip: Deceleration = 20,
+}
+
+// The speed that the target ends up with. It's never slower than this.
+pub fn Encounter.final_speed(self) -> Speed {
+  if @slowing.deceleration > 0 { min(@slowing.final_speed, @target_speed) } else { @target_speed }
+}
+
+// The offset that the target ends up with.
+pub fn Encounter.final_offset(self) -> Position {
+  if @shift.speed > 0 { @shift.to } else { @offset }
+}
+
+pub fn Encounter.zone(self, car: Body) -> Zone {
+  Zone {
+    length: micrometers(car.length) + micrometers(@target.length),
+    reach: (micrometers(car.width) + micrometers(@target.width)) / 2,
+  }
+}

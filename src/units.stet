@@ -1,0 +1,50 @@
+// The quantities that callers use. Each is in SI units, with exactly two decimal places.
+//
+// Inside, lengths are in micrometers and times are in ticks of 0.01 s. Every input is a whole
+// number in those units, so the plain and the vector code agree exactly. The ranges below keep
+// every sum within a 32-bit lane.
+
+pub type Amount = Decimal(2)
+
+// Meters.
+pub type Position = Amount where -500 <= it <= 500
+pub type Distance = Amount where 0 <= it <= 500
+pub type Dimension = Amount where 0 <= it <= 50
+
+// Meters per second.
+pub type Speed = Amount where 0 <= it <= 100
+pub type SideSpeed = Amount where 0 <= it <= 50
+
+// Meters per second squared.
+pub type Deceleration = Amount where 0 <= it <= 20
+
+// Seconds, which are always a whole number of ticks.
+pub type Time = Amount where 0 <= it <= 3600
+
+// What a run measures, in meters and in meters per second, with nothing rounded off.
+pub type MeasuredLength = Decimal(6)
+pub type MeasuredSpeed = Decimal(4)
+
+// The ticks from `start` up to, but not including, `start + duration`.
+pub data Window { start: Time = 0, duration: Time = 0 }
+
+pub fn Window.has(self, tick: Int) -> Bool {
+  ticks(@start) <= tick < ticks(@start) + ticks(@duration)
+}
+
+// Converts kilometers per hour to the nearest 0.01 m/s.
+pub fn kmh(speed: Amount) -> Amount {
+  speed.mul_div(10, 36, :half_even) else panic("the result is smaller than the speed")
+}
+
+pub fn ticks(time: Time) -> Int { time.units }
+pub fn micrometers(position: Position) -> Int { position.units * 10_000 }
+pub fn micrometers_per_tick(speed: Speed) -> Int { speed.units * 100 }
+
+// How many micrometers per tick are lost in each tick.
+pub fn loss_per_tick(deceleration: Deceleration) -> Int { deceleration.units }
+
+test kmh {
+  36 => 10
+  50 => 13.89
+}
