@@ -1,0 +1,35 @@
+import ./encounter { Encounter }
+
+// Returns (the tick of arrival, the tick of measurement) for each reading in the first 12 ticks.
+fn arrivals(sensor: Sensor, encounter: Encounter) -> List<(Int, Int)> {
+  var link = Link.new(), found = List<(Int, Int)>()
+  for tick in 0..12 {
+    if sensor.measure(World.new(encounter), encounter.hidden, tick) is some(taken) {
+      link.send(taken)
+    }
+
+    if link.receive(sensor.delay, tick) is some(reading) { found.push((tick, reading.taken_at)) }
+  }
+
+  found
+}
+
+const ahead = Encounter { car_speed: 10, gap: 30 }
+
+test "each reading arrives exactly one delay after it's taken" {
+  expect arrivals(Sensor { period: 0.05 }, ahead) == [(0, 0), (5, 5), (10, 10)]
+  expect arrivals(Sensor { period: 0.02, delay: 0.07 }, ahead) == [(7, 0), (9, 2), (11, 4)]
+}
+
+test "a dropout loses the readings taken in it, and not those already on their way" {
+  dropouts = [Window { start: 0.05, duration: 0.02 }, Window { start: 0.02, duration: 0.04 }]
+  sensor = Sensor { delay: 0.03, dropouts }
+  expect arrivals(sensor, ahead) == [(3, 0), (4, 1), (10, 7), (11, 8)]
+}
+
+test "a target that's hidden, too far or not ahead isn't seen" {
+  sensor = Sensor { period: 0.05, range: 30 }
+  expect arrivals(sensor, Encounter { ..ahead, hidden: Window { duration: 0.1 } }) == [(10, 10)]
+  expect arrivals(sensor, Encounter { ..ahead, gap: 30.01 }).is_empty()
+  expect arrivals(sensor, Encounter { ..ahead, gap: -0.01 }).is_empty()
+}
