@@ -22,6 +22,7 @@ pub type Deceleration = Amount where 0 <= it <= 20
 pub type Time = Amount where 0 <= it <= 3600
 pub type Delay = Amount where 0 <= it <= 5
 pub type Period = Amount where 0.01 <= it <= 5
+pub type Horizon = Amount where 0 <= it <= 10
 
 // What a run measures, in meters and in meters per second, with nothing rounded off.
 pub type MeasuredLength = Decimal(6)
