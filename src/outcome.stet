@@ -1,0 +1,37 @@
+// How a run ends, and what it measured.
+
+import ./units { Deceleration, MeasuredLength, MeasuredSpeed, Time }
+
+// The speeds as the tick of contact begins. `closing_speed` is along the road, and is negative if
+// the target is the faster. `side_speed` is the target's in that tick, to the left.
+pub data Impact {
+  car_speed: MeasuredSpeed,
+  closing_speed: MeasuredSpeed,
+  side_speed: MeasuredSpeed,
+}
+
+// `stopped`: the car is at rest, and the target can't reach it.
+// `clear`: the car is moving, the two can no longer touch, and the rule will do nothing more.
+// `undecided`: the time limit came first, or the two drew more than `max_gap` apart.
+pub type Outcome = contact(Impact) | stopped | clear | undecided
+
+// In micrometers. A 32-bit lane holds little more than these 2 km.
+pub const max_gap = 2_000_000_000
+
+pub data Run {
+  outcome: Outcome,
+  duration: Time,
+  // When the rule first warned, and first asked for braking.
+  warned_at: Time?,
+  braked_at: Time?,
+  // The hardest that the car really slowed.
+  peak_deceleration: Deceleration,
+  // The least gap at the start or end of a tick, while the target was ahead and in the car's path.
+  least_gap: MeasuredLength?,
+}
+
+pub fn Run.is_pass(self) -> Bool { @outcome is :stopped | :clear }
+
+pub fn Run.impact(self) -> Impact? {
+  if @outcome is :contact(impact) { impact } else { none }
+}

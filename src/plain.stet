@@ -1,0 +1,139 @@
+// The plain version, which runs one encounter at a time and defines what every result should be.
+
+import ./contact { Zone, skin }
+import ./encounter { Encounter }
+import ./outcome { Impact, Outcome, Run, max_gap }
+import ./rule { Command, Controller }
+import ./sensor { Link, Reading }
+import ./setup { Setup }
+import ./units { Deceleration, MeasuredLength, MeasuredSpeed, Time }
+import ./units { loss_per_tick, micrometers, micrometers_per_tick, ticks }
+import ./world { World }
+
+pub fn simulate(setup: Setup, encounter: Encounter) -> Run {
+  var simulation = Simulation.new(setup, encounter)
+  loop {
+    _ = simulation.control(setup)
+    if simulation.advance(setup) is some(outcome) { return simulation.run(outcome) }
+  }
+}
+
+type Simulation {
+  encounter: Encounter,
+  zone: Zone,
+  world: World,
+  tick: Int = 0,
+  link: Link,
+  controller: Controller,
+  command: Command = Command {},
+  // The demands that haven't reached the brakes yet, oldest first.
+  demands: Deque<Deceleration>,
+  // The speed that the brakes take off in a tick.
+  braking: Int = 0,
+  // For how many ticks in a row the target has been harmless, with the rule and brakes idle.
+  quiet_ticks: Int = 0,
+  warned_at: Time? = none,
+  braked_at: Time? = none,
+  peak_loss: Int = 0,
+  least_gap: Int? = none,
+}
+
+fn Simulation.new(setup: Setup, encounter: Encounter) -> Simulation {
+  var demands = Deque<Deceleration>()
+  for _ in 0..ticks(setup.brakes.lag) { demands.push_back(0) }
+  var simulation = Simulation {
+    encounter,
+    zone: encounter.zone(setup.car),
+    world: World.new(encounter),
+    link: Link.new(),
+    controller: Controller.new(),
+    demands,
+  }
+
+  simulation.measure_gap()
+  simulation
+}
+
+// The first half of a tick runs the sensor, the rule and the brakes. Returns the reading that
+// arrived.
+fn Simulation.control(edit self, setup: Setup) -> Reading? {
+  if setup.sensor.measure(@world, @encounter.hidden, @tick) is some(taken) { @link.send(taken) }
+  arrival = @link.receive(setup.sensor.delay, @tick)
+  @command = @controller.decide(setup.rule, @zone, @tick, arrival)
+
+  @demands.push_back(@command.deceleration)
+  demand = @demands.pop_front() else panic("a demand was just added")
+  wanted = loss_per_tick(min(demand, @encounter.grip))
+  @braking = wanted.clamp(@braking - setup.brakes.jerk, @braking + setup.brakes.jerk)
+  arrival
+}
+
+// The second half moves the world. Returns the outcome, if there now is one.
+fn Simulation.advance(edit self, setup: Setup) -> Outcome? {
+  before = @world
+  @world = before.after(@encounter, @tick, @braking)
+  @measure_braking(before)
+  @measure_gap()
+  @tick += 1
+
+  if @zone.is_touched(before.place, @world.place) { return :contact(impact(before, @world)) }
+  if @world.car_speed == 0 and @is_harmless(0) { return :stopped }
+
+  // A reading that's still on its way can start a hard stop, so the run waits for those.
+  is_quiet = @command.is_idle() and @braking == 0 and @is_harmless(micrometers(setup.rule.margin))
+  @quiet_ticks = if is_quiet { @quiet_ticks + 1 } else { 0 }
+  if @quiet_ticks > setup.settling_ticks() { return :clear }
+
+  if @tick >= ticks(setup.time_limit) or @world.place.gap.abs() > max_gap {
+    :undecided
+  } else {
+    none
+  }
+}
+
+// Whether the target will stay ahead, behind or over `margin` to one side for good, as long as the
+// car keeps its speed.
+fn Simulation.is_harmless(self, margin: Int) -> Bool {
+  World { place, car_speed, target_speed, drift } = @world
+  final_speed = micrometers_per_tick(@encounter.final_speed())
+  final_offset = micrometers(@encounter.final_offset())
+  reach = @zone.reach + margin
+
+  stays_ahead = place.gap > skin and car_speed <= final_speed
+  stays_behind = place.gap < -@zone.length - skin and car_speed >= target_speed
+  stays_left = reach < place.offset <= final_offset and drift >= 0
+  stays_right = final_offset <= place.offset < -reach and drift <= 0
+  stays_ahead or stays_behind or stays_left or stays_right
+}
+
+fn impact(before: World, after: World) -> Impact {
+  Impact {
+    car_speed: MeasuredSpeed.units(before.car_speed),
+    closing_speed: MeasuredSpeed.units(before.closing_speed()),
+    side_speed: MeasuredSpeed.units(after.drift),
+  }
+}
+
+fn Simulation.measure_braking(edit self, before: World) {
+  if @command.is_warning and @warned_at is none { @warned_at = Time.units(@tick) }
+  if @command.deceleration > 0 and @braked_at is none { @braked_at = Time.units(@tick) }
+  @peak_loss = max(@peak_loss, before.car_speed - @world.car_speed)
+}
+
+fn Simulation.measure_gap(edit self) {
+  gap = @world.place.gap
+  if gap >= 0 and @world.place.offset.abs() <= @zone.reach {
+    @least_gap = min(@least_gap else gap, gap)
+  }
+}
+
+fn Simulation.run(self, outcome: Outcome) -> Run {
+  Run {
+    outcome,
+    duration: Time.units(@tick),
+    warned_at: @warned_at,
+    braked_at: @braked_at,
+    peak_deceleration: Deceleration.units(@peak_loss),
+    least_gap: @least_gap.map(gap => MeasuredLength.units(gap)),
+  }
+}

@@ -1,0 +1,86 @@
+import ./encounter { Body, Shift, Slowing }
+import ./rule { Rule, Stage }
+import ./sensor { Sensor }
+import ./setup { Brakes }
+import ./units { Window }
+
+const warning = Stage { time_to_contact: 2.5, action: :warn }
+const full_braking = Stage { time_to_contact: 1.5, action: :brake(8) }
+const ideal = Setup { rule: Rule { stages: [warning, full_braking] } }
+const unbraked = Setup { rule: Rule { stages: [] } }
+
+// The rule brakes at 30 m, and the car needs 25 m.
+const parked = Encounter { car_speed: 20, gap: 60 }
+
+test "a stop matches the textbook distance" {
+  expect simulate(ideal, parked) == Run {
+    outcome: :stopped,
+    duration: 4,
+    warned_at: 0.5,
+    braked_at: 1.5,
+    peak_deceleration: 8,
+    least_gap: 5,
+  }
+}
+
+test "sensor delay, brake lag and a dropout each cost the distance that's driven meanwhile" {
+  setup = each(
+    Setup { ..ideal, sensor: Sensor { delay: 0.2 } },
+    Setup { ..ideal, brakes: Brakes { lag: 0.2 } },
+    Setup { ..ideal, sensor: Sensor { dropouts: [Window { start: 1, duration: 0.7 }] } },
+  )
+
+  expect simulate(setup, parked).least_gap == 1
+}
+
+test "brakes that build up slowly cost about half their rise time" {
+  gap = simulate(Setup { ..ideal, brakes: Brakes { jerk: 40 } }, parked).least_gap else 0
+  expect 3.1 <= gap <= 3.12
+}
+
+test "on a slippery road the impact speed is within a tick of the textbook's" {
+  run = simulate(ideal, Encounter { ..parked, grip: 5 })
+  expect run.peak_deceleration == 5
+  expect run.impact() == Impact { car_speed: 10.05, closing_speed: 10.05, side_speed: 0 }
+}
+
+test "a target that's crossed within one tick is hit" {
+  point = Body { length: 0, width: 0 }
+  encounter = Encounter { car_speed: 100, gap: 10.5, target: point }
+  expect simulate(Setup { ..unbraked, car: point }, encounter).impact()?.car_speed == 100
+}
+
+test "bodies that overlap at the start are in contact" {
+  expect simulate(ideal, Encounter { car_speed: 0, gap: -1 }).outcome is :contact(_)
+}
+
+test "a faster target isn't clear while it has yet to brake" {
+  faster = Encounter { car_speed: 20, gap: 10, target_speed: 25 }
+  slowing = Slowing { start: 5, deceleration: 6 }
+  expect simulate(unbraked, faster).outcome == :clear
+  expect simulate(unbraked, Encounter { ..faster, slowing }).outcome is :contact(_)
+}
+
+test "a stopped car can still be hit from the side" {
+  shift = Shift { start: 1, speed: 2, to: -10 }
+  run = simulate(ideal, Encounter { car_speed: 0, gap: -3, offset: 5, shift })
+  expect run.impact() == Impact { car_speed: 0, closing_speed: 0, side_speed: -2 }
+}
+
+test "running out of time or room isn't a pass" {
+  slowing = Slowing { start: 50, deceleration: 6 }
+  encounter = each(
+    Encounter { car_speed: 0.01, gap: 100 },
+    Encounter { car_speed: 1, gap: 100, target_speed: 100, slowing },
+  )
+
+  run = simulate(ideal, encounter)
+  expect run.outcome == :undecided and not run.is_pass()
+}
+
+test "a run waits for a late reading of a target that has already left" {
+  shift = Shift { start: 0.01, speed: 50, to: 10 }
+  late = Setup { ..ideal, sensor: Sensor { delay: 1 } }
+  run = simulate(late, Encounter { car_speed: 20, gap: 20, shift })
+  expect run.outcome == :clear and run.braked_at == 1 and run.peak_deceleration == 8
+}
