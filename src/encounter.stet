@@ -32,16 +32,16 @@ pub data Encounter {
 }
 
 // The speed that the target ends up with. It's never slower than this.
-pub fn Encounter.final_speed(self) -> Speed {
+internal fn Encounter.final_speed(self) -> Speed {
   if @slowing.deceleration > 0 { min(@slowing.final_speed, @target_speed) } else { @target_speed }
 }
 
 // The offset that the target ends up with.
-pub fn Encounter.final_offset(self) -> Position {
+internal fn Encounter.final_offset(self) -> Position {
   if @shift.speed > 0 { @shift.to } else { @offset }
 }
 
-pub fn Encounter.zone(self, car: Body) -> Zone {
+internal fn Encounter.zone(self, car: Body) -> Zone {
   Zone {
     length: micrometers(car.length) + micrometers(@target.length),
     reach: (micrometers(car.width) + micrometers(@target.width)) / 2,

@@ -18,6 +18,34 @@ pub fn simulate(setup: Setup, encounter: Encounter) -> Run {
   }
 }
 
+// The state as a tick begins, and what the rule and the brakes do in that tick.
+pub data Frame {
+  time: Time,
+  gap: MeasuredLength,
+  offset: MeasuredLength,
+  car_speed: MeasuredSpeed,
+  target_speed: MeasuredSpeed,
+  // If a reading arrives in this tick, when it was taken.
+  reading_from: Time?,
+  command: Command,
+  // What the brakes deliver, after their lag, their jerk and the road's grip.
+  deceleration: Deceleration,
+}
+
+// There's a frame for each tick from 0 to the run's duration, so the last shows how the run ended.
+pub data Timeline { run: Run, frames: List<Frame> }
+
+pub fn timeline(setup: Setup, encounter: Encounter) -> Timeline {
+  var simulation = Simulation.new(setup, encounter), frames = List<Frame>()
+  var ending: Run? = none
+  loop {
+    arrival = simulation.control(setup)
+    frames.push(simulation.frame(arrival))
+    if ending is some(run) { return Timeline { run, frames } }
+    ending = simulation.advance(setup).map(outcome => simulation.run(outcome))
+  }
+}
+
 type Simulation {
   encounter: Encounter,
   zone: Zone,
@@ -135,5 +163,18 @@ fn Simulation.run(self, outcome: Outcome) -> Run {
     braked_at: @braked_at,
     peak_deceleration: Deceleration.units(@peak_loss),
     least_gap: @least_gap.map(gap => MeasuredLength.units(gap)),
+  }
+}
+
+fn Simulation.frame(self, arrival: Reading?) -> Frame {
+  Frame {
+    time: Time.units(@tick),
+    gap: MeasuredLength.units(@world.place.gap),
+    offset: MeasuredLength.units(@world.place.offset),
+    car_speed: MeasuredSpeed.units(@world.car_speed),
+    target_speed: MeasuredSpeed.units(@world.target_speed),
+    reading_from: arrival.map(reading => Time.units(reading.taken_at)),
+    command: @command,
+    deceleration: Deceleration.units(@braking),
   }
 }

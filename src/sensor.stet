@@ -18,7 +18,7 @@ pub data Sensor {
 pub data Reading { taken_at: Int, gap: Int, closing_speed: Int, offset: Int, drift: Int }
 
 // Returns the reading that's taken in this tick, if there's one.
-pub fn Sensor.measure(self, world: World, hidden: Window, tick: Int) -> Reading? {
+internal fn Sensor.measure(self, world: World, hidden: Window, tick: Int) -> Reading? {
   claim if result is some(reading) { reading.taken_at == tick and reading.gap == world.place.gap }
 
   if tick % ticks(@period) != 0 or @dropouts.any(dropout => dropout.has(tick)) { return none }

@@ -22,6 +22,6 @@ pub data Setup {
 }
 
 // After this many ticks, no older reading or command can still have an effect.
-pub fn Setup.settling_ticks(self) -> Int {
+internal fn Setup.settling_ticks(self) -> Int {
   ticks(@sensor.delay) + ticks(@rule.memory) + ticks(@brakes.lag) + 1
 }

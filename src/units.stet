@@ -31,7 +31,7 @@ pub type MeasuredSpeed = Decimal(4)
 // The ticks from `start` up to, but not including, `start + duration`.
 pub data Window { start: Time = 0, duration: Time = 0 }
 
-pub fn Window.has(self, tick: Int) -> Bool {
+internal fn Window.has(self, tick: Int) -> Bool {
   ticks(@start) <= tick < ticks(@start) + ticks(@duration)
 }
 
