@@ -18,7 +18,7 @@ pub data Rule {
   confirmations: u16 where it >= 1 = 1,
   // The target is forgotten when no reading has arrived for longer than this.
   memory: Delay = 0.3,
-  // How long the stages stay on after the threat has gone.
+  // How long the stages stay on once the target has left the path, or the car isn't closing on it.
   hold: Delay = 0.3,
   // Whether the last reading is carried forward to the present, at the speeds that it shows.
   extrapolates: Bool = false,
@@ -48,15 +48,16 @@ pub fn Controller.decide(
   arrival: Reading?,
 ) -> Command {
   @update_track(rule, tick, arrival)
-  if @track is some(track) and track.time_to_threat(rule, zone, tick) is some(time_to_contact) {
-    @hold_left = ticks(rule.hold)
-    for stage in rule.stages {
-      if time_to_contact <= ticks(stage.time_to_contact) { @command.start(stage.action) }
+  match @track.map(track => track.assess(rule, zone, tick)) else Danger.harmless {
+    :threat(time_to_contact) => {
+      @hold_left = ticks(rule.hold)
+      for stage in rule.stages {
+        if time_to_contact <= ticks(stage.time_to_contact) { @command.start(stage.action) }
+      }
     }
-  } else if @hold_left > 0 {
-    @hold_left -= 1
-  } else {
-    @command = Command {}
+    :leaving => @hold_left = ticks(rule.hold)
+    :harmless if @hold_left > 0 => @hold_left -= 1
+    :harmless => @command = Command {}
   }
 
   @command
@@ -77,14 +78,23 @@ fn Command.start(edit self, action: Action) {
   }
 }
 
-// Returns the time to contact, rounded up to whole ticks, if the target is a threat.
-fn Track.time_to_threat(self, rule: Rule, zone: Zone, tick: Int) -> Int? {
-  if @reading_count < rule.confirmations or @latest.closing_speed <= 0 { return none }
+// A threat will be in the car's path at its time to contact, which is rounded up to whole ticks.
+//
+// A target that's leaving is in the path now, and is predicted to be gone by then. It starts no
+// stage, but keeps them on, since a car that cuts in stays in the lane that it seems to be
+// crossing.
+type Danger = threat(Int) | leaving | harmless
+
+fn Track.assess(self, rule: Rule, zone: Zone, tick: Int) -> Danger {
+  if @reading_count < rule.confirmations or @latest.closing_speed <= 0 { return :harmless }
   age = if rule.extrapolates { tick - @latest.taken_at } else { 0 }
   gap = @latest.gap - @latest.closing_speed * age
-  if gap < -zone.length { return none }
+  if gap < -zone.length { return :harmless }
 
   time_to_contact = min(max(gap, 0).ceil_div(@latest.closing_speed), max_lookahead)
-  offset_then = @latest.offset + @latest.drift * (age + time_to_contact)
-  if offset_then.abs() <= zone.reach + micrometers(rule.margin) { time_to_contact } else { none }
+  offset_now = @latest.offset + @latest.drift * age
+  offset_then = offset_now + @latest.drift * time_to_contact
+  path = zone.reach + micrometers(rule.margin)
+  if offset_then.abs() <= path { return :threat(time_to_contact) }
+  if offset_now.abs() <= path { :leaving } else { :harmless }
 }

@@ -46,6 +46,11 @@ test "a target is a threat where it will be, and not where it is" {
   expect braking(staged, [seen(10_000_000, offset: 0, drift: 50_000)]) == [0]
 }
 
+test "a stage stays on until the target has really left the path" {
+  leaving = seen(10_000_000, offset: 1_800_000, drift: 50_000)
+  expect braking(staged, [near, leaving, Reading { ..leaving, offset: 1_800_001 }]) == [9, 9, 0]
+}
+
 test "the margin widens the path" {
   beside = seen(10_000_000, offset: 2_000_000)
   expect braking(Rule { ..staged, margin: 0.19 }, [beside]) == [0]
