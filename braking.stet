@@ -55,3 +55,60 @@ pub fn simulate(setup: Setup, encounter: Encounter) -> Run { plain.simulate(setu
 
 // Runs one encounter in the plain version, and records every tick.
 pub fn timeline(setup: Setup, encounter: Encounter) -> Timeline { plain.timeline(setup, encounter) }
+
+// The usual families of encounters follow. Each function gives one member of its family.
+
+pub const passenger_car: Body = encounters.passenger_car
+pub const pedestrian: Body = Body { length: 0.5, width: 0.5 }
+
+// Seen from the road, a crossing bicycle is short and wide.
+pub const crossing_cyclist: Body = Body { length: 0.5, width: 1.9 }
+
+// A car ahead in the same lane. It may be parked, slower, or braking to a stop.
+pub fn lead_car(
+  car_speed: Speed,
+  gap: Distance,
+  lead_speed: Speed = 0,
+  deceleration: Deceleration = 0,
+  brakes_at: Time = 0,
+) -> Encounter {
+  slowing = Slowing { start: brakes_at, deceleration }
+  Encounter { car_speed, gap, target_speed: lead_speed, slowing }
+}
+
+// A car that starts to move into the car's lane from `offset`, when it's `gap` ahead.
+pub fn cut_in(
+  car_speed: Speed,
+  gap: Position,
+  target_speed: Speed,
+  side_speed: SideSpeed = 1.5,
+  offset: Position = 3.5,
+) -> Encounter {
+  Encounter { car_speed, gap, offset, target_speed, shift: Shift { speed: side_speed, to: 0 } }
+}
+
+// A crossing starts this many seconds before the car would get there.
+const approach = 5
+
+pub type Aim = Amount where -250 <= it <= 250
+pub type Visibility = Amount where 0 <= it <= approach
+
+// A cyclist, or any other `body`, that crosses from the right. If the car never braked, the body's
+// center would be `aim` to the left of the car's as the car got there. It comes into view
+// `visible_for` seconds before that.
+pub fn crossing(
+  car_speed: Speed,
+  speed: SideSpeed,
+  aim: Aim = 0,
+  visible_for: Visibility = approach,
+  body: Body = crossing_cyclist,
+) -> Encounter {
+  Encounter {
+    car_speed,
+    gap: car_speed * approach,
+    offset: aim - speed * approach,
+    target: body,
+    shift: Shift { speed, to: 500 },
+    hidden: Window { duration: approach - visible_for },
+  }
+}
