@@ -1,5 +1,8 @@
+import random
+
 import ./encounter { Body, Shift, Slowing }
 import ./rule { Rule, Stage }
+import ./samples { any_encounter, any_setup }
 import ./sensor { Sensor }
 import ./setup { Brakes }
 import ./units { Window }
@@ -83,4 +86,47 @@ test "a run waits for a late reading of a target that has already left" {
   late = Setup { ..ideal, sensor: Sensor { delay: 1 } }
   run = simulate(late, Encounter { car_speed: 20, gap: 20, shift })
   expect run.outcome == :clear and run.braked_at == 1 and run.peak_deceleration == 8
+}
+
+test "the rule can't react to a maneuver until a reading of it has arrived" (seed: u32) {
+  var rng = random.new(seed)
+  for _ in 0..10 {
+    setup = any_setup(edit rng)
+    start = Time.units(1 + rng.below(200))
+    steady = Encounter { ..any_encounter(edit rng), slowing: Slowing {}, shift: Shift {} }
+    sudden = Encounter {
+      ..steady,
+      slowing: Slowing { start, deceleration: 20 },
+      shift: Shift { start, speed: 50, to: 0 },
+    }
+
+    steady_frames = timeline(setup, steady).frames
+    for tick, frame in timeline(setup, sudden).frames {
+      if frame.time <= start + setup.sensor.delay and steady_frames.get(tick) is some(other) {
+        expect frame.command == other.command
+      }
+    }
+  }
+}
+
+test "after a pass, driving on brings no contact and no more braking" (seed: u32) {
+  var rng = random.new(seed)
+  for _ in 0..10 {
+    setup = any_setup(edit rng)
+    var simulation = Simulation.new(setup, any_encounter(edit rng)), ending: Outcome? = none
+    while ending is none {
+      _ = simulation.control(setup)
+      ending = simulation.advance(setup)
+    }
+
+    if ending != :stopped and ending != :clear { continue }
+    speed = simulation.world.car_speed
+    for _ in 0..1500 {
+      if simulation.world.place.gap.abs() > max_gap { break }
+      _ = simulation.control(setup)
+      expect simulation.advance(setup) is not some(:contact(_))
+      expect simulation.world.car_speed == speed
+      expect ending == :stopped or simulation.command.is_idle()
+    }
+  }
 }
