@@ -1,0 +1,62 @@
+// The first pass of a search tries every combination of some values from each axis.
+
+import ./units { Amount }
+
+// The values `from`, `from + step` and so on, and always `to`. A boundary between two of them is
+// narrowed until its cases are at most `tolerance` apart.
+pub data Axis { from: Amount, to: Amount, step: Amount, tolerance: Amount = 0.01 }
+
+// `axis` is a position in the list of axes.
+pub type GridError =
+  | reversed(Int)
+  | step_not_positive(Int)
+  | tolerance_not_positive(Int)
+  | too_large
+
+pub GridError is Shown {
+  fn text(self) -> Text {
+    match self {
+      :reversed(axis) => "axis {axis} ends before it begins"
+      :step_not_positive(axis) => "the step of axis {axis} has to be more than 0"
+      :tolerance_not_positive(axis) => "the tolerance of axis {axis} has to be more than 0"
+      :too_large => "the grid is too large to count"
+    }
+  }
+}
+
+// Points are numbered so that the last axis changes fastest.
+pub type Grid<n> { axes: [Axis; n], counts: [Int; n], strides: [Int; n], pub readonly size: Size }
+
+pub fn Grid.new(axes: [Axis; n]) -> Grid<n> fails GridError {
+  var counts = [0; n], strides = [0; n], size: Size = 1
+  for at, axis in reverse axes {
+    if axis.to < axis.from { fail :reversed(at) }
+    if axis.step <= 0 { fail :step_not_positive(at) }
+    if axis.tolerance <= 0 { fail :tolerance_not_positive(at) }
+
+    span = axis.to.units.checked_sub(axis.from.units) else fail :too_large
+    counts[at] = span.ceil_div(axis.step.units).checked_add(1) else fail :too_large
+    strides[at] = size
+    product = counts[at].checked_mul(size) else fail :too_large
+    size = Size.of(product) else fail :too_large
+  }
+
+  Grid { axes, counts, strides, size }
+}
+
+pub fn Grid.point(self, index: Int) -> [Amount; n] {
+  var point = [Amount(0); n]
+  for at, axis in @axes {
+    steps = @steps_along(at, index)
+    point[at] = if steps == @counts[at] - 1 { axis.to } else { axis.from + axis.step * steps }
+  }
+
+  point
+}
+
+// The index of the next point along an axis, unless this is the last.
+pub fn Grid.neighbor(self, index: Int, axis: Int) -> Int? {
+  if @steps_along(axis, index) < @counts[axis] - 1 { index + @strides[axis] } else { none }
+}
+
+fn Grid.steps_along(self, axis: Int, index: Int) -> Int { index / @strides[axis] % @counts[axis] }
