@@ -6,9 +6,14 @@
 pub module
 
 import ./src/encounter as encounters
+import ./src/grid
+import ./src/lanes
 import ./src/outcome
 import ./src/plain
+import ./src/plan { Plan }
+import ./src/report
 import ./src/rule
+import ./src/search
 import ./src/sensor
 import ./src/setup as setups
 import ./src/units
@@ -46,6 +51,29 @@ pub type Outcome = outcome.Outcome
 pub type Impact = outcome.Impact
 pub type Timeline = plain.Timeline
 pub type Frame = plain.Frame
+
+pub type Axis = grid.Axis
+pub type GridError = grid.GridError
+pub type Report<n> = report.Report<n>
+pub type Boundary<n> = report.Boundary<n>
+pub type Case<n> = report.Case<n>
+
+// Runs the encounter that `family` gives for each point of a grid, and narrows down each change
+// from a pass to contact between neighbors. A point has one value for each axis, in order. A patch
+// of contact that lies wholly between grid points isn't found.
+pub fn find_boundaries<n, E>(
+  setup: Setup,
+  axes: [Axis; n],
+  family: pure fn([Amount; n]) -> Encounter fails E,
+) -> Report<n> fails GridError | E {
+  search.search(setup, axes, family)
+}
+
+// Runs many encounters in SIMD lanes, on all cores. It's fastest if neighbors in the list are
+// alike.
+pub fn simulate_all(setup: Setup, encounters: [Encounter]) -> List<Run> {
+  lanes.simulate_all(Plan.new(setup), encounters)
+}
 
 // Converts kilometers per hour to the nearest 0.01 m/s.
 pub fn kmh(speed: Amount) -> Amount { units.kmh(speed) }
