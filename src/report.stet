@@ -17,6 +17,8 @@ pub data Report<n> {
   grid_size: Size,
   // By axis, and then in the grid's order.
   boundaries: List<Boundary<n>>,
+  // The cases in which the car braked hard, though it would have passed without braking at all.
+  needless_stops: List<Case<n>>,
 }
 
 // The cases that ended in contact. Each one's `run.impact()` has its speeds.

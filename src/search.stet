@@ -10,6 +10,7 @@ import ./outcome { Run }
 import ./plain
 import ./plan { Plan }
 import ./report { Boundary, Case, Report }
+import ./rule { Rule }
 import ./setup { Setup }
 import ./units { Amount }
 
@@ -66,7 +67,22 @@ pub fn search<n, E>(
     decided,
     bracket => confirm(setup, bracket.axis, cases[bracket.low], cases[bracket.high]),
   )
-  Report { cases, grid_size: grid.size, boundaries }
+  needless_stops = find_needless_stops(setup, cases)
+  Report { cases, grid_size: grid.size, boundaries, needless_stops }
+}
+
+// Runs each hard stop again with no stages, to see what would have happened without it.
+fn find_needless_stops<n>(setup: Setup, cases: [Case<n>]) -> List<Case<n>> {
+  hard_stops = cases.filter(case => case.run.peak_deceleration >= setup.hard_braking)
+  plan = Plan.new(Setup { ..setup, rule: Rule { stages: [] } })
+  unbraked = lanes.simulate_all(plan, hard_stops.map(case => case.encounter))
+
+  var needless = List<Case<n>>()
+  for at, case in hard_stops {
+    if unbraked[at].is_pass() { needless.push(case) }
+  }
+
+  needless
 }
 
 fn run_points<n, E>(

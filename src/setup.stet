@@ -3,7 +3,7 @@
 import ./encounter { Body, passenger_car }
 import ./rule { Rule }
 import ./sensor { Sensor }
-import ./units { Delay, Time, ticks }
+import ./units { Deceleration, Delay, Time, ticks }
 
 pub data Brakes {
   // The time from a command until the brakes begin to follow it.
@@ -17,6 +17,8 @@ pub data Setup {
   sensor: Sensor = Sensor {},
   brakes: Brakes = Brakes {},
   car: Body = passenger_car,
+  // A stop is hard if the car really slows by this much or more.
+  hard_braking: Deceleration where it > 0 = 4,
   // A run that has no clear outcome by this time is undecided.
   time_limit: Time where it > 0 = 60,
 }
