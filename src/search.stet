@@ -74,8 +74,16 @@ pub fn search<n, E>(
 // Runs each hard stop again with no stages, to see what would have happened without it.
 fn find_needless_stops<n>(setup: Setup, cases: [Case<n>]) -> List<Case<n>> {
   hard_stops = cases.filter(case => case.run.peak_deceleration >= setup.hard_braking)
-  plan = Plan.new(Setup { ..setup, rule: Rule { stages: [] } })
-  unbraked = lanes.simulate_all(plan, hard_stops.map(case => case.encounter))
+
+  // The system's margin and delays are left out, since waiting for them could use up the time
+  // limit.
+  bare = Setup {
+    rule: Rule { stages: [], memory: 0 },
+    car: setup.car,
+    time_limit: setup.time_limit,
+  }
+
+  unbraked = lanes.simulate_all(Plan.new(bare), hard_stops.map(case => case.encounter))
 
   var needless = List<Case<n>>()
   for at, case in hard_stops {

@@ -1,4 +1,4 @@
-import braking { Amount, Axis, Encounter, Rule, Setup, Stage, find_boundaries, lead_car }
+import braking { Amount, Axis, Encounter, Rule, Sensor, Setup, Stage, find_boundaries, lead_car }
 
 const wary = Setup {
   rule: Rule { stages: [Stage { time_to_contact: 1.5, action: :brake(8) }], margin: 0.5 },
@@ -20,6 +20,22 @@ test "braking is hard from the threshold up, by how much the car really slows" {
   expect needless_offsets(Setup { ..wary, hard_braking: 8 }) == [2, 2.2]
   expect needless_offsets(Setup { ..wary, hard_braking: 8.01 }).is_empty()
   expect needless_offsets(wary, grip: 3.99).is_empty()
+}
+
+test "a wide margin and a slow sensor don't hide a needless stop near the time limit" {
+  setup = Setup {
+    rule: Rule { ..wary.rule, margin: 50 },
+    sensor: Sensor { delay: 1 },
+    time_limit: 1.01,
+  }
+
+  report = find_boundaries(setup, [Axis { from: 3, to: 3, step: 1 }], ([offset]) => Encounter {
+    car_speed: 10,
+    gap: 15,
+    offset,
+  })
+
+  expect report.needless_stops.size == 1
 }
 
 test "a stop isn't called needless if the run without it is undecided" {

@@ -1,0 +1,69 @@
+import random
+
+import ./samples { any_encounter, any_setup }
+
+// Looks for an overlap at 20 instants of each tick, with each body braking smoothly. It uses only
+// the frames and floats, so it shares nothing with the contact test.
+fn ever_overlaps(setup: Setup, encounter: Encounter) -> Bool {
+  length = F64(setup.car.length) + F64(encounter.target.length)
+  reach = (F64(setup.car.width) + F64(encounter.target.width)) / 2.0
+  frames = plain.timeline(setup, encounter).frames
+  for tick in 1..frames.size {
+    (from, to) = (frames[tick - 1], frames[tick])
+    first_speed = F64(from.car_speed - from.target_speed)
+    last_speed = F64(to.car_speed - to.target_speed)
+    for instant in 0..=20 {
+      part = F64(instant) / 20.0
+      gap = F64(from.gap) - 0.01 * part * (first_speed + (last_speed - first_speed) * part / 2.0)
+      offset = F64(from.offset) + F64(to.offset - from.offset) * part
+      if -length <= gap <= 0.0 and offset.abs() <= reach { return true }
+    }
+  }
+
+  false
+}
+
+test "a search of random traffic keeps every rule" (seed: u32) {
+  var rng = random.new(seed)
+  setup = any_setup(edit rng)
+  base = any_encounter(edit rng)
+  axes = [Axis { from: -10, to: 50, step: 25 }, Axis { from: -6, to: 6, step: 4, tolerance: 0.05 }]
+  report = search(setup, axes, ([gap, offset]) => Encounter { ..base, gap, offset })
+
+  for Boundary { axis, passing, failing } in report.boundaries {
+    expect 0 < (passing.point[axis] - failing.point[axis]).abs() <= axes[axis].tolerance
+    expect passing.point[1 - axis] == failing.point[1 - axis]
+    expect passing.run.is_pass() and not ever_overlaps(setup, passing.encounter)
+    expect failing.run.impact() is not none
+  }
+
+  switched_off = Setup { ..setup, rule: Rule { ..setup.rule, stages: [] }, time_limit: 60 }
+  for case in report.needless_stops { expect not ever_overlaps(switched_off, case.encounter) }
+
+  unbraked = Setup {
+    rule: Rule { stages: [], memory: 0 },
+    car: setup.car,
+    time_limit: setup.time_limit,
+  }
+
+  for case in report.cases {
+    expect case.encounter == Encounter { ..base, gap: case.point[0], offset: case.point[1] }
+    is_hard = case.run.peak_deceleration >= setup.hard_braking
+    is_needless = is_hard and plain.simulate(unbraked, case.encounter).is_pass()
+    expect report.needless_stops.has(case) == is_needless
+  }
+
+  // No change from a pass to contact between grid neighbors goes unreported.
+  if not report.undecided().is_empty() { return }
+  var changes = 0
+  grid = report.cases[..report.grid_size]
+  for row in 0..4 {
+    for column in 0..4 {
+      is_pass = grid[4 * row + column].run.is_pass()
+      if row < 3 and is_pass != grid[4 * row + column + 4].run.is_pass() { changes += 1 }
+      if column < 3 and is_pass != grid[4 * row + column + 1].run.is_pass() { changes += 1 }
+    }
+  }
+
+  expect report.boundaries.size == changes
+}
