@@ -10,7 +10,7 @@ import cpu/simd512
 
 import ./contact { Place, Zone, skin }
 import ./encounter { Encounter }
-import ./outcome { Impact, Outcome, Run, max_gap }
+import ./outcome { Impact, Outcome, Run, max_gap, not_run }
 import ./plan { Plan, warning_level }
 import ./rule { max_lookahead }
 import ./units { Deceleration, MeasuredLength, MeasuredSpeed, Time }
@@ -82,19 +82,26 @@ fn Rings.new(plan: Plan) -> Rings {
   }
 }
 
-// One core takes this many encounters at a time, and reuses its rings for them.
-const job_size = 8 * width
+// One core takes this many encounters at a time, which fit in its cache.
+pub const job_size = 16 * width
 
-// Returns a run for each encounter, in order.
+// Returns a run for each encounter, in order, using all cores.
 pub fn simulate_all(plan: Plan, encounters: [Encounter]) -> List<Run> {
-  var runs = List.filled(encounters.size, Lanes {}.run(:undecided, 0))
+  var runs = List.filled(encounters.size, not_run)
   runs.parallel_chunks(job_size, (start, edit job) => {
-    var rings = Rings.new(plan)
-    for at in 0..job.size by width {
-      end = min(at + width, job.size)
-      run_group(plan, edit rings, encounters[start + at..start + end], edit job[at..end])
-    }
+    job.copy_from(simulate_job(plan, encounters[start..start + job.size]))
   })
+
+  runs
+}
+
+// The same, on one core.
+pub fn simulate_job(plan: Plan, encounters: [Encounter]) -> List<Run> {
+  var runs = List.filled(encounters.size, not_run), rings = Rings.new(plan)
+  for at in 0..runs.size by width {
+    end = min(at + width, runs.size)
+    run_group(plan, edit rings, encounters[at..end], edit runs[at..end])
+  }
 
   runs
 }

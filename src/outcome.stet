@@ -30,6 +30,16 @@ pub data Run {
   least_gap: MeasuredLength?,
 }
 
+// Fills a list's places until their runs are known.
+pub const not_run = Run {
+  outcome: :undecided,
+  duration: 0,
+  warned_at: none,
+  braked_at: none,
+  peak_deceleration: 0,
+  least_gap: none,
+}
+
 pub fn Run.is_pass(self) -> Bool { @outcome is :stopped | :clear }
 
 pub fn Run.impact(self) -> Impact? {

@@ -5,7 +5,13 @@ import ./outcome { Run }
 import ./units { Amount }
 
 // The encounter that the family gave for a point, which has a value for each axis, and its run.
-pub data Case<n> { point: [Amount; n], encounter: Encounter, run: Run }
+pub data Case<n> {
+  point: [Amount; n],
+  encounter: Encounter,
+  run: Run,
+  // The car braked hard, though it would have passed without braking at all.
+  is_needless_stop: Bool,
+}
 
 // Two cases that differ only along `axis`, by at most its tolerance. One passes and the other ends
 // in contact. Either may have the lower value.
@@ -17,14 +23,14 @@ pub data Report<n> {
   grid_size: Size,
   // By axis, and then in the grid's order.
   boundaries: List<Boundary<n>>,
-  // The cases in which the car braked hard, though it would have passed without braking at all.
-  needless_stops: List<Case<n>>,
 }
 
 // The cases that ended in contact. Each one's `run.impact()` has its speeds.
 pub fn Report.contacts(self) -> List<Case<n>> {
   @cases.filter(case => case.run.outcome is :contact(_))
 }
+
+pub fn Report.needless_stops(self) -> List<Case<n>> { @cases.filter(case => case.is_needless_stop) }
 
 // The cases that neither passed nor ended in contact. A boundary may be hidden among them.
 pub fn Report.undecided(self) -> List<Case<n>> {

@@ -6,13 +6,13 @@ import parallel
 import ./encounter { Encounter }
 import ./grid { Axis, Grid, GridError }
 import ./lanes
-import ./outcome { Run }
+import ./outcome { Run, not_run }
 import ./plain
 import ./plan { Plan }
 import ./report { Boundary, Case, Report }
 import ./rule { Rule }
 import ./setup { Setup }
-import ./units { Amount }
+import ./units { Amount, Deceleration }
 
 type Verdict = pass | contact | undecided
 
@@ -33,8 +33,9 @@ pub fn search<n, E>(
   family: pure fn([Amount; n]) -> Encounter fails E,
 ) -> Report<n> fails GridError | E {
   grid = Grid<n>.new(axes)
-  plan = Plan.new(setup)
-  var cases = run_points(plan, parallel.filled_by(grid.size, index => grid.point(index)), family)
+  runner = Runner.new(setup)
+  var cases = List<Case<n>>()
+  runner.add_cases(edit cases, parallel.filled_by(grid.size, index => grid.point(index)), family)
   var brackets = first_brackets(grid, cases)
 
   // Each round halves every bracket at once, so that the lanes stay full.
@@ -44,7 +45,7 @@ pub fn search<n, E>(
     if points.is_empty() { break }
 
     var next = cases.size, halves = List<Bracket>()
-    cases.append(run_points(plan, points, family))
+    runner.add_cases(edit cases, points, family)
     for at, bracket in brackets {
       if middles[at] is none {
         halves.push(bracket)
@@ -67,14 +68,13 @@ pub fn search<n, E>(
     decided,
     bracket => confirm(setup, bracket.axis, cases[bracket.low], cases[bracket.high]),
   )
-  needless_stops = find_needless_stops(setup, cases)
-  Report { cases, grid_size: grid.size, boundaries, needless_stops }
+  Report { cases, grid_size: grid.size, boundaries }
 }
 
-// Runs each hard stop again with no stages, to see what would have happened without it.
-fn find_needless_stops<n>(setup: Setup, cases: [Case<n>]) -> List<Case<n>> {
-  hard_stops = cases.filter(case => case.run.peak_deceleration >= setup.hard_braking)
+// Runs cases. `unbraked` shows what would have happened without a hard stop.
+type Runner { braked: Plan, unbraked: Plan, hard_braking: Deceleration }
 
+fn Runner.new(setup: Setup) -> Runner {
   // The system's margin and delays are left out, since waiting for them could use up the time
   // limit.
   bare = Setup {
@@ -83,28 +83,53 @@ fn find_needless_stops<n>(setup: Setup, cases: [Case<n>]) -> List<Case<n>> {
     time_limit: setup.time_limit,
   }
 
-  unbraked = lanes.simulate_all(Plan.new(bare), hard_stops.map(case => case.encounter))
-
-  var needless = List<Case<n>>()
-  for at, case in hard_stops {
-    if unbraked[at].is_pass() { needless.push(case) }
-  }
-
-  needless
+  Runner { braked: Plan.new(setup), unbraked: Plan.new(bare), hard_braking: setup.hard_braking }
 }
 
-fn run_points<n, E>(
-  plan: Plan,
+// Adds a case for each point. A core takes a job from start to finish, while it's in its cache.
+fn Runner.add_cases<n, E>(
+  self,
+  edit cases: List<Case<n>>,
   points: [[Amount; n]],
   family: pure fn([Amount; n]) -> Encounter fails E,
-) -> List<Case<n>> fails E {
-  encounters = parallel.map(points, point => family(point))
-  runs = lanes.simulate_all(plan, encounters)
-  parallel.filled_by(points.size, at => Case {
-    point: points[at],
-    encounter: encounters[at],
-    run: runs[at],
+) fails E {
+  first = cases.size
+  encounter = Encounter { car_speed: 0, gap: 0 }
+  cases.grow_by(points.size, Case {
+    point: [Amount(0); n],
+    encounter,
+    run: not_run,
+    is_needless_stop: false,
   })
+
+  cases[first..].parallel_chunks(lanes.job_size, (start, edit job) => {
+    encounters = points[start..start + job.size].map(point => family(point))
+    runs = lanes.simulate_job(@braked, encounters)
+    is_needless = @judge_stops(encounters, runs)
+    for at, run in runs {
+      job[at] = Case {
+        point: points[start + at],
+        encounter: encounters[at],
+        run,
+        is_needless_stop: is_needless[at],
+      }
+    }
+  })
+}
+
+// Says for each run whether it has a needless hard stop.
+fn Runner.judge_stops(self, encounters: [Encounter], runs: [Run]) -> List<Bool> {
+  var hard_stops = List<Int>()
+  for at, run in runs {
+    if run.peak_deceleration >= @hard_braking { hard_stops.push(at) }
+  }
+
+  var is_needless = List.filled(runs.size, false)
+  for k, run in lanes.simulate_job(@unbraked, hard_stops.map(at => encounters[at])) {
+    is_needless[hard_stops[k]] = run.is_pass()
+  }
+
+  is_needless
 }
 
 fn first_brackets<n>(grid: Grid<n>, cases: [Case<n>]) -> List<Bracket> {

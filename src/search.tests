@@ -38,7 +38,7 @@ test "a search of random traffic keeps every rule" (seed: u32) {
   }
 
   switched_off = Setup { ..setup, rule: Rule { ..setup.rule, stages: [] }, time_limit: 60 }
-  for case in report.needless_stops { expect not ever_overlaps(switched_off, case.encounter) }
+  for case in report.needless_stops() { expect not ever_overlaps(switched_off, case.encounter) }
 
   unbraked = Setup {
     rule: Rule { stages: [], memory: 0 },
@@ -50,7 +50,7 @@ test "a search of random traffic keeps every rule" (seed: u32) {
     expect case.encounter == Encounter { ..base, gap: case.point[0], offset: case.point[1] }
     is_hard = case.run.peak_deceleration >= setup.hard_braking
     is_needless = is_hard and plain.simulate(unbraked, case.encounter).is_pass()
-    expect report.needless_stops.has(case) == is_needless
+    expect case.is_needless_stop == is_needless
   }
 
   // No change from a pass to contact between grid neighbors goes unreported.

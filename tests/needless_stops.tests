@@ -9,7 +9,7 @@ fn needless_offsets(setup: Setup, grip: Amount = 20) -> List<Amount> {
   axis = Axis { from: 1.4, to: 2.6, step: 0.2, tolerance: 0.2 }
   report =
     find_boundaries(setup, [axis], ([offset]) => Encounter { car_speed: 10, gap: 30, offset, grip })
-  report.needless_stops.map(case => case.point[0])
+  report.needless_stops().map(case => case.point[0])
 }
 
 test "a hard stop is needless only for a car that would have been missed" {
@@ -35,7 +35,7 @@ test "a wide margin and a slow sensor don't hide a needless stop near the time l
     offset,
   })
 
-  expect report.needless_stops.size == 1
+  expect report.needless_stops().size == 1
 }
 
 test "a stop isn't called needless if the run without it is undecided" {
@@ -46,5 +46,5 @@ test "a stop isn't called needless if the run without it is undecided" {
 
   report =
     find_boundaries(eager, [Axis { from: 50, to: 50, step: 1 }], ([gap]) => lead_car(10, gap))
-  expect report.cases[0].run.outcome == :stopped and report.needless_stops.is_empty()
+  expect report.cases[0].run.outcome == :stopped and report.needless_stops().is_empty()
 }
