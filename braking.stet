@@ -66,6 +66,8 @@ pub fn find_boundaries<n, E>(
   axes: [Axis; n],
   family: pure fn([Amount; n]) -> Encounter fails E,
 ) -> Report<n> fails GridError | E {
+  require n > 0
+
   search.search(setup, axes, family)
 }
 

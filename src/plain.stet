@@ -1,6 +1,6 @@
 // The plain version, which runs one encounter at a time and defines what every result should be.
 
-import ./contact { Zone, skin }
+import ./contact { Zone, is_inside_at }
 import ./encounter { Encounter }
 import ./outcome { Impact, Outcome, Run, max_gap }
 import ./rule { Command, Controller }
@@ -85,6 +85,12 @@ fn Simulation.new(setup: Setup, encounter: Encounter) -> Simulation {
 // The first half of a tick runs the sensor, the rule and the brakes. Returns the reading that
 // arrived.
 fn Simulation.control(edit self, setup: Setup) -> Reading? {
+  // A reading is stamped with the tick that it shows, and the rule gets it a whole delay later.
+  claim before Link.send(_, reading) { reading.taken_at == old @tick }
+  claim before Controller.decide(_, _, _, _, given) {
+    if given is some(reading) { reading.taken_at + setup.sensor.delay.units <= old @tick }
+  }
+
   if setup.sensor.measure(@world, @encounter.hidden, @tick) is some(taken) { @link.send(taken) }
   arrival = @link.receive(setup.sensor.delay, @tick)
   @command = @controller.decide(setup.rule, @zone, @tick, arrival)
@@ -98,6 +104,17 @@ fn Simulation.control(edit self, setup: Setup) -> Reading? {
 
 // The second half moves the world. Returns the outcome, if there now is one.
 fn Simulation.advance(edit self, setup: Setup) -> Outcome? {
+  // A touch at any instant of the tick ends the run in contact.
+  claim every part: Int, whole: Int {
+    if 0 <= part <= whole
+        and whole > 0
+        and is_inside_at(@zone, old @world.place, @world.place, part, whole) {
+      result is some(:contact(_))
+    }
+  }
+
+  claim if result is some(:stopped | :clear) { @world.is_harmless(@encounter, @zone, 0) }
+
   before = @world
   @world = before.after(@encounter, @tick, @braking)
   @measure_braking(before)
@@ -105,10 +122,11 @@ fn Simulation.advance(edit self, setup: Setup) -> Outcome? {
   @tick += 1
 
   if @zone.is_touched(before.place, @world.place) { return :contact(impact(before, @world)) }
-  if @world.car_speed == 0 and @is_harmless(0) { return :stopped }
+  if @world.car_speed == 0 and @world.is_harmless(@encounter, @zone, 0) { return :stopped }
 
   // A reading that's still on its way can start a hard stop, so the run waits for those.
-  is_quiet = @command.is_idle() and @braking == 0 and @is_harmless(micrometers(setup.rule.margin))
+  is_idle = @command.is_idle() and @braking == 0
+  is_quiet = is_idle and @world.is_harmless(@encounter, @zone, micrometers(setup.rule.margin))
   @quiet_ticks = if is_quiet { @quiet_ticks + 1 } else { 0 }
   if @quiet_ticks > setup.settling_ticks() { return :clear }
 
@@ -117,21 +135,6 @@ fn Simulation.advance(edit self, setup: Setup) -> Outcome? {
   } else {
     none
   }
-}
-
-// Whether the target will stay ahead, behind or over `margin` to one side for good, as long as the
-// car keeps its speed.
-fn Simulation.is_harmless(self, margin: Int) -> Bool {
-  World { place, car_speed, target_speed, drift } = @world
-  final_speed = micrometers_per_tick(@encounter.final_speed())
-  final_offset = micrometers(@encounter.final_offset())
-  reach = @zone.reach + margin
-
-  stays_ahead = place.gap > skin and car_speed <= final_speed
-  stays_behind = place.gap < -@zone.length - skin and car_speed >= target_speed
-  stays_left = reach < place.offset <= final_offset and drift >= 0
-  stays_right = final_offset <= place.offset < -reach and drift <= 0
-  stays_ahead or stays_behind or stays_left or stays_right
 }
 
 fn impact(before: World, after: World) -> Impact {

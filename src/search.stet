@@ -27,11 +27,23 @@ fn verdict(run: Run) -> Verdict {
 // Two cases, by index, that have different verdicts. `low` has the lower value along `axis`.
 data Bracket { axis: Int, low: Int, high: Int }
 
+pub spec fn is_confirmed<n>(setup: Setup, boundary: Boundary<n>) -> Bool {
+  boundary.passing.run == plain.simulate(setup, boundary.passing.encounter)
+    and boundary.failing.run == plain.simulate(setup, boundary.failing.encounter)
+    and boundary.passing.run.outcome is :stopped | :clear
+    and boundary.failing.run.outcome is :contact(_)
+}
+
 pub fn search<n, E>(
   setup: Setup,
   axes: [Axis; n],
   family: pure fn([Amount; n]) -> Encounter fails E,
 ) -> Report<n> fails GridError | E {
+  require n > 0
+  claim if succeeds {
+    every boundary in result.boundaries { is_confirmed(setup, boundary) }
+  }
+
   grid = Grid<n>.new(axes)
   runner = Runner.new(setup)
   var cases = List<Case<n>>()
@@ -160,6 +172,8 @@ fn Bracket.is_decided<n>(self, cases: [Case<n>]) -> Bool {
 
 // Runs both cases again in the plain version, and panics unless it agrees in every detail.
 fn confirm<n>(setup: Setup, axis: Int, low: Case<n>, high: Case<n>) -> Boundary<n> {
+  claim is_confirmed(setup, result)
+
   (passing, failing) = if low.run.is_pass() { (low, high) } else { (high, low) }
   if not passing.run.is_pass() or failing.run.outcome is not :contact(_) {
     panic("a boundary needs a pass and a contact")

@@ -19,7 +19,11 @@ pub data Reading { taken_at: Int, gap: Int, closing_speed: Int, offset: Int, dri
 
 // Returns the reading that's taken in this tick, if there's one.
 internal fn Sensor.measure(self, world: World, hidden: Window, tick: Int) -> Reading? {
-  claim if result is some(reading) { reading.taken_at == tick and reading.gap == world.place.gap }
+  claim if result is some(reading) {
+    reading.taken_at == tick
+      and (reading.gap, reading.offset) == (world.place.gap, world.place.offset)
+      and (reading.closing_speed, reading.drift) == (world.closing_speed(), world.drift)
+  }
 
   if tick % ticks(@period) != 0 or @dropouts.any(dropout => dropout.has(tick)) { return none }
   if hidden.has(tick) or not (0 <= world.place.gap <= micrometers(@range)) { return none }
@@ -42,6 +46,11 @@ pub fn Link.send(edit self, reading: Reading) { @in_flight.push_back(reading) }
 // Returns the oldest reading, if it has arrived by this tick.
 pub fn Link.receive(edit self, delay: Delay, tick: Int) -> Reading? {
   claim if result is some(reading) { reading.taken_at + delay.units <= tick }
+
+  // Nor is a reading held back once it has arrived.
+  claim if (old @in_flight).first() is some(oldest) and oldest.taken_at + delay.units <= tick {
+    result == oldest
+  }
 
   oldest = try @in_flight.first()
   if oldest.taken_at + ticks(delay) > tick { return none }

@@ -1,6 +1,6 @@
 // Where the car and the target really are, and how they move in one tick.
 
-import ./contact { Place }
+import ./contact { Place, Zone, skin }
 import ./encounter { Encounter }
 import ./units { loss_per_tick, micrometers, micrometers_per_tick, ticks }
 
@@ -21,6 +21,8 @@ pub fn World.closing_speed(self) -> Int { @car_speed - @target_speed }
 
 // Returns the world at the end of this tick, if the car's brakes take `braking` off its speed.
 pub fn World.after(self, encounter: Encounter, tick: Int, braking: Int) -> World {
+  claim result.target_speed >= micrometers_per_tick(encounter.final_speed())
+
   car_speed = max(@car_speed - braking, 0)
   slowing = encounter.slowing
   loss = if tick >= ticks(slowing.start) { loss_per_tick(slowing.deceleration) } else { 0 }
@@ -32,6 +34,35 @@ pub fn World.after(self, encounter: Encounter, tick: Int, braking: Int) -> World
   drift = sideways_move(encounter, @place.offset, tick)
   place = Place { gap: @place.gap - closed, offset: @place.offset + drift }
   World { place, car_speed, target_speed, drift }
+}
+
+// Whether the target will stay ahead, behind or over `margin` to one side for good, as long as the
+// car keeps its speed.
+pub fn World.is_harmless(self, encounter: Encounter, zone: Zone, margin: Int) -> Bool {
+  final_speed = micrometers_per_tick(encounter.final_speed())
+  final_offset = micrometers(encounter.final_offset())
+  reach = zone.reach + margin
+
+  stays_ahead = @place.gap > skin and @car_speed <= final_speed
+  stays_behind = @place.gap < -zone.length - skin and @car_speed >= @target_speed
+  stays_left = reach < @place.offset <= final_offset and @drift >= 0
+  stays_right = final_offset <= @place.offset < -reach and @drift <= 0
+  stays_ahead or stays_behind or stays_left or stays_right
+}
+
+// A harmless target isn't touched in the next tick, and is still harmless after it, so it never is.
+pub proof fn harmless_for_good(
+  world: World,
+  next: World,
+  encounter: Encounter,
+  zone: Zone,
+  tick: Int,
+) {
+  require world.target_speed >= micrometers_per_tick(encounter.final_speed())
+  require world.is_harmless(encounter, zone, 0), next == world.after(encounter, tick, 0)
+
+  claim not zone.is_touched(world.place, next.place)
+  claim next.is_harmless(encounter, zone, 0)
 }
 
 fn sideways_move(encounter: Encounter, offset: Int, tick: Int) -> Int {
