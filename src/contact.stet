@@ -66,17 +66,9 @@ proof fn not_apart(zone: Zone, from: Place, to: Place, part: Int, whole: Int) {
 
   reaches(rear, front, along, part, whole)
   reaches(right, left, across, part, whole)
-  scaled(rear, front, along, across, part, whole)
-  scaled(right, left, across, along, part, whole)
 }
 
 proof fn reaches(low: Int, high: Int, move: Int, part: Int, whole: Int) {
   require 0 <= part <= whole, whole > 0, low * whole <= move * part <= high * whole
   claim min(0, move) <= high and low <= max(0, move)
-}
-
-proof fn scaled(low: Int, high: Int, move: Int, factor: Int, part: Int, whole: Int) {
-  require whole > 0, low * whole <= move * part <= high * whole
-  claim min(factor * high, factor * low) * whole <= factor * move * part
-  claim factor * move * part <= max(factor * high, factor * low) * whole
 }
