@@ -15,3 +15,22 @@
 4. An encounter only passes once its outcome is clear. Running out of time isn't a pass.
 5. An encounter gets the same result in any SIMD lane, beside any others, as in the plain version.
 6. A hard stop is never called needless if the car would have hit the target without it.
+
+## Other rules that a user would notice
+- Bodies that only graze are in contact, and so are those within 0.5 mm along the road. That covers
+  the curve of a braking path within a tick.
+- A run passes as `stopped` or `clear`. It's only clear once the target is out of reach for good, and
+  the rule and brakes have been idle for the sensor's delay, the rule's memory and the brakes' lag.
+- A run is undecided at the time limit, 60 s by default, or once the two are over 2 km apart.
+- The sensor sees a target at any offset, but only while it's wholly ahead of the car and in range.
+- A dropout loses the readings that would be taken during it. Those already on their way arrive.
+- A stage starts when the car is closing on a target that will be in its path at the time to contact.
+  It stays on while the car is closing and the target is or will be in the path, and then for `hold`.
+- A rule whose `memory` is shorter than the pause between readings forgets the target each time, so
+  it never gets a second confirmation.
+- The car never speeds up again after braking.
+- Impact speeds are those at the start of the tick of contact, so they're off by up to one tick's braking.
+- A stop is hard at 4 m/s² by default, measured by how much the car really slows. It needn't come to
+  rest. It isn't called needless if the run without braking is undecided.
+- Each axis includes both of its ends. An axis whose tolerance is as large as its step isn't refined,
+  but still gives boundaries between its grid points.

@@ -2,8 +2,8 @@
 //
 // All lanes are at the same tick, so they share the sensor's schedule, and a delay is just an older
 // row of a ring. A lane that has finished keeps stepping until the others have, and nothing reads
-// it. Its numbers may overflow by then, which is why the arithmetic here wraps. A live lane's stay
-// in range, because of the limits in units.stet and `max_gap`.
+// it. Its numbers may overflow by then, as may those of a track that's been forgotten, which is why
+// the arithmetic here wraps. The limits in units.stet and `max_gap` keep all the others in range.
 
 import masks { Lane16 }
 import cpu/simd512
