@@ -87,13 +87,16 @@ fn Simulation.new(setup: Setup, encounter: Encounter) -> Simulation {
 fn Simulation.control(edit self, setup: Setup) -> Reading? {
   // A reading is stamped with the tick that it shows, and the rule gets it a whole delay later.
   claim before Link.send(_, reading) { reading.taken_at == old @tick }
-  claim before Controller.decide(_, _, _, _, given) {
+  claim before Controller.decide(_, _, _, given) {
     if given is some(reading) { reading.taken_at + setup.sensor.delay.units <= old @tick }
   }
 
-  if setup.sensor.measure(@world, @encounter.hidden, @tick) is some(taken) { @link.send(taken) }
+  if setup.sensor.measure(@world, @zone, @encounter.hidden, @tick) is some(taken) {
+    @link.send(taken)
+  }
+
   arrival = @link.receive(setup.sensor.delay, @tick)
-  @command = @controller.decide(setup.rule, @zone, @tick, arrival)
+  @command = @controller.decide(setup.rule, @tick, arrival)
 
   @demands.push_back(@command.deceleration)
   demand = @demands.pop_front() else panic("a demand was just added")

@@ -1,6 +1,5 @@
 // The braking rule. It's given readings as they arrive, and never the world itself.
 
-import ./contact { Zone }
 import ./sensor { Reading }
 import ./units { Deceleration, Delay, Dimension, Horizon, micrometers, ticks }
 
@@ -40,15 +39,9 @@ pub fn Controller.new() -> Controller {
   Controller { track: none, command: Command {}, hold_left: 0 }
 }
 
-pub fn Controller.decide(
-  edit self,
-  rule: Rule,
-  zone: Zone,
-  tick: Int,
-  arrival: Reading?,
-) -> Command {
+pub fn Controller.decide(edit self, rule: Rule, tick: Int, arrival: Reading?) -> Command {
   @update_track(rule, tick, arrival)
-  match @track.map(track => track.assess(rule, zone, tick)) else Danger.harmless {
+  match @track.map(track => track.assess(rule, tick)) else Danger.harmless {
     :threat(time_to_contact) => {
       @hold_left = ticks(rule.hold)
       for stage in rule.stages {
@@ -85,16 +78,16 @@ fn Command.start(edit self, action: Action) {
 // crossing.
 type Danger = threat(Int) | leaving | harmless
 
-fn Track.assess(self, rule: Rule, zone: Zone, tick: Int) -> Danger {
+fn Track.assess(self, rule: Rule, tick: Int) -> Danger {
   if @reading_count < rule.confirmations or @latest.closing_speed <= 0 { return :harmless }
   age = if rule.extrapolates { tick - @latest.taken_at } else { 0 }
   gap = @latest.gap - @latest.closing_speed * age
-  if gap < -zone.length { return :harmless }
+  if gap < -@latest.zone.length { return :harmless }
 
   time_to_contact = min(max(gap, 0).ceil_div(@latest.closing_speed), max_lookahead)
   offset_now = @latest.offset + @latest.drift * age
   offset_then = offset_now + @latest.drift * time_to_contact
-  path = zone.reach + micrometers(rule.margin)
+  path = @latest.zone.reach + micrometers(rule.margin)
   if offset_then.abs() <= path { return :threat(time_to_contact) }
   if offset_now.abs() <= path { :leaving } else { :harmless }
 }

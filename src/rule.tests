@@ -1,3 +1,5 @@
+import ./contact { Zone }
+
 const zone = Zone { length: 9_000_000, reach: 1_800_000 }
 
 const staged = Rule {
@@ -12,7 +14,7 @@ const staged = Rule {
 
 // A reading from tick 0, of a target that's closing at 10 m/s.
 fn seen(gap: Int, offset: Int = 0, drift: Int = 0) -> Reading {
-  Reading { taken_at: 0, gap, closing_speed: 100_000, offset, drift }
+  Reading { taken_at: 0, gap, closing_speed: 100_000, offset, drift, zone }
 }
 
 const near = seen(5_000_000)
@@ -21,7 +23,7 @@ const near = seen(5_000_000)
 fn braking(rule: Rule, arrivals: [Reading?]) -> List<Int> {
   var controller = Controller.new(), demands = List<Int>()
   for tick, arrival in arrivals {
-    demands.push(controller.decide(rule, zone, tick, arrival).deceleration.to_int(:down))
+    demands.push(controller.decide(rule, tick, arrival).deceleration.to_int(:down))
   }
 
   demands
@@ -31,8 +33,8 @@ test "a stage starts exactly at its time to contact" {
   expect braking(staged, [seen(20_000_001), seen(20_000_000), seen(10_000_000)]) == [0, 4, 9]
 
   var controller = Controller.new()
-  expect controller.decide(staged, zone, 0, seen(30_000_001)).is_idle()
-  expect controller.decide(staged, zone, 1, seen(30_000_000)) == Command { is_warning: true }
+  expect controller.decide(staged, 0, seen(30_000_001)).is_idle()
+  expect controller.decide(staged, 1, seen(30_000_000)) == Command { is_warning: true }
 }
 
 test "a stage stays on while there's a threat, and for the hold time after" {

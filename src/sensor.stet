@@ -1,5 +1,6 @@
 // Takes readings of the target, and holds each one back until it has arrived.
 
+import ./contact { Zone }
 import ./units { Delay, Distance, Period, Window, micrometers, ticks }
 import ./world { World }
 
@@ -14,11 +15,19 @@ pub data Sensor {
   dropouts: List<Window> = [],
 }
 
-// What was true at the tick `taken_at`, in micrometers and micrometers per tick.
-pub data Reading { taken_at: Int, gap: Int, closing_speed: Int, offset: Int, drift: Int }
+// What was true at the tick `taken_at`, in micrometers and micrometers per tick. `zone` gives the
+// target's size.
+pub data Reading {
+  taken_at: Int,
+  gap: Int,
+  closing_speed: Int,
+  offset: Int,
+  drift: Int,
+  zone: Zone,
+}
 
 // Returns the reading that's taken in this tick, if there's one.
-internal fn Sensor.measure(self, world: World, hidden: Window, tick: Int) -> Reading? {
+internal fn Sensor.measure(self, world: World, zone: Zone, hidden: Window, tick: Int) -> Reading? {
   claim if result is some(reading) {
     reading.taken_at == tick
       and (reading.gap, reading.offset) == (world.place.gap, world.place.offset)
@@ -33,6 +42,7 @@ internal fn Sensor.measure(self, world: World, hidden: Window, tick: Int) -> Rea
     closing_speed: world.closing_speed(),
     offset: world.place.offset,
     drift: world.drift,
+    zone,
   }
 }
 

@@ -3,8 +3,9 @@ import ./encounter { Encounter }
 // Returns (the tick of arrival, the tick of measurement) for each reading in the first 12 ticks.
 fn arrivals(sensor: Sensor, encounter: Encounter) -> List<(Int, Int)> {
   var link = Link.new(), found = List<(Int, Int)>()
+  zone = encounter.zone(encounter.target)
   for tick in 0..12 {
-    if sensor.measure(World.new(encounter), encounter.hidden, tick) is some(taken) {
+    if sensor.measure(World.new(encounter), zone, encounter.hidden, tick) is some(taken) {
       link.send(taken)
     }
 
