@@ -1,4 +1,4 @@
-// A Setup, worked out once into the numbers and tables that the vector code reads in every tick.
+// A Setup, worked out once into the numbers and tables that the vector code reads in every step.
 
 import ./encounter { Body }
 import ./setup { Setup }
@@ -13,10 +13,12 @@ pub data Trigger { time_to_contact: i32, level: i32 }
 // Times are in ticks, and lengths in micrometers.
 pub data Plan {
   car: Body,
-  // For each tick up to the time limit, whether the sensor takes a reading that isn't dropped.
-  takes_reading: List<Bool>,
-  delay: Int,
+  period: i32,
+  // For each tick up to the time limit, whether it's in a dropout. It's empty if there are none.
+  dropped: List<i32>,
+  delay: i32,
   range: i32,
+  // From the highest level down, without those that a higher one would always start before.
   triggers: List<Trigger>,
   // The longest time to contact that starts a warning, or -1.
   warning_time: i32,
@@ -25,9 +27,10 @@ pub data Plan {
   memory: i32,
   hold: i32,
   extrapolates: Bool,
-  lag: Int,
+  lag: i32,
   jerk: i32,
   settling_ticks: i32,
+  time_limit: i32,
 }
 
 pub fn Plan.new(setup: Setup) -> Plan {
@@ -45,32 +48,42 @@ pub fn Plan.new(setup: Setup) -> Plan {
 
   Plan {
     car: setup.car,
-    takes_reading: schedule(setup),
-    delay: ticks(setup.sensor.delay),
+    period: i32(ticks(setup.sensor.period)),
+    dropped: schedule(setup),
+    delay: i32(ticks(setup.sensor.delay)),
     range: i32(micrometers(setup.sensor.range)),
-    triggers,
+    triggers: without_outranked(triggers),
     warning_time,
     margin: i32(micrometers(setup.rule.margin)),
     confirmations: i32(setup.rule.confirmations),
     memory: i32(ticks(setup.rule.memory)),
     hold: i32(ticks(setup.rule.hold)),
     extrapolates: setup.rule.extrapolates,
-    lag: ticks(setup.brakes.lag),
+    lag: i32(ticks(setup.brakes.lag)),
     jerk: i32(setup.brakes.jerk),
     settling_ticks: i32(setup.settling_ticks()),
+    time_limit: i32(ticks(setup.time_limit)),
   }
 }
 
-pub fn Plan.time_limit(self) -> Int { @takes_reading.size }
-
-fn schedule(setup: Setup) -> List<Bool> {
-  limit = ticks(setup.time_limit)
-  period = ticks(setup.sensor.period)
-  var takes_reading = List.filled_by(limit, tick => tick % period == 0)
-  for dropout in setup.sensor.dropouts {
-    start = ticks(dropout.start)
-    takes_reading[min(start, limit)..min(start + ticks(dropout.duration), limit)].fill(false)
+fn without_outranked(triggers: [Trigger]) -> List<Trigger> {
+  var kept = List<Trigger>()
+  for trigger in triggers.sorted_by(trigger => (-trigger.level, -trigger.time_to_contact)) {
+    is_outranked = kept.last() is some(higher) and higher.time_to_contact >= trigger.time_to_contact
+    if not is_outranked { kept.push(trigger) }
   }
 
-  takes_reading
+  kept
+}
+
+fn schedule(setup: Setup) -> List<i32> {
+  if setup.sensor.dropouts.is_empty() { return [] }
+  limit = ticks(setup.time_limit)
+  var dropped = List.filled(limit, i32(0))
+  for dropout in setup.sensor.dropouts {
+    start = ticks(dropout.start)
+    dropped[min(start, limit)..min(start + ticks(dropout.duration), limit)].fill(1)
+  }
+
+  dropped
 }

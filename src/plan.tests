@@ -2,20 +2,22 @@ import ./rule { Rule, Stage }
 import ./sensor { Sensor }
 import ./units { Window }
 
-test "the schedule has the sensor's period, without its dropouts" {
+test "the schedule has the sensor's dropouts" {
   dropouts = [Window { start: 0.06, duration: 9 }, Window { start: 0.01, duration: 0.02 }]
   sensor = Sensor { period: 0.02, dropouts }
   plan = Plan.new(Setup { rule: Rule { stages: [] }, sensor, time_limit: 0.07 })
-  expect plan.takes_reading == [true, false, false, false, true, false, false]
+  expect plan.period == 2 and plan.dropped == [0, 1, 1, 0, 0, 0, 1]
 }
 
 test "the gentlest braking outranks a warning, and the earliest warning counts" {
   stages = [
     Stage { time_to_contact: 3, action: :warn },
-    Stage { time_to_contact: 4, action: :brake(0.01) },
+    Stage { time_to_contact: 1, action: :brake(0.01) },
     Stage { time_to_contact: 2, action: :warn },
   ]
 
   plan = Plan.new(Setup { rule: Rule { stages } })
-  expect plan.triggers.map(trigger => trigger.level) == [1, 2, 1] and plan.warning_time == 300
+  expect plan.triggers.map(trigger => (trigger.level, trigger.time_to_contact))
+    == [(2, 100), (1, 300)]
+  expect plan.warning_time == 300
 }
