@@ -4,17 +4,36 @@ part of lanes
 
 import hint
 
-// Returns a bit for each lane that may now have an outcome.
-inline fn Lanes.run_tick(edit self, plan: Plan) -> u16 {
+// What a tick found, which the leap after it builds on. A yes is 1, and a no is 0.
+data Findings {
+  // Whether the target is neither hidden nor in a dropout, and the first tick in which that may
+  // change.
+  is_watched: Row = zeros,
+  watch_changes_at: Row = zeros,
+  // What the rule made of its track. `threat_time` is `unset` unless that's a threat.
+  is_closing: Row = zeros,
+  keeps_stages: Row = zeros,
+  time_to_contact: Row = zeros,
+  threat_time: Row = zeros,
+  // The longest time to contact at which a threat would now start something, or -1.
+  next_stage: Row = zeros,
+  is_calm: Row = zeros,
+  may_end: Row = zeros,
+}
+
+inline fn Lanes.run_tick(edit self, edit findings: Findings, plan: Plan) {
   if plan.extrapolates { @extrapolate() }
-  @measure(plan)
-  demands = @decide(plan)
+  @watch(edit findings, plan)
+  @measure(findings, plan)
+  @assess(edit findings, plan)
+  demands = @decide(edit findings, plan)
   @brake(demands, plan)
   @move()
-  @score(plan)
-  masks.bitmask_x16(k => {
-    @may_touch(k) | @is_stopped(k) | @is_clear(k) | @is_out_of_bounds(k, plan)
-  })
+  @score(edit findings, plan)
+}
+
+inline fn bit(is_set: Bool) -> i32 {
+  if is_set { 1 } else { 0 }
 }
 
 inline fn magnitude(n: i32) -> i32 { max(n, 0 -% n) }
@@ -28,24 +47,35 @@ inline fn Lanes.extrapolate(edit self) {
   }
 }
 
-inline fn Lanes.measure(edit self, plan: Plan) {
-  var dropped = zeros
-  if not plan.dropped.is_empty() {
-    for k in 0..width {
-      dropped[k] = plan.dropped[@tick[k].clamp(0, plan.time_limit - 1)]
-    }
+inline fn Lanes.watch(self, edit findings: Findings, plan: Plan) {
+  var edges: Row = [unset; width]
+  if not plan.dropout_edges.is_empty() {
+    // Only a lane that has finished can be past the time limit.
+    last = u32(plan.dropout_edges.size - 1)
+    for k in 0..width { edges[k] = plan.dropout_edges[min(u32.wrap(@tick[k]), last)] }
   }
 
-  age = if plan.extrapolates { plan.delay } else { 0 }
+  for k in 0..width {
+    has_hidden = @courses.hidden_start[k] <= @tick[k]
+    is_hidden = has_hidden & (@tick[k] < @courses.hidden_end[k])
+    is_watched = (edges[k] > 0) & (not is_hidden)
+    watched_until = min(edges[k], if has_hidden { unset } else { @courses.hidden_start[k] })
+    unwatched_until = max(0 -% edges[k], if is_hidden { @courses.hidden_end[k] } else { 0 })
+    findings.is_watched[k] = bit(is_watched)
+    findings.watch_changes_at[k] = if is_watched { watched_until } else { unwatched_until }
+  }
+}
+
+inline fn Lanes.is_in_range(self, k: Lane16, plan: Plan) -> Bool {
+  (0 <= @now.gap[k]) & (@now.gap[k] <= plan.range)
+}
+
+inline fn Lanes.measure(edit self, findings: Findings, plan: Plan) {
+  age = plan.first_age
   for k in 0..width {
     tick = @tick[k]
     is_due = tick == @next_reading[k]
-    is_hidden = (@courses.hidden_start[k] <= tick) & (tick < @courses.hidden_end[k])
-    is_seen = is_due
-      & (dropped[k] == 0)
-      & (not is_hidden)
-      & (0 <= @now.gap[k])
-      & (@now.gap[k] <= plan.range)
+    is_seen = is_due & (findings.is_watched[k] != 0) & @is_in_range(k, plan)
     @next_reading[k] = if is_due { tick +% plan.period } else { @next_reading[k] }
 
     gap = @now.gap[k] -% @closing_speed(k) *% age
@@ -74,16 +104,9 @@ inline fn time_to_contact(gap: i32, closing_speed: i32) -> i32 {
   min(if nearest *% closing_speed < gap { nearest +% 1 } else { nearest }, max_lookahead)
 }
 
-// A change of demand is one number. It has the tick in which the brakes get it, above this many
-// bits for what they're to deliver.
-const demand_bits = 11
-
-// Runs the rule. Returns each lane's change of demand, or `unset`.
-inline fn Lanes.decide(edit self, plan: Plan) -> Row {
-  var threat_time = zeros, level = zeros, demands = zeros
+inline fn Lanes.assess(edit self, edit findings: Findings, plan: Plan) {
   for k in 0..width {
-    tick = @tick[k]
-    is_closing = (tick <= @track.remembered_until[k])
+    is_closing = (@tick[k] <= @track.remembered_until[k])
       & (@track.reading_count[k] >= plan.confirmations)
       & (@track.closing_speed[k] > 0)
       & (@track.gap[k] >= 0 -% @courses.length[k])
@@ -91,23 +114,40 @@ inline fn Lanes.decide(edit self, plan: Plan) -> Row {
     path = @courses.reach[k] +% plan.margin
     is_threat = is_closing & (magnitude(@track.offset[k] +% @track.drift[k] *% time) <= path)
     keeps_stages = is_threat | (is_closing & (magnitude(@track.offset[k]) <= path))
-    threat_time[k] = if is_threat { time } else { unset }
-    @held_until[k] = if keeps_stages { tick +% plan.hold } else { @held_until[k] }
-    level[k] = if tick > @held_until[k] { 0 } else { @level[k] }
+    @held_until[k] = if keeps_stages { @tick[k] +% plan.hold } else { @held_until[k] }
+    findings.is_closing[k] = bit(is_closing)
+    findings.keeps_stages[k] = bit(keeps_stages)
+    findings.time_to_contact[k] = time
+    findings.threat_time[k] = if is_threat { time } else { unset }
+  }
+}
+
+// A change of demand is one number. It has the tick in which the brakes get it, above this many
+// bits for what they're to deliver.
+const demand_bits = 11
+
+// Starts and ends stages. Returns each lane's change of demand, or `unset`.
+inline fn Lanes.decide(edit self, edit findings: Findings, plan: Plan) -> Row {
+  var level = zeros, next_stage: Row = [-1; width], demands = zeros
+  for k in 0..width {
+    level[k] = if @tick[k] > @held_until[k] { 0 } else { @level[k] }
   }
 
   for trigger in plan.triggers {
     for k in 0..width {
       raised = max(level[k], trigger.level)
-      level[k] = if threat_time[k] <= trigger.time_to_contact { raised } else { level[k] }
+      level[k] = if findings.threat_time[k] <= trigger.time_to_contact { raised } else { level[k] }
+      next_stage[k] = if level[k] < trigger.level { trigger.time_to_contact } else { next_stage[k] }
     }
   }
 
   for k in 0..width {
     arrival = @tick[k] +% plan.delay
-    @warned_at[k] =
-      min(@warned_at[k], if threat_time[k] <= plan.warning_time { arrival } else { unset })
+    warns = findings.threat_time[k] <= plan.warning_time
+    @warned_at[k] = min(@warned_at[k], if warns { arrival } else { unset })
     @braked_at[k] = min(@braked_at[k], if level[k] > warning_level { arrival } else { unset })
+    first_warning = if @warned_at[k] == unset { plan.warning_time } else { -1 }
+    findings.next_stage[k] = max(next_stage[k], first_warning)
 
     wanted = min(level[k] >> 1, @courses.grip[k])
     is_changed = wanted != min(@level[k] >> 1, @courses.grip[k])
@@ -183,12 +223,16 @@ inline fn Lanes.move(edit self) {
   }
 }
 
-inline fn Lanes.score(edit self, plan: Plan) {
+inline fn Lanes.score(edit self, edit findings: Findings, plan: Plan) {
   for k in 0..width {
     @peak_loss[k] = max(@peak_loss[k], @car_speed_before[k] -% @now.car_speed[k])
     @least_gap[k] = min(@least_gap[k], @gap_in_path(k))
-    @note_activity(k, @tick[k], @is_calm(k, plan), @is_commanding(k, plan), plan)
+    is_calm = @is_calm(k, plan)
+    @note_activity(k, @tick[k], is_calm, @is_commanding(k, plan), plan)
     @tick[k] = @tick[k] +% 1
+    findings.is_calm[k] = bit(is_calm)
+    findings.may_end[k] =
+      bit(@may_touch(k) | @is_stopped(k) | @is_clear(k) | @is_out_of_bounds(k, plan))
   }
 }
 

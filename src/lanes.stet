@@ -1,11 +1,13 @@
 // The vector version, which steps 16 encounters side by side, one in each lane.
 //
+// A step runs one whole tick, and then leaps over the ticks after it in which nothing can happen.
+//
 // Each lane has its own clock, and takes the next encounter as soon as it has finished one. A lane
 // that has none left keeps stepping beside the others, and nothing reads it. Its numbers may
 // overflow by then, as may those of a track that's been forgotten, which is why the arithmetic in a
 // step wraps. The limits in units.stet and `max_gap` keep all the others in range.
 
-part lane_tick
+part lane_leap, lane_tick
 
 import masks { Lane16 }
 import cpu/simd
@@ -40,6 +42,15 @@ data Courses {
   hidden_start: Row = zeros,
   hidden_end: Row = zeros,
   grip: Row = zeros,
+  // The first ticks in which the target slows, or moves sideways, at less than its full rate.
+  slowing_end: Row = zeros,
+  shift_end: Row = zeros,
+  // The ticks in which the target would move into and out of the car's reach, and the rule's path,
+  // if it never stopped moving sideways.
+  reach_entry: Row = zeros,
+  reach_exit: Row = zeros,
+  path_entry: Row = zeros,
+  path_exit: Row = zeros,
 }
 
 data Worlds {
@@ -153,7 +164,10 @@ simd fn step_groups(edit groups: [Lanes], plan: Plan, live: u64) -> u64 {
   var flagged: u64 = 0
   for at, edit lanes in groups {
     if u16.wrap(live >> (at * width)) == 0 { continue }
-    flagged |= u64(lanes.run_tick(plan)) << (at * width)
+    var findings = Findings {}
+    lanes.run_tick(edit findings, plan)
+    flagged |= u64(masks.bitmask_x16(k => findings.may_end[k] != 0)) << (at * width)
+    lanes.leap(findings, plan)
   }
 
   flagged & live
@@ -164,32 +178,58 @@ fn handedness(encounter: Encounter) -> Int {
   if encounter.final_offset() < encounter.offset { -1 } else { 1 }
 }
 
-fn Lanes.load(edit self, k: Lane16, encounter: Encounter, plan: Plan) {
+// Stands for the tick of something that isn't still to come.
+const past = -1
+
+fn Courses.load(edit self, k: Lane16, encounter: Encounter, plan: Plan) {
   zone = encounter.zone(plan.car)
-  gap = micrometers(encounter.gap)
-  offset = handedness(encounter) * micrometers(encounter.offset)
-  final_offset = handedness(encounter) * micrometers(encounter.final_offset())
-  shift_start = ticks(encounter.shift.start)
-  side_speed = micrometers_per_tick(encounter.shift.speed)
+  @length[k] = i32(zone.length)
+  @reach[k] = i32(zone.reach)
+  @grip[k] = i32(loss_per_tick(encounter.grip))
 
-  @courses.length[k] = i32(zone.length)
-  @courses.reach[k] = i32(zone.reach)
-  @courses.slowing_start[k] = i32(ticks(encounter.slowing.start))
-  @courses.slowing[k] = i32(loss_per_tick(encounter.slowing.deceleration))
-  @courses.final_speed[k] = i32(micrometers_per_tick(encounter.final_speed()))
-  @courses.shift_start[k] = i32(shift_start)
-  @courses.side_speed[k] = i32(side_speed)
-  @courses.final_offset[k] = i32(final_offset)
-  @courses.hidden_start[k] = i32(ticks(encounter.hidden.start))
-  @courses.hidden_end[k] = i32(ticks(encounter.hidden.start) + ticks(encounter.hidden.duration))
-  @courses.grip[k] = i32(loss_per_tick(encounter.grip))
+  hidden = encounter.hidden
+  @hidden_start[k] = if hidden.duration > 0 { i32(ticks(hidden.start)) } else { past }
+  @hidden_end[k] = @hidden_start[k] + i32(ticks(hidden.duration))
 
+  @slowing[k] = i32(loss_per_tick(encounter.slowing.deceleration))
+  @final_speed[k] = i32(micrometers_per_tick(encounter.final_speed()))
+  to_lose = i32(micrometers_per_tick(encounter.target_speed)) - @final_speed[k]
+  if to_lose > 0 {
+    @slowing_start[k] = i32(ticks(encounter.slowing.start))
+    @slowing_end[k] = @slowing_start[k] + to_lose / @slowing[k]
+  } else {
+    (@slowing_start[k], @slowing_end[k]) = (past, past)
+  }
+
+  offset = i32(handedness(encounter) * micrometers(encounter.offset))
+  @final_offset[k] = i32(handedness(encounter) * micrometers(encounter.final_offset()))
+  @side_speed[k] = i32(micrometers_per_tick(encounter.shift.speed))
+  if @final_offset[k] > offset {
+    @shift_start[k] = i32(ticks(encounter.shift.start))
+    path = @reach[k] + plan.margin
+    @shift_end[k] = @tick_beyond(k, @final_offset[k] - offset)
+    @reach_entry[k] = @tick_beyond(k, -@reach[k] - 1 - offset)
+    @reach_exit[k] = @tick_beyond(k, @reach[k] - offset)
+    @path_entry[k] = @tick_beyond(k, -path - 1 - offset)
+    @path_exit[k] = @tick_beyond(k, path - offset)
+  } else {
+    @shift_start[k] = past  // The other ticks are only read while the target moves sideways.
+  }
+}
+
+// The tick that takes the target more than `distance` to the side of where it began.
+fn Courses.tick_beyond(self, k: Lane16, distance: i32) -> i32 {
+  if distance < 0 { past } else { @shift_start[k] + distance / @side_speed[k] }
+}
+
+fn Lanes.load(edit self, k: Lane16, encounter: Encounter, plan: Plan) {
+  @courses.load(k, encounter, plan)
   @tick[k] = 0
-  @now.gap[k] = i32(gap)
-  @now.offset[k] = i32(offset)
+  @now.gap[k] = i32(micrometers(encounter.gap))
+  @now.offset[k] = i32(handedness(encounter) * micrometers(encounter.offset))
   @now.car_speed[k] = i32(micrometers_per_tick(encounter.car_speed))
   @now.target_speed[k] = i32(micrometers_per_tick(encounter.target_speed))
-  @now.drift[k] = if shift_start == 0 { i32(min(final_offset - offset, side_speed)) } else { 0 }
+  @now.drift[k] = @sideways_move(k)
 
   @next_reading[k] = 0
   @track.reading_count[k] = 0

@@ -1,17 +1,27 @@
 import random
 
 import ./plain
-import ./samples { any_encounter, any_setup }
+import ./rule { Rule }
+import ./samples { any_close_call, any_encounter, any_restless_setup, any_setup }
+import ./sensor { Sensor }
+import ./setup { Setup }
+
+fn expect_plain_runs(setup: Setup, encounters: [Encounter]) {
+  runs = simulate_all(Plan.new(setup), encounters)
+  expect runs.size == encounters.size
+  for at, encounter in encounters { expect runs[at] == plain.simulate(setup, encounter) }
+}
 
 test "each lane gives the plain version's run" (seed: u32) {
   var rng = random.new(seed)
   setup = any_setup(edit rng)
-  var encounters = List<Encounter>()
-  for _ in 0..rng.below(3 * width) { encounters.push(any_encounter(edit rng)) }
+  expect_plain_runs(setup, List.filled_by(rng.below(6 * width), _ => any_encounter(edit rng)))
+}
 
-  runs = simulate_all(Plan.new(setup), encounters)
-  expect runs.size == encounters.size
-  for at, encounter in encounters { expect runs[at] == plain.simulate(setup, encounter) }
+test "no leap passes the moment that a close call turns on" (seed: u32) {
+  var rng = random.new(seed)
+  setup = if rng.chance(0.5) { any_setup(edit rng) } else { any_restless_setup(edit rng) }
+  expect_plain_runs(setup, List.filled_by(rng.below(6 * width), _ => any_close_call(edit rng)))
 }
 
 test "the time to contact is exact around every whole tick" (speed: u32) {
@@ -21,5 +31,36 @@ test "the time to contact is exact around every whole tick" (speed: u32) {
       expected = min(max(gap, 0).ceil_div(closing_speed), max_lookahead)
       expect time_to_contact(i32(gap), i32(closing_speed)) == expected
     }
+  }
+}
+
+test "readings are counted exactly, up to the longest leap" (ticks: u32) {
+  period = 1 + Int(ticks) % 500
+  plan =
+    Plan.new(Setup { rule: Rule { stages: [] }, sensor: Sensor { period: Time.units(period) } })
+  whole = each(0, 1, Int(ticks) % (forever / period), forever / period)
+  for tick_count in whole * period - 1..=min(whole * period + 1, forever) {
+    expect readings_within(i32(tick_count), plan) == max(tick_count, 0).ceil_div(period)
+  }
+}
+
+test "a curve that starts level has no time if it has no room" {
+  expect whole_ticks(time_within_curve(0, 0.0, -7)) == 0
+}
+
+test "a curve never uses up more than its room" (seed: u32) {
+  var rng = random.new(seed)
+  for _ in 0..1000 {
+    twice_rate = (rng.below(20_000_000) - 10_000_000) >> rng.below(20)
+    fall = (rng.below(4001) - 2000) >> rng.below(12)
+
+    // Rounding matters most where the curve only just reaches the end of its room.
+    grazing = if fall > 0 { twice_rate * twice_rate / (8 * fall) + rng.below(3) - 1 } else { 0 }
+    wanted = if rng.chance(0.5) { grazing } else { rng.below(max_gap) >> rng.below(31) }
+    room = wanted.clamp(0, max_gap)
+
+    n = Int(whole_ticks(time_within_curve(i32(room), F32(twice_rate) / 2.0, i32(fall))))
+    turn = if fall > 0 { (twice_rate / (2 * fall)).clamp(0, n) } else { 0 }
+    for tick in [turn, min(turn + 1, n), n] { expect (twice_rate - fall * tick) * tick / 2 <= room }
   }
 }

@@ -14,8 +14,10 @@ pub data Trigger { time_to_contact: i32, level: i32 }
 pub data Plan {
   car: Body,
   period: i32,
-  // For each tick up to the time limit, whether it's in a dropout. It's empty if there are none.
-  dropped: List<i32>,
+  readings_per_tick: F32,
+  // For each tick up to the time limit, when the next dropout starts, or minus when the one that
+  // it's in ends. It's empty if there are no dropouts.
+  dropout_edges: List<i32>,
   delay: i32,
   range: i32,
   // From the highest level down, without those that a higher one would always start before.
@@ -27,8 +29,12 @@ pub data Plan {
   memory: i32,
   hold: i32,
   extrapolates: Bool,
+  // How many ticks the rule carries a reading forward as it arrives, and just before the next does.
+  first_age: i32,
+  last_age: i32,
   lag: i32,
   jerk: i32,
+  ticks_per_braking: F32,
   settling_ticks: i32,
   time_limit: i32,
 }
@@ -46,11 +52,14 @@ pub fn Plan.new(setup: Setup) -> Plan {
     if stage.action is :warn { warning_time = max(warning_time, time_to_contact) }
   }
 
+  period = i32(ticks(setup.sensor.period))
+  delay = i32(ticks(setup.sensor.delay))
   Plan {
     car: setup.car,
-    period: i32(ticks(setup.sensor.period)),
-    dropped: schedule(setup),
-    delay: i32(ticks(setup.sensor.delay)),
+    period,
+    readings_per_tick: 1.0 / F32(period),
+    dropout_edges: dropout_edges(setup),
+    delay,
     range: i32(micrometers(setup.sensor.range)),
     triggers: without_outranked(triggers),
     warning_time,
@@ -59,8 +68,11 @@ pub fn Plan.new(setup: Setup) -> Plan {
     memory: i32(ticks(setup.rule.memory)),
     hold: i32(ticks(setup.rule.hold)),
     extrapolates: setup.rule.extrapolates,
+    first_age: if setup.rule.extrapolates { delay } else { 0 },
+    last_age: if setup.rule.extrapolates { delay + period - 1 } else { 0 },
     lag: i32(ticks(setup.brakes.lag)),
     jerk: i32(setup.brakes.jerk),
+    ticks_per_braking: 1.0 / F32(setup.brakes.jerk),
     settling_ticks: i32(setup.settling_ticks()),
     time_limit: i32(ticks(setup.time_limit)),
   }
@@ -76,14 +88,15 @@ fn without_outranked(triggers: [Trigger]) -> List<Trigger> {
   kept
 }
 
-fn schedule(setup: Setup) -> List<i32> {
+fn dropout_edges(setup: Setup) -> List<i32> {
   if setup.sensor.dropouts.is_empty() { return [] }
   limit = ticks(setup.time_limit)
-  var dropped = List.filled(limit, i32(0))
-  for dropout in setup.sensor.dropouts {
-    start = ticks(dropout.start)
-    dropped[min(start, limit)..min(start + ticks(dropout.duration), limit)].fill(1)
+  var edges = List<i32>()
+  for dropout in setup.sensor.joined_dropouts() {
+    edges.grow_to(min(dropout.start, limit), i32(dropout.start))
+    edges.grow_to(min(dropout.end, limit), i32(-dropout.end))
   }
 
-  dropped
+  edges.grow_to(limit, i32(limit))
+  edges
 }

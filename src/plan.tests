@@ -6,7 +6,7 @@ test "the schedule has the sensor's dropouts" {
   dropouts = [Window { start: 0.06, duration: 9 }, Window { start: 0.01, duration: 0.02 }]
   sensor = Sensor { period: 0.02, dropouts }
   plan = Plan.new(Setup { rule: Rule { stages: [] }, sensor, time_limit: 0.07 })
-  expect plan.period == 2 and plan.dropped == [0, 1, 1, 0, 0, 0, 1]
+  expect plan.period == 2 and plan.dropout_edges == [1, -3, -3, 6, 6, 6, -906]
 }
 
 test "the gentlest braking outranks a warning, and the earliest warning counts" {

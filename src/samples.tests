@@ -4,7 +4,7 @@
 import random { Rng }
 
 import ./encounter { Body, Encounter, Shift, Slowing }
-import ./rule { Rule, Stage }
+import ./rule { Action, Rule, Stage }
 import ./sensor { Sensor }
 import ./setup { Brakes, Setup }
 import ./units { Amount, Window }
@@ -96,4 +96,45 @@ pub fn any_encounter(edit rng: Rng) -> Encounter {
     hidden: any_window(edit rng),
     grip: 20 - amount(edit rng, 17, 20),
   }
+}
+
+// An encounter in which the target would just about meet the car, often at an edge of its path.
+pub fn any_close_call(edit rng: Rng) -> Encounter {
+  base = any_encounter(edit rng)
+  seconds = 1 + rng.below(if rng.chance(0.8) { 5 } else { 15 })
+  closing_speed = amount(edit rng, 30, 30)
+  side_speed = amount(edit rng, if rng.chance(0.3) { 0.3 } else { 6 }, 30)
+  aim = between(edit rng, -4, 4)
+  to = if rng.chance(0.5) { 500 } else { aim + between(edit rng, -2, 4) }
+  side = if rng.chance(0.5) { 1 } else { -1 }
+  Encounter {
+    ..base,
+    car_speed: min(base.target_speed + closing_speed, 100),
+    gap: closing_speed * seconds + between(edit rng, -1, 1),
+    offset: (aim - side_speed * seconds) * side,
+    shift: Shift {
+      start: if rng.chance(0.7) { 0 } else { base.shift.start },
+      speed: side_speed,
+      to: to * side,
+    },
+  }
+}
+
+// A setup whose rule often changes its mind, with many changes on their way to the brakes.
+pub fn any_restless_setup(edit rng: Rng) -> Setup {
+  var setup = any_setup(edit rng)
+  for _ in 0..rng.below(12) {
+    action = Action.brake(amount(edit rng, 6, 20))
+    setup.rule.stages.push(Stage { time_to_contact: amount(edit rng, 5, 10), action })
+  }
+
+  for _ in 0..rng.below(20) {
+    start = between(edit rng, 0, 8)
+    setup.sensor.dropouts.push(Window { start, duration: between(edit rng, 0, 0.15) })
+  }
+
+  setup.rule.confirmations = u16(1 + rng.below(if rng.chance(0.8) { 2 } else { 50 }))
+  setup.rule.memory = between(edit rng, 0, 0.1)
+  setup.rule.hold = between(edit rng, 0, 0.05)
+  setup
 }
