@@ -1,8 +1,9 @@
 import random
 
 import ./encounter { Body, Shift, Slowing }
+import ./model
 import ./rule { Rule, Stage }
-import ./samples { any_encounter, any_setup }
+import ./samples { any_close_call, any_encounter, any_restless_setup, any_setup }
 import ./sensor { Sensor }
 import ./setup { Brakes }
 import ./units { Window }
@@ -128,5 +129,15 @@ test "after a pass, driving on brings no contact and no more braking" (seed: u32
       expect simulation.world.car_speed == speed
       expect ending == :stopped or simulation.command.is_idle()
     }
+  }
+}
+
+test "every run and every frame is the direct model's" (seed: u32) {
+  var rng = random.new(seed)
+  for _ in 0..10 {
+    setup = if rng.chance(0.5) { any_setup(edit rng) } else { any_restless_setup(edit rng) }
+    encounter = if rng.chance(0.5) { any_encounter(edit rng) } else { any_close_call(edit rng) }
+    expect simulate(setup, encounter) == model.simulate(setup, encounter)
+    expect timeline(setup, encounter) == model.timeline(setup, encounter)
   }
 }
