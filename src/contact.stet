@@ -25,6 +25,22 @@ pub spec fn is_inside_at(zone: Zone, from: Place, to: Place, part: Int, whole: I
     and -zone.reach * whole <= offset <= zone.reach * whole
 }
 
+// Whether an offset is level with the zone.
+pub inline fn Zone.spans(self, offset: Coordinate) -> Bool { -@reach <= offset <= @reach }
+
+// For how many ticks a drifting offset crosses neither side of the zone, nor gets over `margin`
+// beyond it.
+pub inline fn Zone.ticks_on_same_side(self, offset: Coordinate, drift: Int, margin: Extent) -> Int {
+  require drift != 0
+
+  onward = if drift > 0 { offset } else { -offset }
+  for edge in [-@reach - 1, @reach, @reach + margin] {
+    if onward <= edge { return (edge - onward) / drift.abs() }
+  }
+
+  Int.max_value()
+}
+
 // A line misses a rectangle exactly when they're apart along the road, across it, or at right
 // angles to the line.
 pub fn Zone.is_touched(self, from: Place, to: Place) -> Bool {

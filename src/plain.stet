@@ -1,20 +1,32 @@
 // The plain version, which runs one encounter at a time and defines what every result should be.
+//
+// It confirms the vector version's boundaries, so it shares no code with the leaps. It moves the
+// world one tick at a time, and gives the rule every reading.
 
-import ./contact { Zone, is_inside_at }
+import hint
+
+import ./contact { Coordinate, Extent, Place, Zone, is_inside_at, skin }
 import ./encounter { Encounter }
 import ./outcome { Impact, Outcome, Run, max_gap }
 import ./rule { Command, Controller }
-import ./sensor { Link, Reading }
+import ./sensor { Link, Reading, Scanner }
 import ./setup { Setup }
-import ./units { Deceleration, MeasuredLength, MeasuredSpeed, Time }
-import ./units { loss_per_tick, micrometers, micrometers_per_tick, ticks }
-import ./world { World }
+import ./units { Deceleration, Loss, MeasuredLength, MeasuredSpeed, Tick, Time, Wait }
+import ./units { loss_per_tick, micrometers, never_tick, ticks }
+import ./world { Course, World }
 
 pub fn simulate(setup: Setup, encounter: Encounter) -> Run {
   var simulation = Simulation.new(setup, encounter)
   loop {
-    _ = simulation.control(setup)
-    if simulation.advance(setup) is some(outcome) { return simulation.run(outcome) }
+    // No reading that's yet to be taken can arrive before this. So the rule can work through the
+    // ticks until then in one tight loop, and the world in another.
+    next_news = simulation.scanner.due_at + ticks(setup.sensor.delay)
+    end = simulation.control(setup, next_news)
+    loop {
+      if simulation.braking == simulation.wanted { simulation.cruise(end) }
+      if simulation.tick >= end { break }
+      if simulation.step() is some(outcome) { return simulation.run(outcome) }
+    }
   }
 }
 
@@ -39,74 +51,221 @@ pub fn timeline(setup: Setup, encounter: Encounter) -> Timeline {
   var simulation = Simulation.new(setup, encounter), frames = List<Frame>()
   var ending: Run? = none
   loop {
-    arrival = simulation.control(setup)
-    frames.push(simulation.frame(arrival))
+    arriving = simulation.link.first_arrived(setup.sensor.delay, simulation.tick)
+    _ = simulation.control(setup, simulation.tick + 1)
+    frames.push(simulation.frame(arriving))
     if ending is some(run) { return Timeline { run, frames } }
-    ending = simulation.advance(setup).map(outcome => simulation.run(outcome))
+    ending = simulation.step().map(outcome => simulation.run(outcome))
   }
 }
 
+// A change in what the brakes are to deliver, and when it reaches them.
+data Demand { due_at: Int, braking: Loss }
+
+// Larger than any gap.
+const no_gap = 1 << 40
+
 type Simulation {
-  encounter: Encounter,
+  course: Course,
   zone: Zone,
+  margin: Extent,
+  grip: Deceleration,
+  lag: Wait,
+  jerk: Loss,
+  settling_ticks: Tick,
+  time_limit: Tick,
   world: World,
-  tick: Int = 0,
+  tick: Tick = 0,
+  scanner: Scanner,
   link: Link,
   controller: Controller,
+  // The command that's in force, and the tick in which the controller's newer one takes its place.
   command: Command = Command {},
+  command_due_at: Int = never_tick,
   // The demands that haven't reached the brakes yet, oldest first.
-  demands: Deque<Deceleration>,
-  // The speed that the brakes take off in a tick.
-  braking: Int = 0,
+  demands: Deque<Demand>,
+  // What the brakes are heading for, and the speed that they took off in the last tick.
+  wanted: Loss = 0,
+  braking: Loss = 0,
   // For how many ticks in a row the target has been harmless, with the rule and brakes idle.
   quiet_ticks: Int = 0,
-  warned_at: Time? = none,
-  braked_at: Time? = none,
+  warned_at: Int = never_tick,
+  braked_at: Int = never_tick,
   peak_loss: Int = 0,
-  least_gap: Int? = none,
+  least_gap: Int = no_gap,
 }
 
-fn Simulation.new(setup: Setup, encounter: Encounter) -> Simulation {
-  var demands = Deque<Deceleration>()
-  for _ in 0..ticks(setup.brakes.lag) { demands.push_back(0) }
+inline fn Simulation.new(setup: Setup, encounter: Encounter) -> Simulation {
   var simulation = Simulation {
-    encounter,
+    course: Course.new(encounter),
     zone: encounter.zone(setup.car),
+    margin: micrometers(setup.rule.margin),
+    grip: encounter.grip,
+    lag: ticks(setup.brakes.lag),
+    jerk: setup.brakes.jerk,
+    settling_ticks: setup.settling_ticks(),
+    time_limit: ticks(setup.time_limit),
     world: World.new(encounter),
-    link: Link.new(),
-    controller: Controller.new(),
-    demands,
+    scanner: Scanner.new(setup.sensor, encounter.hidden),
+    link: Link.new(setup.sensor),
+    controller: Controller.new(setup.rule),
+    demands: Deque(),
   }
 
   simulation.measure_gap()
+  simulation.sense()
   simulation
 }
 
-// The first half of a tick runs the sensor, the rule and the brakes. Returns the reading that
-// arrived.
-fn Simulation.control(edit self, setup: Setup) -> Reading? {
-  // A reading is stamped with the tick that it shows, and the rule gets it a whole delay later.
+inline fn Simulation.sense(edit self) {
+  // A reading is stamped with the tick that it shows.
   claim before Link.send(_, reading) { reading.taken_at == old @tick }
-  claim before Controller.decide(_, _, _, given) {
-    if given is some(reading) { reading.taken_at + setup.sensor.delay.units <= old @tick }
-  }
 
-  if setup.sensor.measure(@world, @zone, @encounter.hidden, @tick) is some(taken) {
-    @link.send(taken)
-  }
-
-  arrival = @link.receive(setup.sensor.delay, @tick)
-  @command = @controller.decide(setup.rule, @tick, arrival)
-
-  @demands.push_back(@command.deceleration)
-  demand = @demands.pop_front() else panic("a demand was just added")
-  wanted = loss_per_tick(min(demand, @encounter.grip))
-  @braking = wanted.clamp(@braking - setup.brakes.jerk, @braking + setup.brakes.jerk)
-  arrival
+  if @scanner.measure(@world, @zone, @tick) is some(taken) { @link.send(taken) }
 }
 
-// The second half moves the world. Returns the outcome, if there now is one.
-fn Simulation.advance(edit self, setup: Setup) -> Outcome? {
+// Gives this tick its command, and the brakes their demand. Returns the next tick in which either
+// changes, or `end` if that's sooner.
+inline fn Simulation.control(edit self, setup: Setup, end: Int) -> Int {
+  loop {
+    if @command_due_at == never_tick {
+      @command_due_at = run_rule(edit @controller, edit @link, setup, end)
+    }
+
+    if @command_due_at > @tick { break }
+    @obey()
+  }
+
+  if @demands.first() is some(demand) and demand.due_at <= @tick {
+    @wanted = demand.braking
+    _ = @demands.pop_front()
+  }
+
+  min(min(end, @command_due_at), @demands.first()?.due_at else never_tick)
+}
+
+// Runs the rule until its command changes, and returns the tick of that change. Returns
+// `never_tick` if there's none before `end`.
+fn run_rule(edit controller: Controller, edit link: Link, setup: Setup, end: Int) -> Int {
+  // The rule gets a reading a whole delay after it was taken.
+  claim before Controller.decide(_, _, tick, given) {
+    if given is some(reading) { reading.taken_at + setup.sensor.delay.units <= tick }
+  }
+
+  hint.no_inline()
+  loop {
+    if link.receive(setup.sensor.delay, min(controller.review_at, end - 1)) is some(reading) {
+      tick = reading.taken_at + ticks(setup.sensor.delay)
+      if controller.decide(setup.rule, tick, reading) { return tick }
+    } else {
+      tick = controller.review_at
+      if tick >= end { return never_tick }
+      if controller.decide(setup.rule, tick, none) { return tick }
+    }
+  }
+}
+
+fn Simulation.obey(edit self) {
+  require @command_due_at <= @tick
+
+  hint.no_inline()
+  (@command, @command_due_at) = (@controller.command, never_tick)
+  if @command.is_warning { @warned_at = min(@warned_at, @tick) }
+  if @command.deceleration > 0 { @braked_at = min(@braked_at, @tick) }
+  braking = loss_per_tick(min(@command.deceleration, @grip))
+  @demands.push_back(Demand { due_at: @tick + @lag, braking })
+}
+
+// What the brakes take off the car's speed in this tick.
+inline fn Simulation.next_braking(self) -> Loss {
+  @wanted.clamp(@braking - @jerk, @braking + @jerk)
+}
+
+// Runs the rest of a tick that has its command. Returns the outcome, if there now is one.
+fn Simulation.step(edit self) -> Outcome? {
+  hint.no_inline()
+  @braking = @next_braking()
+  outcome = @advance()
+  @sense()
+  outcome
+}
+
+// Does what `step` would, more cheaply, for the ticks before `end` in which both bodies move
+// steadily and no outcome is near. The brakes have to be at their demand.
+fn Simulation.cruise(edit self, end: Int) {
+  hint.no_inline()
+  World { place, car_speed, target_speed, drift } = @world
+  (low, high) = @safe_gaps() else return
+  is_quiet = @is_quiet()
+  start = @tick
+  last: Tick = start + @steady_ticks(end, is_quiet)
+
+  // Each tick closes its last closing speed, and half of what that fell by, rounded up.
+  loss = @course.loss(target_speed, start)
+  fall = @braking - loss
+  half_fall = (fall + 1) >> 1
+  var tick: Tick = start, gap: Coordinate = place.gap, least_gap = gap
+  var closed = car_speed - target_speed + half_fall
+  while tick < last {
+    next_gap = gap - (closed - fall)
+    if next_gap < low or next_gap > high { break }
+    (tick, gap, closed) = (tick + 1, next_gap, closed - fall)
+    least_gap = min(least_gap, gap)
+    if tick >= @scanner.due_at and @scanner.sees(gap, tick) {
+      offset = place.offset + drift * (tick - start)
+      closing_speed = closed - half_fall
+      @link.send(Reading { taken_at: tick, gap, closing_speed, offset, drift, zone: @zone })
+    }
+  }
+
+  count = tick - start
+  if count == 0 { return }
+  @tick = tick
+  @world = World {
+    place: Place { gap, offset: place.offset + drift * count },
+    car_speed: car_speed - @braking * count,
+    target_speed: target_speed - loss * count,
+    drift,
+  }
+
+  @peak_loss = max(@peak_loss, @braking)
+  if gap > 0 and @zone.spans(place.offset) { @least_gap = min(@least_gap, least_gap) }
+  @quiet_ticks = if is_quiet { @quiet_ticks + count } else { 0 }
+}
+
+// The least and most gap that keep the target ahead of the zone, beside it or behind it, as it is
+// now. There are none if it's in the zone, or behind it and gaining.
+inline fn Simulation.safe_gaps(self) -> (Int, Int)? {
+  rear = -@zone.length - skin
+  if @world.place.gap > skin { return (skin + 1, max_gap) }
+  if @world.place.gap < rear {
+    return if @world.closing_speed() >= 0 { (-max_gap, rear - 1) } else { none }
+  }
+
+  if @zone.spans(@world.place.offset) { none } else { (rear, skin) }
+}
+
+// For how many ticks the motion is steady, the car keeps moving, the offset stays on its side of
+// each edge, and the run can't end by time.
+inline fn Simulation.steady_ticks(self, end: Int, is_quiet: Bool) -> Int {
+  World { place, car_speed, drift, .. } = @world
+  if car_speed == 0 { return 0 }
+  var count = min(min(end, @time_limit - 1) - @tick, @course.steady_ticks(@world, @tick))
+  if @braking * count >= car_speed { count = (car_speed - 1) / @braking }
+  if drift != 0 {
+    count = min(count, @zone.ticks_on_same_side(place.offset, drift, @margin))
+  }
+
+  if is_quiet { count = min(count, @settling_ticks - @quiet_ticks) }
+  max(count, 0)
+}
+
+inline fn Simulation.is_quiet(self) -> Bool {
+  @braking == 0 and @command.is_idle() and @world.is_harmless(@course, @zone, @margin)
+}
+
+// Moves the world by one tick. Returns the outcome, if there now is one.
+inline fn Simulation.advance(edit self) -> Outcome? {
   // A touch at any instant of the tick ends the run in contact.
   claim every part: Int, whole: Int {
     if 0 <= part <= whole
@@ -116,31 +275,25 @@ fn Simulation.advance(edit self, setup: Setup) -> Outcome? {
     }
   }
 
-  claim if result is some(:stopped | :clear) { @world.is_harmless(@encounter, @zone, 0) }
+  tested claim if result is some(:stopped | :clear) { @world.is_harmless(@course, @zone, 0) }
 
   before = @world
-  @world = before.after(@encounter, @tick, @braking)
-  @measure_braking(before)
+  @world = before.after(@course, @tick, @braking)
+  @peak_loss = max(@peak_loss, before.car_speed - @world.car_speed)
   @measure_gap()
   @tick += 1
 
   if @zone.is_touched(before.place, @world.place) { return :contact(impact(before, @world)) }
-  if @world.car_speed == 0 and @world.is_harmless(@encounter, @zone, 0) { return :stopped }
+  if @world.car_speed == 0 and @world.is_harmless(@course, @zone, 0) { return :stopped }
 
   // A reading that's still on its way can start a hard stop, so the run waits for those.
-  is_idle = @command.is_idle() and @braking == 0
-  is_quiet = is_idle and @world.is_harmless(@encounter, @zone, micrometers(setup.rule.margin))
-  @quiet_ticks = if is_quiet { @quiet_ticks + 1 } else { 0 }
-  if @quiet_ticks > setup.settling_ticks() { return :clear }
+  @quiet_ticks = if @is_quiet() { @quiet_ticks + 1 } else { 0 }
+  if @quiet_ticks > @settling_ticks { return :clear }
 
-  if @tick >= ticks(setup.time_limit) or @world.place.gap.abs() > max_gap {
-    :undecided
-  } else {
-    none
-  }
+  if @tick >= @time_limit or @world.place.gap.abs() > max_gap { :undecided } else { none }
 }
 
-fn impact(before: World, after: World) -> Impact {
+inline fn impact(before: World, after: World) -> Impact {
   Impact {
     car_speed: MeasuredSpeed.units(before.car_speed),
     closing_speed: MeasuredSpeed.units(before.closing_speed()),
@@ -148,27 +301,19 @@ fn impact(before: World, after: World) -> Impact {
   }
 }
 
-fn Simulation.measure_braking(edit self, before: World) {
-  if @command.is_warning and @warned_at is none { @warned_at = Time.units(@tick) }
-  if @command.deceleration > 0 and @braked_at is none { @braked_at = Time.units(@tick) }
-  @peak_loss = max(@peak_loss, before.car_speed - @world.car_speed)
-}
-
-fn Simulation.measure_gap(edit self) {
+inline fn Simulation.measure_gap(edit self) {
   gap = @world.place.gap
-  if gap >= 0 and @world.place.offset.abs() <= @zone.reach {
-    @least_gap = min(@least_gap else gap, gap)
-  }
+  if @zone.spans(@world.place.offset) and 0 <= gap < @least_gap { @least_gap = gap }
 }
 
-fn Simulation.run(self, outcome: Outcome) -> Run {
+inline fn Simulation.run(self, outcome: Outcome) -> Run {
   Run {
     outcome,
     duration: Time.units(@tick),
-    warned_at: @warned_at,
-    braked_at: @braked_at,
+    warned_at: if @warned_at == never_tick { none } else { Time.units(@warned_at) },
+    braked_at: if @braked_at == never_tick { none } else { Time.units(@braked_at) },
     peak_deceleration: Deceleration.units(@peak_loss),
-    least_gap: @least_gap.map(gap => MeasuredLength.units(gap)),
+    least_gap: if @least_gap == no_gap { none } else { MeasuredLength.units(@least_gap) },
   }
 }
 
@@ -181,6 +326,6 @@ fn Simulation.frame(self, arrival: Reading?) -> Frame {
     target_speed: MeasuredSpeed.units(@world.target_speed),
     reading_from: arrival.map(reading => Time.units(reading.taken_at)),
     command: @command,
-    deceleration: Deceleration.units(@braking),
+    deceleration: Deceleration.units(@next_braking()),
   }
 }

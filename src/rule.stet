@@ -1,7 +1,9 @@
 // The braking rule. It's given readings as they arrive, and never the world itself.
 
-import ./sensor { Reading }
-import ./units { Deceleration, Delay, Dimension, Horizon, micrometers, ticks }
+import hint
+import ./contact { Zone }
+import ./sensor { Reading, blank_reading }
+import ./units { Deceleration, Delay, Dimension, Horizon, micrometers, never_tick, ticks }
 
 pub type Action = warn | brake(Deceleration)
 
@@ -30,38 +32,131 @@ pub data Command { is_warning: Bool = false, deceleration: Deceleration = 0 }
 
 pub fn Command.is_idle(self) -> Bool { not @is_warning and @deceleration == 0 }
 
-type Track { latest: Reading, arrived_at: Int, reading_count: Int }
+type Deadline = Int where -1 <= it <= never_tick
 
-// What the rule remembers from one tick to the next.
-pub type Controller { track: Track?, command: Command, hold_left: Int }
-
-pub fn Controller.new() -> Controller {
-  Controller { track: none, command: Command {}, hold_left: 0 }
+// What the rule remembers from one tick to the next. It has to be asked in each tick in which a
+// reading arrives, and in `review_at`. In any other, it would find what it found before.
+pub type Controller {
+  // The track is the latest reading, and how many more it takes to confirm the target.
+  latest: Reading = blank_reading,
+  unconfirmed: u16 = 0,
+  forgotten_at: Deadline = -1,
+  pub readonly command: Command = Command {},
+  next_stage: Int where -1 <= it < max_lookahead,
+  // When the stages end, if the target stays harmless.
+  release_at: Deadline = never_tick,
+  pub readonly review_at: Deadline = never_tick,
 }
 
-pub fn Controller.decide(edit self, rule: Rule, tick: Int, arrival: Reading?) -> Command {
-  @update_track(rule, tick, arrival)
-  match @track.map(track => track.assess(rule, tick)) else Danger.harmless {
-    :threat(time_to_contact) => {
-      @hold_left = ticks(rule.hold)
-      for stage in rule.stages {
-        if time_to_contact <= ticks(stage.time_to_contact) { @command.start(stage.action) }
-      }
+pub inline fn Controller.new(rule: Rule) -> Controller {
+  Controller { next_stage: rule.next_stage(Command {}) }
+}
+
+// Returns whether the command has changed.
+pub inline fn Controller.decide(edit self, rule: Rule, tick: Deadline, arrival: Reading?) -> Bool {
+  if arrival is some(reading) {
+    @update_track(rule, tick, reading)
+    if @unconfirmed == 0 and @is_distant_threat(rule, reading) {
+      (@release_at, @review_at) = (never_tick, @forgotten_at)
+      return false
     }
-    :leaving => @hold_left = ticks(rule.hold)
-    :harmless if @hold_left > 0 => @hold_left -= 1
-    :harmless => @command = Command {}
   }
 
-  @command
+  if tick >= @forgotten_at or @unconfirmed > 0 or @latest.closing_speed <= 0 {
+    @review_at = never_tick
+    return @let_go(rule, tick)
+  }
+
+  @review_at = if rule.extrapolates { tick + 1 } else { @forgotten_at }
+  match rule.assess(@latest, tick) {
+    :threat(time_to_contact) => @meet_threat(rule, tick, time_to_contact)
+    :leaving => {
+      @release_at = never_tick
+      false
+    }
+    :harmless => @let_go(rule, tick)
+  }
 }
 
-fn Controller.update_track(edit self, rule: Rule, tick: Int, arrival: Reading?) {
-  if arrival is some(latest) {
-    @track = Track { latest, arrived_at: tick, reading_count: (@track?.reading_count else 0) + 1 }
-  } else if @track is some(track) and tick - track.arrived_at > ticks(rule.memory) {
-    @track = none
+inline fn Controller.update_track(edit self, rule: Rule, tick: Deadline, reading: Reading) {
+  // A reading that comes just as the track would be forgotten still continues it.
+  if tick > @forgotten_at { @unconfirmed = rule.confirmations }
+  if @unconfirmed > 0 { @unconfirmed -= 1 }
+  @latest = reading
+  @forgotten_at = tick + ticks(rule.memory) + 1
+}
+
+// Whether the reading shows a threat that won't be near enough for the next stage before it's
+// forgotten. Most readings do, and this takes no division.
+inline fn Controller.is_distant_threat(self, rule: Rule, reading: Reading) -> Bool {
+  oldest_age = if rule.extrapolates { @forgotten_at - reading.taken_at } else { 0 }
+  reading.drift == 0
+    and reading.closing_speed > 0
+    and rule.is_in_path(reading.offset, reading.zone)
+    and reading.gap > reading.closing_speed * (max(@next_stage, 0) + oldest_age)
+}
+
+// Keeps the stages on, and returns whether it started another.
+inline fn Controller.meet_threat(
+  edit self,
+  rule: Rule,
+  tick: Deadline,
+  time_to_contact: Int,
+) -> Bool {
+  @release_at = never_tick
+  if time_to_contact <= @next_stage {
+    hint.cold_path()
+    @command = rule.with_stages(@command, time_to_contact)
+    @next_stage = rule.next_stage(@command)
+    return true
   }
+
+  // A threat that's carried forward gets a tick nearer in each tick, and its predicted offset stays
+  // where it is, unless that prediction is cut short.
+  if rule.extrapolates and (time_to_contact < max_lookahead or @latest.drift == 0) {
+    @review_at = min(tick + max(time_to_contact - max(@next_stage, 0), 1), @forgotten_at)
+  }
+
+  false
+}
+
+// Ends the stages once the target has been harmless for the hold time, and returns whether it did.
+inline fn Controller.let_go(edit self, rule: Rule, tick: Deadline) -> Bool {
+  if @command.is_idle() { return false }
+  @release_at = min(@release_at, tick + ticks(rule.hold))
+  if tick < @release_at {
+    @review_at = min(@review_at, @release_at)
+    return false
+  }
+
+  hint.cold_path()
+  @command = Command {}
+  @next_stage = rule.next_stage(Command {})
+  true
+}
+
+// The command with every stage added that starts at this time to contact.
+fn Rule.with_stages(self, command: Command, time_to_contact: Int) -> Command {
+  hint.no_inline()
+  var result = command
+  for stage in @stages {
+    if time_to_contact <= ticks(stage.time_to_contact) { result.start(stage.action) }
+  }
+
+  result
+}
+
+// The longest time to contact at which a stage would add to the command, or -1.
+fn Rule.next_stage(self, command: Command) -> Int {
+  hint.no_inline()
+  var longest = -1
+  for stage in @stages {
+    var started = command
+    started.start(stage.action)
+    if started != command { longest = max(longest, ticks(stage.time_to_contact)) }
+  }
+
+  longest
 }
 
 fn Command.start(edit self, action: Action) {
@@ -78,16 +173,21 @@ fn Command.start(edit self, action: Action) {
 // crossing.
 type Danger = threat(Int) | leaving | harmless
 
-fn Track.assess(self, rule: Rule, tick: Int) -> Danger {
-  if @reading_count < rule.confirmations or @latest.closing_speed <= 0 { return :harmless }
-  age = if rule.extrapolates { tick - @latest.taken_at } else { 0 }
-  gap = @latest.gap - @latest.closing_speed * age
-  if gap < -@latest.zone.length { return :harmless }
+inline fn Rule.assess(self, reading: Reading, tick: Deadline) -> Danger {
+  require reading.closing_speed > 0
 
-  time_to_contact = min(max(gap, 0).ceil_div(@latest.closing_speed), max_lookahead)
-  offset_now = @latest.offset + @latest.drift * age
-  offset_then = offset_now + @latest.drift * time_to_contact
-  path = @latest.zone.reach + micrometers(rule.margin)
-  if offset_then.abs() <= path { return :threat(time_to_contact) }
-  if offset_now.abs() <= path { :leaving } else { :harmless }
+  age = if @extrapolates { tick - reading.taken_at } else { 0 }
+  gap = reading.gap - reading.closing_speed * age
+  if gap < -reading.zone.length { return :harmless }
+
+  time_to_contact =
+    min((max(gap, 0) + reading.closing_speed - 1) / reading.closing_speed, max_lookahead)
+  offset_now = reading.offset + reading.drift * age
+  offset_then = offset_now + reading.drift * time_to_contact
+  if @is_in_path(offset_then, reading.zone) { return :threat(time_to_contact) }
+  if @is_in_path(offset_now, reading.zone) { :leaving } else { :harmless }
+}
+
+inline fn Rule.is_in_path(self, offset: Int, zone: Zone) -> Bool {
+  offset.abs() <= zone.reach + micrometers(@margin)
 }

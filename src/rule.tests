@@ -21,9 +21,13 @@ const near = seen(5_000_000)
 
 // Returns the braking that the rule asks for in each tick, in whole m/s^2.
 fn braking(rule: Rule, arrivals: [Reading?]) -> List<Int> {
-  var controller = Controller.new(), demands = List<Int>()
+  var controller = Controller.new(rule), demands = List<Int>()
   for tick, arrival in arrivals {
-    demands.push(controller.decide(rule, tick, arrival).deceleration.to_int(:down))
+    if arrival is not none or tick == controller.review_at {
+      _ = controller.decide(rule, tick, arrival)
+    }
+
+    demands.push(controller.command.deceleration.to_int(:down))
   }
 
   demands
@@ -32,9 +36,10 @@ fn braking(rule: Rule, arrivals: [Reading?]) -> List<Int> {
 test "a stage starts exactly at its time to contact" {
   expect braking(staged, [seen(20_000_001), seen(20_000_000), seen(10_000_000)]) == [0, 4, 9]
 
-  var controller = Controller.new()
-  expect controller.decide(staged, 0, seen(30_000_001)).is_idle()
-  expect controller.decide(staged, 1, seen(30_000_000)) == Command { is_warning: true }
+  var controller = Controller.new(staged)
+  expect not controller.decide(staged, 0, seen(30_000_001)) and controller.command.is_idle()
+  expect controller.decide(staged, 1, seen(30_000_000))
+  expect controller.command == Command { is_warning: true }
 }
 
 test "a stage stays on while there's a threat, and for the hold time after" {

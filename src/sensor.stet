@@ -1,7 +1,10 @@
 // Takes readings of the target, and holds each one back until it has arrived.
 
-import ./contact { Zone }
-import ./units { Delay, Distance, Period, Window, micrometers, ticks }
+import hint
+import ./contact { Coordinate, Zone }
+import ./units {
+  Delay, Distance, Move, Period, Span, Tick, Wait, Window, micrometers, never_tick, ticks,
+}
 import ./world { World }
 
 pub data Sensor {
@@ -15,14 +18,11 @@ pub data Sensor {
   dropouts: List<Window> = [],
 }
 
-// The ticks from `start` up to, but not including, `end`.
-pub data Span { start: Int, end: Int }
-
 // The dropouts in order, with those that meet or overlap joined, and none that's empty.
 internal fn Sensor.joined_dropouts(self) -> List<Span> {
   var spans = List<Span>()
   for dropout in @dropouts.sorted_by(dropout => dropout.start) {
-    span = Span { start: ticks(dropout.start), end: ticks(dropout.start) + ticks(dropout.duration) }
+    span = dropout.span()
     if edit spans.last() is some(last) and span.start <= last.end {
       last.end = max(last.end, span.end)
     } else if span.start < span.end {
@@ -36,24 +36,41 @@ internal fn Sensor.joined_dropouts(self) -> List<Span> {
 // What was true at the tick `taken_at`, in micrometers and micrometers per tick. `zone` gives the
 // target's size.
 pub data Reading {
-  taken_at: Int,
-  gap: Int,
-  closing_speed: Int,
-  offset: Int,
-  drift: Int,
+  taken_at: Tick,
+  gap: Coordinate,
+  closing_speed: Move,
+  offset: Coordinate,
+  drift: Move,
   zone: Zone,
 }
 
+// The sensor during one run. It has to be asked in each tick in which a reading is due.
+pub type Scanner {
+  period: Wait,
+  range: Coordinate,
+  // The dropouts and the time when the target is hidden, from the last to start to the first.
+  blind_spans: List<Span>,
+  pub readonly due_at: Int = 0,
+  // No blind span starts before this tick.
+  watches_until: Int = 0,
+}
+
+pub fn Scanner.new(sensor: Sensor, hidden: Window) -> Scanner {
+  var blind_spans = sensor.dropouts.map(dropout => dropout.span())
+  blind_spans.push(hidden.span())
+  blind_spans.sort_by(span => -span.start)
+  Scanner { period: ticks(sensor.period), range: micrometers(sensor.range), blind_spans }
+}
+
 // Returns the reading that's taken in this tick, if there's one.
-internal fn Sensor.measure(self, world: World, zone: Zone, hidden: Window, tick: Int) -> Reading? {
-  claim if result is some(reading) {
+pub inline fn Scanner.measure(edit self, world: World, zone: Zone, tick: Tick) -> Reading? {
+  tested claim if result is some(reading) {
     reading.taken_at == tick
       and (reading.gap, reading.offset) == (world.place.gap, world.place.offset)
       and (reading.closing_speed, reading.drift) == (world.closing_speed(), world.drift)
   }
 
-  if tick % ticks(@period) != 0 or @dropouts.any(dropout => dropout.has(tick)) { return none }
-  if hidden.has(tick) or not (0 <= world.place.gap <= micrometers(@range)) { return none }
+  if tick < @due_at or not @sees(world.place.gap, tick) { return none }
   Reading {
     taken_at: tick,
     gap: world.place.gap,
@@ -64,23 +81,80 @@ internal fn Sensor.measure(self, world: World, zone: Zone, hidden: Window, tick:
   }
 }
 
-// The readings that are on their way to the rule, oldest first.
-pub type Link { in_flight: Deque<Reading> }
-
-pub fn Link.new() -> Link { Link { in_flight: Deque() } }
-
-pub fn Link.send(edit self, reading: Reading) { @in_flight.push_back(reading) }
-
-// Returns the oldest reading, if it has arrived by this tick.
-pub fn Link.receive(edit self, delay: Delay, tick: Int) -> Reading? {
-  claim if result is some(reading) { reading.taken_at + delay.units <= tick }
-
-  // Nor is a reading held back once it has arrived.
-  claim if (old @in_flight).first() is some(oldest) and oldest.taken_at + delay.units <= tick {
-    result == oldest
+// Takes the reading that's due, and says whether it shows a target at this gap.
+pub inline fn Scanner.sees(edit self, gap: Int, tick: Tick) -> Bool {
+  if tick >= @watches_until {
+    hint.cold_path()
+    if @is_blind(tick) { return false }
   }
 
-  oldest = try @in_flight.first()
-  if oldest.taken_at + ticks(delay) > tick { return none }
-  @in_flight.pop_front()
+  @due_at = tick + @period
+  0 <= gap <= @range
+}
+
+// Says whether the reading that's due is lost, and if so puts the next one after that blind span.
+fn Scanner.is_blind(edit self, tick: Tick) -> Bool {
+  hint.no_inline()
+  while @blind_spans.last() is some(span) and span.start <= tick {
+    _ = @blind_spans.pop()
+    if span.end > tick {
+      @due_at = span.end.round_up(@period)
+      return true
+    }
+  }
+
+  @watches_until = @blind_spans.last()?.start else never_tick
+  false
+}
+
+// Fills a place until there's a reading for it.
+pub const blank_reading = Reading {
+  taken_at: 0,
+  gap: 0,
+  closing_speed: 0,
+  offset: 0,
+  drift: 0,
+  zone: Zone { length: 0, reach: 0 },
+}
+
+// The readings that are on their way to the rule. They're in a ring, from `oldest` up to `free`.
+pub type Link { slots: List<Reading>, oldest: Size = 0, free: Size = 0 }
+
+pub inline fn Link.new(sensor: Sensor) -> Link {
+  // There's room for the readings of one delay, one more at each end of it, and a free slot.
+  Link { slots: List.filled(ticks(sensor.delay) / ticks(sensor.period) + 3, blank_reading) }
+}
+
+pub inline fn Link.send(edit self, reading: Reading) {
+  @slots[@free] = reading
+  @free = @after(@free)
+  if @free == @oldest {
+    panic("the rule has fallen more than a delay behind the sensor")
+  }
+}
+
+// The oldest reading, if it has arrived by this tick.
+pub inline fn Link.first_arrived(self, delay: Delay, tick: Int) -> Reading? {
+  if @oldest == @free { return none }
+  oldest = @slots[@oldest]
+  if oldest.taken_at + ticks(delay) <= tick { oldest } else { none }
+}
+
+// Removes and returns that reading.
+pub inline fn Link.receive(edit self, delay: Delay, tick: Int) -> Reading? {
+  tested claim if result is some(reading) { reading.taken_at + delay.units <= tick }
+
+  // Nor is a reading held back once it has arrived.
+  tested claim if old @oldest != old @free
+      and (old @slots[@oldest]).taken_at + delay.units <= tick {
+    result == old @slots[@oldest]
+  }
+
+  reading = try @first_arrived(delay, tick)
+  @oldest = @after(@oldest)
+  reading
+}
+
+inline fn Link.after(self, at: Size) -> Size {
+  if at + 1 < @slots.size { at + 1 } else { 0 }
 }

@@ -2,12 +2,11 @@ import ./encounter { Encounter }
 
 // Returns (the tick of arrival, the tick of measurement) for each reading in the first 12 ticks.
 fn arrivals(sensor: Sensor, encounter: Encounter) -> List<(Int, Int)> {
-  var link = Link.new(), found = List<(Int, Int)>()
+  var scanner = Scanner.new(sensor, encounter.hidden), link = Link.new(sensor)
+  var found = List<(Int, Int)>()
   zone = encounter.zone(encounter.target)
   for tick in 0..12 {
-    if sensor.measure(World.new(encounter), zone, encounter.hidden, tick) is some(taken) {
-      link.send(taken)
-    }
+    if scanner.measure(World.new(encounter), zone, tick) is some(taken) { link.send(taken) }
 
     if link.receive(sensor.delay, tick) is some(reading) { found.push((tick, reading.taken_at)) }
   }

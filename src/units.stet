@@ -31,9 +31,23 @@ pub type MeasuredSpeed = Decimal(4)
 // The ticks from `start` up to, but not including, `start + duration`.
 pub data Window { start: Time = 0, duration: Time = 0 }
 
-internal fn Window.has(self, tick: Int) -> Bool {
-  ticks(@start) <= tick < ticks(@start) + ticks(@duration)
+// The same, with its ends in ticks.
+pub data Span { start: Int, end: Int }
+
+internal fn Window.span(self) -> Span {
+  Span { start: ticks(@start), end: ticks(@start) + ticks(@duration) }
 }
+
+// A tick of a run, and a short wait, such as a delay or a period.
+pub type Tick = Int where 0 <= it <= 360_000
+pub type Wait = Int where 0 <= it <= 500
+
+// Later than anything that a run may wait for.
+pub const never_tick = 1_000_000
+
+// In micrometers per tick, and in micrometers per tick per tick.
+pub type Move = Int where -1_000_000 <= it <= 1_000_000
+pub type Loss = Int where 0 <= it <= 2000
 
 // Converts kilometers per hour to the nearest 0.01 m/s.
 pub fn kmh(speed: Amount) -> Amount {

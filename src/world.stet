@@ -1,11 +1,39 @@
 // Where the car and the target really are, and how they move in one tick.
 
-import ./contact { Place, Zone, skin }
+import ./contact { Coordinate, Extent, Place, Zone, skin }
 import ./encounter { Encounter }
-import ./units { loss_per_tick, micrometers, micrometers_per_tick, ticks }
+import ./units {
+  Loss, Move, Tick, loss_per_tick, micrometers, micrometers_per_tick, never_tick, ticks,
+}
 
-// Speeds are in micrometers per tick. `drift` is how far the target moved left in the last tick.
-pub data World { place: Place, car_speed: Int, target_speed: Int, drift: Int }
+// What an encounter has the target do, in ticks and micrometers.
+pub data Course {
+  slowing_start: Tick,
+  slowing: Loss,
+  final_speed: Move where it >= 0,
+  shift_start: Tick,
+  side_speed: Move where it >= 0,
+  final_offset: Coordinate,
+}
+
+pub fn Course.new(encounter: Encounter) -> Course {
+  Course {
+    slowing_start: ticks(encounter.slowing.start),
+    slowing: loss_per_tick(encounter.slowing.deceleration),
+    final_speed: micrometers_per_tick(encounter.final_speed()),
+    shift_start: ticks(encounter.shift.start),
+    side_speed: micrometers_per_tick(encounter.shift.speed),
+    final_offset: micrometers(encounter.final_offset()),
+  }
+}
+
+// `drift` is how far the target moved left in the last tick.
+pub data World {
+  place: Place,
+  car_speed: Move where it >= 0,
+  target_speed: Move where it >= 0,
+  drift: Move,
+}
 
 pub fn World.new(encounter: Encounter) -> World {
   offset = micrometers(encounter.offset)
@@ -13,60 +41,70 @@ pub fn World.new(encounter: Encounter) -> World {
     place: Place { gap: micrometers(encounter.gap), offset },
     car_speed: micrometers_per_tick(encounter.car_speed),
     target_speed: micrometers_per_tick(encounter.target_speed),
-    drift: sideways_move(encounter, offset, 0),  // A shift that starts at 0 is already under way.
+    // A shift that starts at 0 is already under way.
+    drift: Course.new(encounter).sideways_move(offset, 0),
   }
 }
 
-pub fn World.closing_speed(self) -> Int { @car_speed - @target_speed }
+pub inline fn World.closing_speed(self) -> Int { @car_speed - @target_speed }
 
 // Returns the world at the end of this tick, if the car's brakes take `braking` off its speed.
-pub fn World.after(self, encounter: Encounter, tick: Int, braking: Int) -> World {
-  claim result.target_speed >= micrometers_per_tick(encounter.final_speed())
+pub inline fn World.after(self, course: Course, tick: Int, braking: Loss) -> World {
+  tested claim result.target_speed >= course.final_speed
 
   car_speed = max(@car_speed - braking, 0)
-  slowing = encounter.slowing
-  loss = if tick >= ticks(slowing.start) { loss_per_tick(slowing.deceleration) } else { 0 }
-  target_speed = max(@target_speed - loss, micrometers_per_tick(encounter.final_speed()))
+  target_speed = max(@target_speed - course.loss(@target_speed, tick), course.final_speed)
 
   // The mean of the first and last speeds is exact for steady braking. A half is rounded to the
   // side of less room.
-  closed = (@closing_speed() + car_speed - target_speed).ceil_div(2)
-  drift = sideways_move(encounter, @place.offset, tick)
-  place = Place { gap: @place.gap - closed, offset: @place.offset + drift }
+  opened = (target_speed - car_speed - @closing_speed()) >> 1
+  drift = course.sideways_move(@place.offset, tick)
+  place = Place { gap: @place.gap + opened, offset: @place.offset + drift }
   World { place, car_speed, target_speed, drift }
 }
 
 // Whether the target will stay ahead, behind or over `margin` to one side for good, as long as the
 // car keeps its speed.
-pub fn World.is_harmless(self, encounter: Encounter, zone: Zone, margin: Int) -> Bool {
-  final_speed = micrometers_per_tick(encounter.final_speed())
-  final_offset = micrometers(encounter.final_offset())
+pub inline fn World.is_harmless(self, course: Course, zone: Zone, margin: Extent) -> Bool {
   reach = zone.reach + margin
-
-  stays_ahead = @place.gap > skin and @car_speed <= final_speed
+  stays_ahead = @place.gap > skin and @car_speed <= course.final_speed
   stays_behind = @place.gap < -zone.length - skin and @car_speed >= @target_speed
-  stays_left = reach < @place.offset <= final_offset and @drift >= 0
-  stays_right = final_offset <= @place.offset < -reach and @drift <= 0
+  stays_left = reach < @place.offset <= course.final_offset and @drift >= 0
+  stays_right = course.final_offset <= @place.offset < -reach and @drift <= 0
   stays_ahead or stays_behind or stays_left or stays_right
 }
 
 // A harmless target isn't touched in the next tick, and is still harmless after it, so it never is.
-pub proof fn harmless_for_good(
-  world: World,
-  next: World,
-  encounter: Encounter,
-  zone: Zone,
-  tick: Int,
-) {
-  require world.target_speed >= micrometers_per_tick(encounter.final_speed())
-  require world.is_harmless(encounter, zone, 0), next == world.after(encounter, tick, 0)
+pub proof fn harmless_for_good(world: World, next: World, course: Course, zone: Zone, tick: Int) {
+  require world.target_speed >= course.final_speed >= 0
+  require world.is_harmless(course, zone, 0), next == world.after(course, tick, 0)
 
   claim not zone.is_touched(world.place, next.place)
-  claim next.is_harmless(encounter, zone, 0)
+  claim next.is_harmless(course, zone, 0)
 }
 
-fn sideways_move(encounter: Encounter, offset: Int, tick: Int) -> Int {
-  if tick < ticks(encounter.shift.start) { return 0 }
-  speed = micrometers_per_tick(encounter.shift.speed)
-  (micrometers(encounter.shift.to) - offset).clamp(-speed, speed)
+// The speed that the target loses in this tick, unless that's more than it has to lose.
+pub inline fn Course.loss(self, target_speed: Move, tick: Int) -> Loss {
+  if target_speed > @final_speed and tick >= @slowing_start { @slowing } else { 0 }
+}
+
+// For how many ticks the target keeps its drift, and loses the same speed in each.
+pub inline fn Course.steady_ticks(self, world: World, tick: Tick) -> Int {
+  var count: Int = never_tick
+  if world.target_speed > @final_speed {
+    count = if tick < @slowing_start {
+      @slowing_start - tick
+    } else {
+      (world.target_speed - @final_speed) / @slowing
+    }
+  }
+
+  to_go = (@final_offset - world.place.offset).abs()
+  if world.drift != 0 { return min(count, to_go / world.drift.abs()) }
+  if to_go == 0 { count } else { min(count, max(@shift_start - tick, 0)) }
+}
+
+inline fn Course.sideways_move(self, offset: Coordinate, tick: Int) -> Move {
+  if offset == @final_offset or tick < @shift_start { return 0 }
+  (@final_offset - offset).clamp(-@side_speed, @side_speed)
 }

@@ -2,7 +2,7 @@ import ./encounter { Shift, Slowing }
 
 fn world_at(encounter: Encounter, end: Int, braking: Int = 0) -> World {
   var world = World.new(encounter)
-  for tick in 0..end { world = world.after(encounter, tick, braking) }
+  for tick in 0..end { world = world.after(Course.new(encounter), tick, braking) }
   world
 }
 
