@@ -1,7 +1,8 @@
 // One meeting between the car, which drives straight ahead, and one other road user, the target.
 
 import ./contact { Zone }
-import ./units { Deceleration, Dimension, Position, SideSpeed, Speed, Time, Window, micrometers }
+import ./units { Deceleration, Dimension, Position, SideSpeed, Speed, Time, Window }
+import ./units { micrometers, micrometers_per_tick, ticks }
 
 // A rectangle that's lined up with the road: `length` is along it, and `width` is across it.
 pub data Body { length: Dimension, width: Dimension }
@@ -46,4 +47,24 @@ internal fn Encounter.zone(self, car: Body) -> Zone {
     length: micrometers(car.length) + micrometers(@target.length),
     reach: (micrometers(car.width) + micrometers(@target.width)) / 2,
   }
+}
+
+// Whether the car's front is sure to reach the target if the car never brakes, given all the time
+// that it needs. If this says no, the two may still touch.
+internal fn Encounter.is_collision_course(self, car: Body) -> Bool {
+  fastest_closing = micrometers_per_tick(@car_speed) - micrometers_per_tick(@final_speed())
+  if fastest_closing <= 0 or @gap <= 0 { return false }
+
+  // The gap is gone in this tick, or later if the target has yet to slow. The offset only moves one
+  // way, so it's level with the car between any two times when it is.
+  tick = (micrometers(@gap) - 1) / fastest_closing
+  is_steady = @final_speed() == @target_speed
+  last_offset = if is_steady { @offset_at(tick + 1) } else { micrometers(@final_offset()) }
+  @zone(car).spans(@offset_at(tick)) and @zone(car).spans(last_offset)
+}
+
+// In micrometers, as the tick begins.
+inline fn Encounter.offset_at(self, tick: Int) -> Int {
+  moved = micrometers_per_tick(@shift.speed) * max(tick - ticks(@shift.start), 0)
+  micrometers(@offset) + (micrometers(@shift.to) - micrometers(@offset)).clamp(-moved, moved)
 }

@@ -133,7 +133,8 @@ fn Runner.add_cases<n, E>(
 fn Runner.judge_stops(self, encounters: [Encounter], runs: [Run]) -> List<Bool> {
   var hard_stops = List<Int>()
   for at, run in runs {
-    if run.peak_deceleration >= @hard_braking { hard_stops.push(at) }
+    is_hard = run.peak_deceleration >= @hard_braking
+    if is_hard and not encounters[at].is_collision_course(@braked.car) { hard_stops.push(at) }
   }
 
   var is_needless = List.filled(runs.size, false)
