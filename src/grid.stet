@@ -54,9 +54,24 @@ pub fn Grid.point(self, index: Int) -> [Amount; n] {
   point
 }
 
-// The index of the next point along an axis, unless this is the last.
-pub fn Grid.neighbor(self, index: Int, axis: Int) -> Int? {
-  if @steps_along(axis, index) < @counts[axis] - 1 { index + @strides[axis] } else { none }
+// Moves a point on to the one with the next index, without the divisions that `point` takes.
+pub inline fn Grid.advance(self, edit point: [Amount; n]) {
+  for at, axis in reverse @axes {
+    if point[at] < axis.to {
+      point[at] += min(axis.step, axis.to - point[at])
+      return
+    }
+
+    point[at] = axis.from
+  }
+}
+
+// Calls `visit` with the indexes of each point and the next one along an axis, in order.
+pub inline fn Grid.each_pair(self, axis: Int, visit: fn(Int, Int)) {
+  stride = @strides[axis]
+  for first in 0..@size by stride * @counts[axis] {
+    for low in first..first + stride * (@counts[axis] - 1) { visit(low, low + stride) }
+  }
 }
 
 fn Grid.steps_along(self, axis: Int, index: Int) -> Int { index / @strides[axis] % @counts[axis] }

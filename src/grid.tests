@@ -1,16 +1,28 @@
 const unit = Axis { from: 0, to: 1, step: 1 }
 
+fn Grid.pairs(self, axis: Int) -> List<(Int, Int)> {
+  var pairs = List<(Int, Int)>()
+  @each_pair(axis, (low, high) => pairs.push((low, high)))
+  pairs
+}
+
 test "a grid has every combination, and both ends of each axis" {
   grid = Grid<2>.new([unit, Axis { from: -1, to: 0.5, step: 1 }])
   points = List.filled_by(grid.size, index => grid.point(index))
   expect points == [[0, -1], [0, 0], [0, 0.5], [1, -1], [1, 0], [1, 0.5]]
-  expect grid.neighbor(1, 0) == 4 and grid.neighbor(1, 1) == 2
-  expect grid.neighbor(4, 0) is none and grid.neighbor(2, 1) is none
+  expect grid.pairs(0) == [(0, 3), (1, 4), (2, 5)]
+  expect grid.pairs(1) == [(0, 1), (1, 2), (3, 4), (4, 5)]
+
+  var point = copy points[0]
+  for next in points[1..] {
+    grid.advance(edit point)
+    expect point == next
+  }
 }
 
 test "an axis may have a single value" {
   grid = Grid<1>.new([Axis { from: 3, to: 3, step: 1 }])
-  expect grid.size == 1 and grid.point(0) == [3] and grid.neighbor(0, 0) is none
+  expect grid.size == 1 and grid.point(0) == [3] and grid.pairs(0).is_empty()
 }
 
 test "a bad axis is refused by its position" {

@@ -15,7 +15,7 @@ import cpu/simd512
 
 import ./contact { Place, Zone, skin }
 import ./encounter { Encounter }
-import ./outcome { Impact, Outcome, Run, max_gap, not_run }
+import ./outcome { Impact, Outcome, Run, blank_run, max_gap }
 import ./plan { Plan, warning_level }
 import ./rule { max_lookahead }
 import ./units { Deceleration, MeasuredLength, MeasuredSpeed, Time }
@@ -102,75 +102,110 @@ type Lanes {
   least_gap: Row = zeros,
 }
 
-// One core takes this many encounters at a time, which fit in its cache.
-pub const job_size = 64 * width
-
 // A core steps up to this many groups of lanes in turn, so that it has other work while one waits
 // for its results.
 const max_groups = 4
 
+// Lanes are numbered through all of a core's groups.
+type Lane = Int where 0 <= it < max_groups * width
+
+// How many of `count` encounters a core should take at a time. A larger job leaves fewer lanes idle
+// as it ends, but there have to be enough jobs to go around.
+pub fn job_size(count: Size) -> Size { (count / 24).clamp(8 * width, 128 * width) }
+
 // Returns a run for each encounter, in order, using all cores.
 pub fn simulate_all(plan: Plan, encounters: [Encounter]) -> List<Run> {
-  var runs = List.filled(encounters.size, not_run)
-  runs.parallel_chunks(job_size, (start, edit job) => {
-    job.copy_from(simulate_job(plan, encounters[start..start + job.size]))
+  var runs = List.filled(encounters.size, blank_run)
+  runs.parallel_chunks(job_size(runs.size), (start, edit job) => {
+    var pool = Pool.new(plan, job.size), next = 0
+    loop {
+      while next < job.size and pool.has_room() {
+        pool.start(next, encounters[start + next])
+        next += 1
+      }
+
+      (at, run) = pool.finish_one() else break
+      job[at] = run
+    }
   })
 
   runs
 }
 
-// The same, on one core.
-pub fn simulate_job(plan: Plan, encounters: [Encounter]) -> List<Run> {
-  var runs = List.filled(encounters.size, not_run)
-  var groups = List.filled(min(encounters.size.ceil_div(width), max_groups), Lanes {})
-
-  // Lanes are numbered through all groups. `held` says which encounter each live one has.
-  var held = [0; max_groups * width], live: u64 = 0
-  var next = min(encounters.size, held.size)
-  for lane in 0..next {
-    groups[lane / width].load(lane % width, encounters[lane], plan)
-    held[lane] = lane
-    live |= u64(1) << lane
-  }
-
-  while live != 0 {
-    var flagged = step_groups(edit groups, plan, live)
-    while flagged != 0 {
-      lane = masks.first_set_bit(flagged)
-      flagged = masks.clear_first_set_bit(flagged)
-      edit lanes = groups[lane / width]
-      outcome = lanes.outcome(lane % width, encounters[held[lane]], plan) else continue
-      runs[held[lane]] = lanes.run(lane % width, outcome)
-      if next < encounters.size {
-        lanes.load(lane % width, encounters[next], plan)
-        held[lane] = next
-        next += 1
-      } else {
-        live &= ~(u64(1) << lane)
-      }
-    }
-  }
-
-  runs
+// The lanes of one core. Each mask has a bit for each lane.
+pub type Pool {
+  plan: read Plan,
+  groups: List<Lanes>,
+  // The number that the caller gave each lane's encounter, and its handedness.
+  labels: [Int; max_groups * width],
+  sides: [i8; max_groups * width],
+  free: u64,
+  live: u64 = 0,
+  // The live lanes that may have an outcome, and haven't been looked at since the last step.
+  flagged: u64 = 0,
 }
 
-// Takes one step in each group, and returns a bit for each live lane that may have an outcome.
-simd fn step_groups(edit groups: [Lanes], plan: Plan, live: u64) -> u64 {
+// Makes enough lanes for about `count` encounters.
+pub fn Pool.new(plan: Plan, count: Size) -> Pool {
+  group_count = count.ceil_div(4 * width).clamp(1, max_groups)
+  Pool {
+    plan,
+    groups: List.filled(group_count, Lanes {}),
+    labels: [0; max_groups * width],
+    sides: [1; max_groups * width],
+    free: u64.max_value() >> ((max_groups - group_count) * width),
+  }
+}
+
+pub inline fn Pool.has_room(self) -> Bool { @free != 0 }
+
+pub fn Pool.start(edit self, label: Int, encounter: Encounter) {
+  require @has_room()
+
+  lane: Lane = masks.first_set_bit(@free)
+  @free = masks.clear_first_set_bit(@free)
+  @live |= u64(1) << lane
+  @labels[lane] = label
+  @sides[lane] = i8(handedness(encounter))
+  @groups[lane / width].load(lane % width, encounter, @plan)
+}
+
+// Steps until some encounter has an outcome, and returns its label and its run. Returns none if no
+// lane has an encounter.
+pub inline fn Pool.finish_one(edit self) -> (Int, Run)? {
+  while @live != 0 {
+    if @flagged == 0 { @flagged = step_until_flagged(edit @groups, @plan, @live) }
+    lane: Lane = masks.first_set_bit(@flagged)
+    @flagged = masks.clear_first_set_bit(@flagged)
+    lanes = @groups[lane / width]
+    outcome = lanes.outcome(lane % width, @sides[lane], @plan) else continue
+    run = lanes.run(lane % width, outcome)
+    @live &= ~(u64(1) << lane)
+    @free |= u64(1) << lane
+    return (@labels[lane], run)
+  }
+
+  none
+}
+
+// Steps each group in turn until some live lane may have an outcome, and returns all that may.
+simd fn step_until_flagged(edit groups: [Lanes], plan: Plan, live: u64) -> u64 {
   require groups.size <= max_groups
 
   simd512.enable()
   simd.enable_gathers()
 
-  var flagged: u64 = 0
-  for at, edit lanes in groups {
-    if u16.wrap(live >> (at * width)) == 0 { continue }
-    var findings = Findings {}
-    lanes.run_tick(edit findings, plan)
-    flagged |= u64(masks.bitmask_x16(k => findings.may_end[k] != 0)) << (at * width)
-    lanes.leap(findings, plan)
+  var flagged: u64 = 0, findings = Findings {}
+  while flagged == 0 {
+    for at, edit lanes in groups {
+      if u16.wrap(live >> (at * width)) == 0 { continue }
+      lanes.run_tick(edit findings, plan)
+      flagged |= live & (u64(masks.bitmask_x16(k => findings.may_end[k] != 0)) << (at * width))
+      lanes.leap(findings, plan)
+    }
   }
 
-  flagged & live
+  flagged
 }
 
 // 1 if the lanes hold the encounter as it is, and -1 if they mirror it.
@@ -246,14 +281,14 @@ fn Lanes.load(edit self, k: Lane16, encounter: Encounter, plan: Plan) {
   @least_gap[k] = @gap_in_path(k)
 }
 
-fn Lanes.outcome(self, k: Lane16, encounter: Encounter, plan: Plan) -> Outcome? {
+inline fn Lanes.outcome(self, k: Lane16, side: i8, plan: Plan) -> Outcome? {
   zone = Zone { length: @courses.length[k], reach: @courses.reach[k] }
   before = Place { gap: @gap_before[k], offset: @now.offset[k] - @now.drift[k] }
   if zone.is_touched(before, Place { gap: @now.gap[k], offset: @now.offset[k] }) {
     return :contact(Impact {
       car_speed: MeasuredSpeed.units(@car_speed_before[k]),
       closing_speed: MeasuredSpeed.units(@closing_speed_before[k]),
-      side_speed: MeasuredSpeed.units(handedness(encounter) * @now.drift[k]),
+      side_speed: MeasuredSpeed.units(Int(side) * @now.drift[k]),
     })
   }
 
@@ -262,7 +297,7 @@ fn Lanes.outcome(self, k: Lane16, encounter: Encounter, plan: Plan) -> Outcome? 
   if @is_out_of_bounds(k, plan) { :undecided } else { none }
 }
 
-fn Lanes.run(self, k: Lane16, outcome: Outcome) -> Run {
+inline fn Lanes.run(self, k: Lane16, outcome: Outcome) -> Run {
   // The rule runs ahead, so what it decided last may be dated after the run's end.
   duration = @tick[k]
   Run {

@@ -30,9 +30,10 @@ pub data Run {
   least_gap: MeasuredLength?,
 }
 
-// Fills a list's places until their runs are known.
-pub const not_run = Run {
-  outcome: :undecided,
+// Fills a list's places until their runs are known. Its bytes are all zero, so a long list of it
+// costs nothing until it's written, which the cores can then share.
+pub const blank_run = Run {
+  outcome: :contact(Impact { car_speed: 0, closing_speed: 0, side_speed: 0 }),
   duration: 0,
   warned_at: none,
   braked_at: none,

@@ -1,7 +1,9 @@
 // What a search finds.
 
-import ./encounter { Encounter }
-import ./outcome { Run }
+import hint
+
+import ./encounter { Body, Encounter }
+import ./outcome { Run, blank_run }
 import ./units { Amount }
 
 // The encounter that the family gave for a point, which has a value for each axis, and its run.
@@ -11,6 +13,35 @@ pub data Case<n> {
   run: Run,
   // The car braked hard, though it would have passed without braking at all.
   is_needless_stop: Bool,
+}
+
+// Returns a list for the cores to fill. Every byte of it is zero, so the runtime can leave a long
+// one untouched, and each core pays only for the pages that it writes.
+pub fn blank_cases<n>(count: Size) -> List<Case<n>> {
+  // A Case ends in padding, which would hold whatever was there before. So it's built over zeros.
+  var slot = Slot<n>.zeros([Amount(0); n], [0; 32])
+  slot.write_blank()
+  :blank(case) = slot else panic("it was just written")
+  List.filled(count, case)
+}
+
+type Slot<n> = zeros([Amount; n], [u64; 32]) | blank(Case<n>)
+
+const blank_encounter = Encounter {
+  car_speed: 0,
+  gap: 0,
+  target: Body { length: 0, width: 0 },
+  grip: 0,
+}
+
+fn Slot.write_blank(edit self) {
+  hint.no_inline()
+  self = :blank(Case {
+    point: [Amount(0); n],
+    encounter: blank_encounter,
+    run: blank_run,
+    is_needless_stop: false,
+  })
 }
 
 // Two cases that differ only along `axis`, by at most its tolerance. One passes and the other ends

@@ -5,11 +5,11 @@ import parallel
 
 import ./encounter { Encounter }
 import ./grid { Axis, Grid, GridError }
-import ./lanes
-import ./outcome { Run, not_run }
+import ./lanes { Pool }
+import ./outcome { Run }
 import ./plain
 import ./plan { Plan }
-import ./report { Boundary, Case, Report }
+import ./report { Boundary, Case, Report, blank_cases }
 import ./rule { Rule }
 import ./setup { Setup }
 import ./units { Amount, Deceleration }
@@ -24,8 +24,9 @@ fn verdict(run: Run) -> Verdict {
   }
 }
 
-// Two cases, by index, that have different verdicts. `low` has the lower value along `axis`.
-data Bracket { axis: Int, low: Int, high: Int }
+// Two cases, by index, that have different verdicts. `low` is at `point`, and `high` is `span`
+// further along `axis`.
+data Bracket<n> { axis: Int, low: Int, high: Int, point: [Amount; n], span: Amount }
 
 pub spec fn is_confirmed<n>(setup: Setup, boundary: Boundary<n>) -> Bool {
   boundary.passing.run == plain.simulate(setup, boundary.passing.encounter)
@@ -46,42 +47,43 @@ pub fn search<n, E>(
 
   grid = Grid<n>.new(axes)
   runner = Runner.new(setup)
-  var cases = List<Case<n>>()
-  runner.add_cases(edit cases, parallel.filled_by(grid.size, index => grid.point(index)), family)
-  var brackets = first_brackets(grid, cases)
+
+  // The room for as many cases again costs nothing unless they come.
+  var results = Results<n> { cases: blank_cases<n>(2 * grid.size), verdicts: [] }
+  runner.add_cases(edit results, grid.size, family, (first, edit job) => {
+    var point = grid.point(first)
+    for edit case in job {
+      case.point = point
+      grid.advance(edit point)
+    }
+  })
 
   // Each round halves every bracket at once, so that the lanes stay full.
+  var brackets = first_brackets(grid, axes, results.verdicts)
   loop {
-    middles = brackets.map(bracket => bracket.middle(axes, cases))
-    points = middles.filter_map(middle => middle)
-    if points.is_empty() { break }
+    middles = brackets.filter_map(bracket => bracket.middle(axes))
+    if middles.is_empty() { break }
+    first_middle = results.verdicts.size
+    runner.add_cases(edit results, middles.size, family, (first, edit job) => {
+      for at, edit case in job { case.point = middles[first + at] }
+    })
 
-    var next = cases.size, halves = List<Bracket>()
-    runner.add_cases(edit cases, points, family)
-    for at, bracket in brackets {
-      if middles[at] is none {
-        halves.push(bracket)
-        continue
-      }
-
-      // Both halves are kept if the middle has the third verdict.
-      for half in [Bracket { ..bracket, high: next }, Bracket { ..bracket, low: next }] {
-        if verdict(cases[half.low].run) != verdict(cases[half.high].run) { halves.push(half) }
-      }
-
-      next += 1
-    }
-
-    brackets = halves
+    brackets = halves(brackets, axes, first_middle, results.verdicts)
   }
 
-  decided = brackets.filter(bracket => bracket.is_decided(cases))
+  brackets.retain(bracket => bracket.is_decided(results.verdicts))
+  results.cases.truncate(results.verdicts.size)
+  cases = take results.cases
   boundaries = parallel.map(
-    decided,
+    brackets,
     bracket => confirm(setup, bracket.axis, cases[bracket.low], cases[bracket.high]),
   )
   Report { cases, grid_size: grid.size, boundaries }
 }
+
+// There's a verdict for each case so far, and any cases beyond those are blank. The verdicts are
+// kept apart since they're far quicker to look through.
+data Results<n> { cases: List<Case<n>>, verdicts: List<Verdict> }
 
 // Runs cases. `unbraked` shows what would have happened without a hard stop.
 type Runner { braked: Plan, unbraked: Plan, hard_braking: Deceleration }
@@ -98,77 +100,113 @@ fn Runner.new(setup: Setup) -> Runner {
   Runner { braked: Plan.new(setup), unbraked: Plan.new(bare), hard_braking: setup.hard_braking }
 }
 
-// Adds a case for each point. A core takes a job from start to finish, while it's in its cache.
+// Adds `count` cases. `place` gives a job's cases their points, when told how many new cases come
+// before them. A core takes a job from start to finish, while it's in its cache.
 fn Runner.add_cases<n, E>(
   self,
-  edit cases: List<Case<n>>,
-  points: [[Amount; n]],
+  edit results: Results<n>,
+  count: Size,
   family: pure fn([Amount; n]) -> Encounter fails E,
+  place: pure fn(Int, edit [Case<n>]),
 ) fails E {
-  first = cases.size
-  encounter = Encounter { car_speed: 0, gap: 0 }
-  cases.grow_by(points.size, Case {
-    point: [Amount(0); n],
-    encounter,
-    run: not_run,
-    is_needless_stop: false,
-  })
-
-  cases[first..].parallel_chunks(lanes.job_size, (start, edit job) => {
-    encounters = points[start..start + job.size].map(point => family(point))
-    runs = lanes.simulate_job(@braked, encounters)
-    is_needless = @judge_stops(encounters, runs)
-    for at, run in runs {
-      job[at] = Case {
-        point: points[start + at],
-        encounter: encounters[at],
-        run,
-        is_needless_stop: is_needless[at],
-      }
-    }
+  first = results.verdicts.size
+  results.cases.append(blank_cases<n>(max(first + count - results.cases.size, 0)))
+  results.verdicts.grow_by(count, :pass)
+  edit cases = results.cases[first..first + count]
+  edit verdicts = results.verdicts[first..]
+  size = lanes.job_size(count)
+  parallel.each_index(count.ceil_div(size), k => {
+    edit job = cases.chunk_up_to(k, size)
+    place(k * size, edit job)
+    for edit case in job { case.encounter = family(case.point) }
+    @run_job(edit job, edit verdicts.chunk_up_to(k, size))
   })
 }
 
-// Says for each run whether it has a needless hard stop.
-fn Runner.judge_stops(self, encounters: [Encounter], runs: [Run]) -> List<Bool> {
-  var hard_stops = List<Int>()
-  for at, run in runs {
+// Gives each case its run and its verdict, and finds the needless hard stops.
+fn Runner.run_job<n>(self, edit cases: [Case<n>], edit verdicts: [Verdict]) {
+  var pool = Pool.new(@braked, cases.size), next = 0, suspects = List<Int>()
+  loop {
+    while next < cases.size and pool.has_room() {
+      pool.start(next, cases[next].encounter)
+      next += 1
+    }
+
+    (at, run) = pool.finish_one() else break
+    cases[at].run = run
+    verdicts[at] = verdict(run)
     is_hard = run.peak_deceleration >= @hard_braking
-    if is_hard and not encounters[at].is_collision_course(@braked.car) { hard_stops.push(at) }
+    if is_hard and not cases[at].encounter.is_collision_course(@braked.car) { suspects.push(at) }
   }
 
-  var is_needless = List.filled(runs.size, false)
-  for k, run in lanes.simulate_job(@unbraked, hard_stops.map(at => encounters[at])) {
-    is_needless[hard_stops[k]] = run.is_pass()
-  }
-
-  is_needless
+  if not suspects.is_empty() { @judge_stops(edit cases, suspects) }
 }
 
-fn first_brackets<n>(grid: Grid<n>, cases: [Case<n>]) -> List<Bracket> {
-  verdicts = cases.map(case => verdict(case.run))
-  var brackets = List<Bracket>()
+// Runs the suspects again without braking.
+fn Runner.judge_stops<n>(self, edit cases: [Case<n>], take suspects: List<Int>) {
+  var pool = Pool.new(@unbraked, suspects.size)
+  loop {
+    while pool.has_room() and suspects.pop() is some(at) { pool.start(at, cases[at].encounter) }
+    (at, run) = pool.finish_one() else break
+    cases[at].is_needless_stop = run.is_pass()
+  }
+}
+
+fn first_brackets<n>(grid: Grid<n>, axes: [Axis; n], verdicts: [Verdict]) -> List<Bracket<n>> {
+  var brackets = List<Bracket<n>>()
   for axis in 0..n {
-    for low in 0..grid.size {
-      high = grid.neighbor(low, axis) else continue
-      if verdicts[low] != verdicts[high] { brackets.push(Bracket { axis, low, high }) }
-    }
+    grid.each_pair(axis, (low, high) => {
+      if verdicts[low] == verdicts[high] { return }
+      point = grid.point(low)
+      span = min(axes[axis].step, axes[axis].to - point[axis])
+      brackets.push(Bracket { axis, low, high, point, span })
+    })
   }
 
   brackets
 }
 
 // The point halfway between the two cases, unless they're already within the axis's tolerance.
-fn Bracket.middle<n>(self, axes: [Axis; n], cases: [Case<n>]) -> [Amount; n]? {
-  var point = cases[@low].point
-  span = cases[@high].point[@axis] - point[@axis]
-  if span <= axes[@axis].tolerance { return none }
-  point[@axis] += span.div(2, :down)
+inline fn Bracket.middle(self, axes: [Axis; n]) -> [Amount; n]? {
+  if @span <= axes[@axis].tolerance { return none }
+  var point = @point
+  point[@axis] += @span.div(2, :down)
   point
 }
 
-fn Bracket.is_decided<n>(self, cases: [Case<n>]) -> Bool {
-  verdict(cases[@low].run) != :undecided and verdict(cases[@high].run) != :undecided
+// Cuts each bracket that has a middle in two. The cases at their middles start at `first_middle`.
+fn halves<n>(
+  brackets: [Bracket<n>],
+  axes: [Axis; n],
+  first_middle: Int,
+  verdicts: [Verdict],
+) -> List<Bracket<n>> {
+  var kept = List<Bracket<n>>(), middle = first_middle
+  kept.reserve(brackets.size)
+  for bracket in brackets {
+    point = bracket.middle(axes) else {
+      kept.push(bracket)
+      continue
+    }
+
+    // Both halves are kept if the middle has the third verdict.
+    span = bracket.span.div(2, :down)
+    if verdicts[bracket.low] != verdicts[middle] {
+      kept.push(Bracket { ..bracket, high: middle, span })
+    }
+
+    if verdicts[middle] != verdicts[bracket.high] {
+      kept.push(Bracket { ..bracket, low: middle, point, span: bracket.span - span })
+    }
+
+    middle += 1
+  }
+
+  kept
+}
+
+fn Bracket.is_decided(self, verdicts: [Verdict]) -> Bool {
+  verdicts[@low] != :undecided and verdicts[@high] != :undecided
 }
 
 // Runs both cases again in the plain version, and panics unless it agrees in every detail.
