@@ -1,6 +1,7 @@
 // What a search finds.
 
 import hint
+import parallel
 
 import ./encounter { Body, Encounter }
 import ./outcome { Run, blank_run }
@@ -23,6 +24,17 @@ pub fn blank_cases<n>(count: Size) -> List<Case<n>> {
   slot.write_blank()
   :blank(case) = slot else panic("it was just written")
   List.filled(count, case)
+}
+
+// About how many cases fill a huge page, which is 2 MB.
+const cases_per_page = 9000
+
+// Has the system map the pages of some blank cases, a page on each core. Cores that came to a page
+// together would each clear one, and all but the first would be wasted.
+pub fn map_pages<n>(edit cases: [Case<n>]) {
+  cases.parallel_chunks(cases_per_page, (_, edit page) => {
+    page[page.size - 1].is_needless_stop = false
+  })
 }
 
 type Slot<n> = zeros([Amount; n], [u64; 32]) | blank(Case<n>)
@@ -58,12 +70,44 @@ pub data Report<n> {
 
 // The cases that ended in contact. Each one's `run.impact()` has its speeds.
 pub fn Report.contacts(self) -> List<Case<n>> {
-  @cases.filter(case => case.run.outcome is :contact(_))
+  select(@cases, case => case.run.outcome is :contact(_))
 }
 
-pub fn Report.needless_stops(self) -> List<Case<n>> { @cases.filter(case => case.is_needless_stop) }
+pub fn Report.needless_stops(self) -> List<Case<n>> {
+  select(@cases, case => case.is_needless_stop)
+}
 
 // The cases that neither passed nor ended in contact. A boundary may be hidden among them.
 pub fn Report.undecided(self) -> List<Case<n>> {
-  @cases.filter(case => case.run.outcome is :undecided)
+  select(@cases, case => case.run.outcome is :undecided)
+}
+
+// A core looks through this many cases at a time.
+const part_size = 2048
+
+// What `cases.filter(keep)` gives. Cases are large, so all cores look and copy, into a list of just
+// the right size.
+inline fn select<n>(cases: [Case<n>], keep: pure fn(Case<n>) -> Bool) -> List<Case<n>> {
+  picks = parallel.filled_by(cases.size.ceil_div(part_size), k => {
+    var picked = List<u16>()
+    for at, case in cases.chunk_up_to(k, part_size) {
+      if keep(case) { picked.push(u16(at)) }
+    }
+
+    picked
+  })
+
+  var bounds: List<Int> = [0], count = 0
+  for picked in picks {
+    count += picked.size
+    bounds.push(count)
+  }
+
+  var kept = blank_cases<n>(count)
+  map_pages(edit kept)
+  parallel.parts(edit kept, bounds, (k, edit part) => {
+    for to, at in picks[k] { part[to] = cases[k * part_size + at] }
+  })
+
+  kept
 }

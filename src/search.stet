@@ -9,7 +9,7 @@ import ./lanes { Pool }
 import ./outcome { Run }
 import ./plain
 import ./plan { Plan }
-import ./report { Boundary, Case, Report, blank_cases }
+import ./report { Boundary, Case, Report, blank_cases, map_pages }
 import ./rule { Rule }
 import ./setup { Setup }
 import ./units { Amount, Deceleration }
@@ -114,6 +114,7 @@ fn Runner.add_cases<n, E>(
   results.verdicts.grow_by(count, :pass)
   edit cases = results.cases[first..first + count]
   edit verdicts = results.verdicts[first..]
+  map_pages(edit cases)
   size = lanes.job_size(count)
   parallel.each_index(count.ceil_div(size), k => {
     edit job = cases.chunk_up_to(k, size)

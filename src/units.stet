@@ -50,8 +50,11 @@ pub type Move = Int where -1_000_000 <= it <= 1_000_000
 pub type Loss = Int where 0 <= it <= 2000
 
 // Converts kilometers per hour to the nearest 0.01 m/s.
-pub fn kmh(speed: Amount) -> Amount {
-  speed.mul_div(10, 36, :half_even) else panic("the result is smaller than the speed")
+pub inline fn kmh(speed: Amount) -> Amount {
+  // Every 18 units of the one are 5 of the other. Only a rest of 9 is a tie, which goes to even.
+  (eighteens, rest) = (speed.units.floor_div(18), speed.units.floor_mod(18))
+  nearest = 5 * eighteens + (5 * rest + 9) / 18
+  Amount.units(if rest == 9 { nearest - (nearest & 1) } else { nearest })
 }
 
 pub fn ticks(time: Time) -> Int { time.units }
@@ -64,4 +67,10 @@ pub fn loss_per_tick(deceleration: Deceleration) -> Int { deceleration.units }
 test kmh {
   36 => 10
   50 => 13.89
+}
+
+test "kmh rounds as mul_div does" (speed: Amount, small: i16) {
+  for each_speed in [speed, Amount.units(small), Amount.units(Int.min_value())] {
+    expect kmh(each_speed) == each_speed.mul_div(10, 36, :half_even)
+  }
 }
