@@ -9,7 +9,7 @@ import ./contact { Coordinate, Extent, Place, Zone, is_inside_at, skin }
 import ./encounter { Encounter }
 import ./outcome { Impact, Outcome, Run, max_gap }
 import ./rule { Command, Controller }
-import ./sensor { Link, Reading, Scanner }
+import ./sensor { Reading, Scanner }
 import ./setup { Setup }
 import ./units { Deceleration, Loss, MeasuredLength, MeasuredSpeed, Tick, Time, Wait }
 import ./units { loss_per_tick, micrometers, never_tick, ticks }
@@ -18,15 +18,14 @@ import ./world { Course, World }
 pub fn simulate(setup: Setup, encounter: Encounter) -> Run {
   var simulation = Simulation.new(setup, encounter)
   loop {
-    // No reading that's yet to be taken can arrive before this. So the rule can work through the
-    // ticks until then in one tight loop, and the world in another.
-    next_news = simulation.scanner.due_at + ticks(setup.sensor.delay)
-    end = simulation.control(setup, next_news)
-    loop {
-      if simulation.braking == simulation.wanted { simulation.cruise(end) }
-      if simulation.tick >= end { break }
-      if simulation.step() is some(outcome) { return simulation.run(outcome) }
+    _ = simulation.sense(setup)
+    simulation.obey()
+    if simulation.braking == simulation.wanted {
+      simulation.cruise(setup)
+      simulation.obey()
     }
+
+    if simulation.advance() is some(outcome) { return simulation.run(outcome) }
   }
 }
 
@@ -49,15 +48,20 @@ pub data Timeline { run: Run, frames: List<Frame> }
 
 pub fn timeline(setup: Setup, encounter: Encounter) -> Timeline {
   var simulation = Simulation.new(setup, encounter), frames = List<Frame>()
-  var ending: Run? = none
+  var in_flight = Deque<Time>(), ending: Run? = none
   loop {
-    arriving = simulation.link.first_arrived(setup.sensor.delay, simulation.tick)
-    _ = simulation.control(setup, simulation.tick + 1)
-    frames.push(simulation.frame(arriving))
+    now = Time.units(simulation.tick)
+    if simulation.sense(setup) { in_flight.push_back(now) }
+    has_arrival = in_flight.first() is some(oldest) and oldest + setup.sensor.delay == now
+    simulation.obey()
+    frames.push(simulation.frame(if has_arrival { in_flight.pop_front() } else { none }))
     if ending is some(run) { return Timeline { run, frames } }
-    ending = simulation.step().map(outcome => simulation.run(outcome))
+    ending = simulation.advance().map(outcome => simulation.run(outcome))
   }
 }
+
+// A change of command, and the tick in which the rule makes it.
+data Order { due_at: Int, command: Command }
 
 // A change in what the brakes are to deliver, and when it reaches them.
 data Demand { due_at: Int, braking: Loss }
@@ -77,13 +81,12 @@ type Simulation {
   world: World,
   tick: Tick = 0,
   scanner: Scanner,
-  link: Link,
   controller: Controller,
-  // The command that's in force, and the tick in which the controller's newer one takes its place.
-  command: Command = Command {},
-  command_due_at: Int = never_tick,
-  // The demands that haven't reached the brakes yet, oldest first.
+  // The orders and demands that aren't due yet, oldest first, and when the next of either is.
+  orders: Deque<Order>,
   demands: Deque<Demand>,
+  next_change: Size = never_tick,
+  command: Command = Command {},
   // What the brakes are heading for, and the speed that they took off in the last tick.
   wanted: Loss = 0,
   braking: Loss = 0,
@@ -107,73 +110,77 @@ inline fn Simulation.new(setup: Setup, encounter: Encounter) -> Simulation {
     time_limit: ticks(setup.time_limit),
     world: World.new(encounter),
     scanner: Scanner.new(setup.sensor, encounter.hidden),
-    link: Link.new(setup.sensor),
     controller: Controller.new(setup.rule),
+    orders: Deque(),
     demands: Deque(),
   }
 
   simulation.measure_gap()
-  simulation.sense()
   simulation
 }
 
-inline fn Simulation.sense(edit self) {
+// Takes this tick's reading, if one is due, and returns whether it showed the target.
+inline fn Simulation.sense(edit self, setup: Setup) -> Bool {
   // A reading is stamped with the tick that it shows.
-  claim before Link.send(_, reading) { reading.taken_at == old @tick }
+  claim before Simulation.consult_rule(_, _, taken) {
+    if taken is some(reading) { reading.taken_at == old @tick }
+  }
 
-  if @scanner.measure(@world, @zone, @tick) is some(taken) { @link.send(taken) }
+  if @tick < @scanner.due_at { return false }
+  taken = @scanner.measure(@world, @zone, @tick)
+  @consult_rule(setup, taken)
+  taken is not none
 }
 
-// Gives this tick its command, and the brakes their demand. Returns the next tick in which either
-// changes, or `end` if that's sooner.
-inline fn Simulation.control(edit self, setup: Setup, end: Int) -> Int {
-  loop {
-    if @command_due_at == never_tick {
-      @command_due_at = run_rule(edit @controller, edit @link, setup, end)
-    }
+// Runs the rule in the tick that this reading arrives in, and on up to the next reading's. Those
+// ticks are ahead of the world's, so what the rule decides is queued until the world gets there.
+inline fn Simulation.consult_rule(edit self, setup: Setup, taken: Reading?) {
+  // The rule gets a reading a whole delay after it was taken, and no later.
+  claim before Controller.decide(_, _, tick, given) {
+    if given is some(reading) { reading.taken_at + setup.sensor.delay.units == tick }
+  }
 
-    if @command_due_at > @tick { break }
-    @obey()
+  if taken is some(reading) {
+    arrival = reading.taken_at + ticks(setup.sensor.delay)
+    if @controller.decide(setup.rule, arrival, reading) { @queue_order(arrival) }
+  }
+
+  while @controller.review_at - ticks(setup.sensor.delay) < @scanner.due_at {
+    hint.cold_path()
+    tick = @controller.review_at
+    if @controller.decide(setup.rule, tick, none) { @queue_order(tick) }
+  }
+}
+
+fn Simulation.queue_order(edit self, due_at: Int) {
+  hint.no_inline()
+  @orders.push_back(Order { due_at, command: @controller.command })
+  @next_change = min(@next_change, due_at)
+}
+
+// Gives this tick its command, and the brakes their demand.
+inline fn Simulation.obey(edit self) {
+  if @tick >= @next_change { @take_changes() }
+}
+
+fn Simulation.take_changes(edit self) {
+  hint.no_inline()
+  if @orders.first() is some(order) and order.due_at <= @tick {
+    _ = @orders.pop_front()
+    @command = order.command
+    if @command.is_warning { @warned_at = min(@warned_at, @tick) }
+    if @command.deceleration > 0 { @braked_at = min(@braked_at, @tick) }
+    braking = loss_per_tick(min(@command.deceleration, @grip))
+    @demands.push_back(Demand { due_at: @tick + @lag, braking })
   }
 
   if @demands.first() is some(demand) and demand.due_at <= @tick {
-    @wanted = demand.braking
     _ = @demands.pop_front()
+    @wanted = demand.braking
   }
 
-  min(min(end, @command_due_at), @demands.first()?.due_at else never_tick)
-}
-
-// Runs the rule until its command changes, and returns the tick of that change. Returns
-// `never_tick` if there's none before `end`.
-fn run_rule(edit controller: Controller, edit link: Link, setup: Setup, end: Int) -> Int {
-  // The rule gets a reading a whole delay after it was taken.
-  claim before Controller.decide(_, _, tick, given) {
-    if given is some(reading) { reading.taken_at + setup.sensor.delay.units <= tick }
-  }
-
-  hint.no_inline()
-  loop {
-    if link.receive(setup.sensor.delay, min(controller.review_at, end - 1)) is some(reading) {
-      tick = reading.taken_at + ticks(setup.sensor.delay)
-      if controller.decide(setup.rule, tick, reading) { return tick }
-    } else {
-      tick = controller.review_at
-      if tick >= end { return never_tick }
-      if controller.decide(setup.rule, tick, none) { return tick }
-    }
-  }
-}
-
-fn Simulation.obey(edit self) {
-  require @command_due_at <= @tick
-
-  hint.no_inline()
-  (@command, @command_due_at) = (@controller.command, never_tick)
-  if @command.is_warning { @warned_at = min(@warned_at, @tick) }
-  if @command.deceleration > 0 { @braked_at = min(@braked_at, @tick) }
-  braking = loss_per_tick(min(@command.deceleration, @grip))
-  @demands.push_back(Demand { due_at: @tick + @lag, braking })
+  @next_change =
+    min(@orders.first()?.due_at else never_tick, @demands.first()?.due_at else never_tick)
 }
 
 // What the brakes take off the car's speed in this tick.
@@ -181,24 +188,15 @@ inline fn Simulation.next_braking(self) -> Loss {
   @wanted.clamp(@braking - @jerk, @braking + @jerk)
 }
 
-// Runs the rest of a tick that has its command. Returns the outcome, if there now is one.
-fn Simulation.step(edit self) -> Outcome? {
-  hint.no_inline()
-  @braking = @next_braking()
-  outcome = @advance()
-  @sense()
-  outcome
-}
-
-// Does what `step` would, more cheaply, for the ticks before `end` in which both bodies move
-// steadily and no outcome is near. The brakes have to be at their demand.
-fn Simulation.cruise(edit self, end: Int) {
+// Does what `advance` and `sense` would, more cheaply, for as long as both bodies move steadily and
+// no outcome is near. The brakes have to be at their demand.
+fn Simulation.cruise(edit self, setup: Setup) {
   hint.no_inline()
   World { place, car_speed, target_speed, drift } = @world
   (low, high) = @safe_gaps() else return
   is_quiet = @is_quiet()
   start = @tick
-  last: Tick = start + @steady_ticks(end, is_quiet)
+  var last: Tick = start + @steady_ticks(is_quiet)
 
   // Each tick closes its last closing speed, and half of what that fell by, rounded up.
   loss = @course.loss(target_speed, start)
@@ -211,11 +209,20 @@ fn Simulation.cruise(edit self, end: Int) {
     if next_gap < low or next_gap > high { break }
     (tick, gap, closed) = (tick + 1, next_gap, closed - fall)
     least_gap = min(least_gap, gap)
-    if tick >= @scanner.due_at and @scanner.sees(gap, tick) {
-      offset = place.offset + drift * (tick - start)
-      closing_speed = closed - half_fall
-      @link.send(Reading { taken_at: tick, gap, closing_speed, offset, drift, zone: @zone })
+    if tick < @scanner.due_at { continue }
+
+    offset = place.offset + drift * (tick - start)
+    reading = Reading {
+      taken_at: tick,
+      gap,
+      closing_speed: closed - half_fall,
+      offset,
+      drift,
+      zone: @zone,
     }
+
+    @consult_rule(setup, if @scanner.sees(gap, tick) { reading } else { none })
+    last = min(last, @next_change)
   }
 
   count = tick - start
@@ -235,7 +242,7 @@ fn Simulation.cruise(edit self, end: Int) {
 
 // The least and most gap that keep the target ahead of the zone, beside it or behind it, as it is
 // now. There are none if it's in the zone, or behind it and gaining.
-inline fn Simulation.safe_gaps(self) -> (Int, Int)? {
+inline fn Simulation.safe_gaps(self) -> (Coordinate, Coordinate)? {
   rear = -@zone.length - skin
   if @world.place.gap > skin { return (skin + 1, max_gap) }
   if @world.place.gap < rear {
@@ -247,10 +254,10 @@ inline fn Simulation.safe_gaps(self) -> (Int, Int)? {
 
 // For how many ticks the motion is steady, the car keeps moving, the offset stays on its side of
 // each edge, and the run can't end by time.
-inline fn Simulation.steady_ticks(self, end: Int, is_quiet: Bool) -> Int {
+inline fn Simulation.steady_ticks(self, is_quiet: Bool) -> Int {
   World { place, car_speed, drift, .. } = @world
   if car_speed == 0 { return 0 }
-  var count = min(min(end, @time_limit - 1) - @tick, @course.steady_ticks(@world, @tick))
+  var count = min(min(@next_change, @time_limit - 1) - @tick, @course.steady_ticks(@world, @tick))
   if @braking * count >= car_speed { count = (car_speed - 1) / @braking }
   if drift != 0 {
     count = min(count, @zone.ticks_on_same_side(place.offset, drift, @margin))
@@ -264,7 +271,7 @@ inline fn Simulation.is_quiet(self) -> Bool {
   @braking == 0 and @command.is_idle() and @world.is_harmless(@course, @zone, @margin)
 }
 
-// Moves the world by one tick. Returns the outcome, if there now is one.
+// Works the brakes and moves the world, by one tick. Returns the outcome, if there now is one.
 inline fn Simulation.advance(edit self) -> Outcome? {
   // A touch at any instant of the tick ends the run in contact.
   claim every part: Int, whole: Int {
@@ -278,6 +285,7 @@ inline fn Simulation.advance(edit self) -> Outcome? {
   tested claim if result is some(:stopped | :clear) { @world.is_harmless(@course, @zone, 0) }
 
   before = @world
+  @braking = @next_braking()
   @world = before.after(@course, @tick, @braking)
   @peak_loss = max(@peak_loss, before.car_speed - @world.car_speed)
   @measure_gap()
@@ -317,14 +325,14 @@ inline fn Simulation.run(self, outcome: Outcome) -> Run {
   }
 }
 
-fn Simulation.frame(self, arrival: Reading?) -> Frame {
+fn Simulation.frame(self, reading_from: Time?) -> Frame {
   Frame {
     time: Time.units(@tick),
     gap: MeasuredLength.units(@world.place.gap),
     offset: MeasuredLength.units(@world.place.offset),
     car_speed: MeasuredSpeed.units(@world.car_speed),
     target_speed: MeasuredSpeed.units(@world.target_speed),
-    reading_from: arrival.map(reading => Time.units(reading.taken_at)),
+    reading_from,
     command: @command,
     deceleration: Deceleration.units(@next_braking()),
   }

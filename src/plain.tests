@@ -116,16 +116,18 @@ test "after a pass, driving on brings no contact and no more braking" (seed: u32
     setup = any_setup(edit rng)
     var simulation = Simulation.new(setup, any_encounter(edit rng)), ending: Outcome? = none
     while ending is none {
-      _ = simulation.control(setup, simulation.tick + 1)
-      ending = simulation.step()
+      _ = simulation.sense(setup)
+      simulation.obey()
+      ending = simulation.advance()
     }
 
     if ending != :stopped and ending != :clear { continue }
     speed = simulation.world.car_speed
     for _ in 0..1500 {
       if simulation.world.place.gap.abs() > max_gap { break }
-      _ = simulation.control(setup, simulation.tick + 1)
-      expect simulation.step() is not some(:contact(_))
+      _ = simulation.sense(setup)
+      simulation.obey()
+      expect simulation.advance() is not some(:contact(_))
       expect simulation.world.car_speed == speed
       expect ending == :stopped or simulation.command.is_idle()
     }

@@ -55,13 +55,24 @@ pub inline fn Controller.new(rule: Rule) -> Controller {
 // Returns whether the command has changed.
 pub inline fn Controller.decide(edit self, rule: Rule, tick: Deadline, arrival: Reading?) -> Bool {
   if arrival is some(reading) {
-    @update_track(rule, tick, reading)
+    // A reading that comes just as the track would be forgotten still continues it.
+    if tick > @forgotten_at { @unconfirmed = rule.confirmations }
+    @forgotten_at = tick + ticks(rule.memory) + 1
     if @unconfirmed == 0 and @is_distant_threat(rule, reading) {
       (@release_at, @review_at) = (never_tick, @forgotten_at)
       return false
     }
+
+    hint.cold_path()
+    if @unconfirmed > 0 { @unconfirmed -= 1 }
+    @latest = reading
   }
 
+  @review(rule, tick)
+}
+
+fn Controller.review(edit self, rule: Rule, tick: Deadline) -> Bool {
+  hint.no_inline()
   if tick >= @forgotten_at or @unconfirmed > 0 or @latest.closing_speed <= 0 {
     @review_at = never_tick
     return @let_go(rule, tick)
@@ -76,14 +87,6 @@ pub inline fn Controller.decide(edit self, rule: Rule, tick: Deadline, arrival: 
     }
     :harmless => @let_go(rule, tick)
   }
-}
-
-inline fn Controller.update_track(edit self, rule: Rule, tick: Deadline, reading: Reading) {
-  // A reading that comes just as the track would be forgotten still continues it.
-  if tick > @forgotten_at { @unconfirmed = rule.confirmations }
-  if @unconfirmed > 0 { @unconfirmed -= 1 }
-  @latest = reading
-  @forgotten_at = tick + ticks(rule.memory) + 1
 }
 
 // Whether the reading shows a threat that won't be near enough for the next stage before it's

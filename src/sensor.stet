@@ -1,4 +1,4 @@
-// Takes readings of the target, and holds each one back until it has arrived.
+// Takes readings of the target.
 
 import hint
 import ./contact { Coordinate, Zone }
@@ -115,46 +115,4 @@ pub const blank_reading = Reading {
   offset: 0,
   drift: 0,
   zone: Zone { length: 0, reach: 0 },
-}
-
-// The readings that are on their way to the rule. They're in a ring, from `oldest` up to `free`.
-pub type Link { slots: List<Reading>, oldest: Size = 0, free: Size = 0 }
-
-pub inline fn Link.new(sensor: Sensor) -> Link {
-  // There's room for the readings of one delay, one more at each end of it, and a free slot.
-  Link { slots: List.filled(ticks(sensor.delay) / ticks(sensor.period) + 3, blank_reading) }
-}
-
-pub inline fn Link.send(edit self, reading: Reading) {
-  @slots[@free] = reading
-  @free = @after(@free)
-  if @free == @oldest {
-    panic("the rule has fallen more than a delay behind the sensor")
-  }
-}
-
-// The oldest reading, if it has arrived by this tick.
-pub inline fn Link.first_arrived(self, delay: Delay, tick: Int) -> Reading? {
-  if @oldest == @free { return none }
-  oldest = @slots[@oldest]
-  if oldest.taken_at + ticks(delay) <= tick { oldest } else { none }
-}
-
-// Removes and returns that reading.
-pub inline fn Link.receive(edit self, delay: Delay, tick: Int) -> Reading? {
-  tested claim if result is some(reading) { reading.taken_at + delay.units <= tick }
-
-  // Nor is a reading held back once it has arrived.
-  tested claim if old @oldest != old @free
-      and (old @slots[@oldest]).taken_at + delay.units <= tick {
-    result == old @slots[@oldest]
-  }
-
-  reading = try @first_arrived(delay, tick)
-  @oldest = @after(@oldest)
-  reading
-}
-
-inline fn Link.after(self, at: Size) -> Size {
-  if at + 1 < @slots.size { at + 1 } else { 0 }
 }

@@ -1,20 +1,18 @@
 import ./encounter { Encounter }
+import ./plain
+import ./rule { Rule }
+import ./setup { Setup }
 
 // Returns (the tick of arrival, the tick of measurement) for each reading in the first 12 ticks.
 fn arrivals(sensor: Sensor, encounter: Encounter) -> List<(Int, Int)> {
-  var scanner = Scanner.new(sensor, encounter.hidden), link = Link.new(sensor)
-  var found = List<(Int, Int)>()
-  zone = encounter.zone(encounter.target)
-  for tick in 0..12 {
-    if scanner.measure(World.new(encounter), zone, tick) is some(taken) { link.send(taken) }
-
-    if link.receive(sensor.delay, tick) is some(reading) { found.push((tick, reading.taken_at)) }
-  }
-
-  found
+  setup = Setup { rule: Rule { stages: [] }, sensor, time_limit: 0.11 }
+  frames = plain.timeline(setup, encounter).frames
+  frames.filter_map(
+    frame => frame.reading_from.map(taken_at => (ticks(frame.time), ticks(taken_at)))
+  )
 }
 
-const ahead = Encounter { car_speed: 10, gap: 30 }
+const ahead = Encounter { car_speed: 0.01, gap: 30 }
 
 test "each reading arrives exactly one delay after it's taken" {
   expect arrivals(Sensor { period: 0.05 }, ahead) == [(0, 0), (5, 5), (10, 10)]
@@ -31,5 +29,5 @@ test "a target that's hidden, too far or not ahead isn't seen" {
   sensor = Sensor { period: 0.05, range: 30 }
   expect arrivals(sensor, Encounter { ..ahead, hidden: Window { duration: 0.1 } }) == [(10, 10)]
   expect arrivals(sensor, Encounter { ..ahead, gap: 30.01 }).is_empty()
-  expect arrivals(sensor, Encounter { ..ahead, gap: -0.01 }).is_empty()
+  expect arrivals(sensor, Encounter { ..ahead, gap: -0.01, offset: 5 }).is_empty()
 }
