@@ -102,13 +102,6 @@ type Lanes {
   least_gap: Row = zeros,
 }
 
-// A core steps up to this many groups of lanes in turn, so that it has other work while one waits
-// for its results.
-const max_groups = 4
-
-// Lanes are numbered through all of a core's groups.
-type Lane = Int where 0 <= it < max_groups * width
-
 // How many of `count` encounters a core should take at a time. A larger job leaves fewer lanes idle
 // as it ends, but there have to be enough jobs to go around.
 pub fn job_size(count: Size) -> Size { (count / 24).clamp(8 * width, 128 * width) }
@@ -117,7 +110,7 @@ pub fn job_size(count: Size) -> Size { (count / 24).clamp(8 * width, 128 * width
 pub fn simulate_all(plan: Plan, encounters: [Encounter]) -> List<Run> {
   var runs = List.filled(encounters.size, blank_run)
   runs.parallel_chunks(job_size(runs.size), (start, edit job) => {
-    var pool = Pool.new(plan, job.size), next = 0
+    var pool = Pool.new(plan), next = 0
     loop {
       while next < job.size and pool.has_room() {
         pool.start(next, encounters[start + next])
@@ -134,78 +127,54 @@ pub fn simulate_all(plan: Plan, encounters: [Encounter]) -> List<Run> {
 
 // The lanes of one core. Each mask has a bit for each lane.
 pub type Pool {
+  lanes: Lanes = Lanes {},
   plan: read Plan,
-  groups: List<Lanes>,
   // The number that the caller gave each lane's encounter, and its handedness.
-  labels: [Int; max_groups * width],
-  sides: [i8; max_groups * width],
-  free: u64,
-  live: u64 = 0,
+  labels: [Int; width] = [0; width],
+  sides: Row = zeros,
+  live: u16 = 0,
   // The live lanes that may have an outcome, and haven't been looked at since the last step.
-  flagged: u64 = 0,
+  flagged: u16 = 0,
 }
 
-// Makes enough lanes for about `count` encounters.
-pub fn Pool.new(plan: Plan, count: Size) -> Pool {
-  group_count = count.ceil_div(4 * width).clamp(1, max_groups)
-  Pool {
-    plan,
-    groups: List.filled(group_count, Lanes {}),
-    labels: [0; max_groups * width],
-    sides: [1; max_groups * width],
-    free: u64.max_value() >> ((max_groups - group_count) * width),
-  }
-}
+pub fn Pool.new(plan: Plan) -> Pool { Pool { plan } }
 
-pub inline fn Pool.has_room(self) -> Bool { @free != 0 }
+pub inline fn Pool.has_room(self) -> Bool { @live != u16.max_value() }
 
 pub fn Pool.start(edit self, label: Int, encounter: Encounter) {
   require @has_room()
 
-  lane: Lane = masks.first_set_bit(@free)
-  @free = masks.clear_first_set_bit(@free)
-  @live |= u64(1) << lane
-  @labels[lane] = label
-  @sides[lane] = i8(handedness(encounter))
-  @groups[lane / width].load(lane % width, encounter, @plan)
+  k: Lane16 = masks.first_set_bit(~@live)
+  @live |= u16(1) << k
+  @labels[k] = label
+  @sides[k] = i32(handedness(encounter))
+  @lanes.load(k, encounter, @plan)
 }
 
 // Steps until some encounter has an outcome, and returns its label and its run. Returns none if no
 // lane has an encounter.
 pub inline fn Pool.finish_one(edit self) -> (Int, Run)? {
   while @live != 0 {
-    if @flagged == 0 { @flagged = step_until_flagged(edit @groups, @plan, @live) }
-    lane: Lane = masks.first_set_bit(@flagged)
-    @flagged = masks.clear_first_set_bit(@flagged)
-    lanes = @groups[lane / width]
-    outcome = lanes.outcome(lane % width, @sides[lane], @plan) else continue
-    run = lanes.run(lane % width, outcome)
-    @live &= ~(u64(1) << lane)
-    @free |= u64(1) << lane
-    return (@labels[lane], run)
+    while @flagged == 0 { @flagged = @live & @lanes.step(@plan) }
+    k: Lane16 = masks.first_set_bit(@flagged)
+    @flagged &= ~(u16(1) << k)
+    outcome = @lanes.outcome(k, @sides[k], @plan) else continue
+    @live &= ~(u16(1) << k)
+    return (@labels[k], @lanes.run(k, outcome))
   }
 
   none
 }
 
-// Steps each group in turn until some live lane may have an outcome, and returns all that may.
-simd fn step_until_flagged(edit groups: [Lanes], plan: Plan, live: u64) -> u64 {
-  require groups.size <= max_groups
-
+// Returns a bit for each lane that may now have an outcome.
+simd fn Lanes.step(edit self, plan: Plan) -> u16 {
   simd512.enable()
   simd.enable_gathers()
 
-  var flagged: u64 = 0, findings = Findings {}
-  while flagged == 0 {
-    for at, edit lanes in groups {
-      if u16.wrap(live >> (at * width)) == 0 { continue }
-      lanes.run_tick(edit findings, plan)
-      flagged |= live & (u64(masks.bitmask_x16(k => findings.may_end[k] != 0)) << (at * width))
-      lanes.leap(findings, plan)
-    }
-  }
-
-  flagged
+  var findings = Findings {}
+  @run_tick(edit findings, plan)
+  @leap(findings, plan)
+  masks.bitmask_x16(k => findings.may_end[k] != 0)
 }
 
 // 1 if the lanes hold the encounter as it is, and -1 if they mirror it.
@@ -281,14 +250,14 @@ fn Lanes.load(edit self, k: Lane16, encounter: Encounter, plan: Plan) {
   @least_gap[k] = @gap_in_path(k)
 }
 
-inline fn Lanes.outcome(self, k: Lane16, side: i8, plan: Plan) -> Outcome? {
+inline fn Lanes.outcome(self, k: Lane16, side: i32, plan: Plan) -> Outcome? {
   zone = Zone { length: @courses.length[k], reach: @courses.reach[k] }
   before = Place { gap: @gap_before[k], offset: @now.offset[k] - @now.drift[k] }
   if zone.is_touched(before, Place { gap: @now.gap[k], offset: @now.offset[k] }) {
     return :contact(Impact {
       car_speed: MeasuredSpeed.units(@car_speed_before[k]),
       closing_speed: MeasuredSpeed.units(@closing_speed_before[k]),
-      side_speed: MeasuredSpeed.units(Int(side) * @now.drift[k]),
+      side_speed: MeasuredSpeed.units(side * @now.drift[k]),
     })
   }
 
