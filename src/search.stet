@@ -74,10 +74,8 @@ pub fn search<n, E>(
   brackets.retain(bracket => bracket.is_decided(results.verdicts))
   results.cases.truncate(results.verdicts.size)
   cases = take results.cases
-  boundaries = parallel.map(
-    brackets,
-    bracket => confirm(setup, bracket.axis, cases[bracket.low], cases[bracket.high]),
-  )
+  boundaries = brackets.map(bracket => bracket.boundary(cases))
+  confirm(setup, boundaries)
   Report { cases, grid_size: grid.size, boundaries }
 }
 
@@ -210,11 +208,23 @@ fn Bracket.is_decided(self, verdicts: [Verdict]) -> Bool {
   verdicts[@low] != :undecided and verdicts[@high] != :undecided
 }
 
-// Runs both cases again in the plain version, and panics unless it agrees in every detail.
-fn confirm<n>(setup: Setup, axis: Int, low: Case<n>, high: Case<n>) -> Boundary<n> {
-  claim is_confirmed(setup, result)
+fn Bracket.boundary(self, cases: [Case<n>]) -> Boundary<n> {
+  (passing, failing) = if cases[@low].run.is_pass() { (@low, @high) } else { (@high, @low) }
+  Boundary { axis: @axis, passing: cases[passing], failing: cases[failing] }
+}
 
-  (passing, failing) = if low.run.is_pass() { (low, high) } else { (high, low) }
+// Runs both cases of each boundary again in the plain version, and panics unless it agrees in every
+// detail.
+fn confirm<n>(setup: Setup, boundaries: [Boundary<n>]) {
+  claim every boundary in boundaries { is_confirmed(setup, boundary) }
+
+  _ = parallel.map(boundaries, boundary => confirm_one(setup, boundary))
+}
+
+fn confirm_one<n>(setup: Setup, boundary: Boundary<n>) -> Bool {
+  claim is_confirmed(setup, boundary)
+
+  Boundary { passing, failing, .. } = boundary
   if not passing.run.is_pass() or failing.run.outcome is not :contact(_) {
     panic("a boundary needs a pass and a contact")
   }
@@ -224,5 +234,5 @@ fn confirm<n>(setup: Setup, axis: Int, low: Case<n>, high: Case<n>) -> Boundary<
     panic("the vector and plain versions disagree")
   }
 
-  Boundary { axis, passing, failing }
+  true
 }
