@@ -11,7 +11,7 @@ import ./outcome { Impact, Outcome, Run, max_gap }
 import ./rule { Command, Controller }
 import ./sensor { Reading, Scanner }
 import ./setup { Setup }
-import ./units { Deceleration, Loss, MeasuredLength, MeasuredSpeed, Tick, Time, Wait }
+import ./units { Deceleration, Loss, MeasuredLength, MeasuredSpeed, Move, Tick, Time, Wait }
 import ./units { loss_per_tick, micrometers, never_tick, ticks }
 import ./world { Course, World }
 
@@ -192,7 +192,12 @@ inline fn Simulation.next_braking(self) -> Loss {
 // no outcome is near. The brakes have to be at their demand.
 fn Simulation.cruise(edit self, setup: Setup) {
   hint.no_inline()
-  World { place, car_speed, target_speed, drift } = @world
+  // Each call gets its own copy of the loop, and the first has far less to do for a reading.
+  if @world.drift == 0 { @cruise_at(setup, 0) } else { @cruise_at(setup, @world.drift) }
+}
+
+inline fn Simulation.cruise_at(edit self, setup: Setup, drift: Move) {
+  World { place, car_speed, target_speed, .. } = @world
   (low, high) = @safe_gaps() else return
   is_quiet = @is_quiet()
   start = @tick
