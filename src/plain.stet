@@ -192,6 +192,7 @@ inline fn Simulation.next_braking(self) -> Loss {
 // no outcome is near. The brakes have to be at their demand.
 fn Simulation.cruise(edit self, setup: Setup) {
   hint.no_inline()
+
   // Each call gets its own copy of the loop, and the first has far less to do for a reading.
   if @world.drift == 0 { @cruise_at(setup, 0) } else { @cruise_at(setup, @world.drift) }
 }

@@ -1,8 +1,9 @@
 // A Setup, worked out once into the numbers and tables that the vector code reads in every step.
 
 import ./encounter { Body }
+import ./sensor { Sensor }
 import ./setup { Setup }
-import ./units { loss_per_tick, micrometers, ticks }
+import ./units { Span, loss_per_tick, micrometers, ticks }
 
 // One number stands for a whole command, so that `max` combines stages and 0 is idle. A warning is
 // 1, and braking is twice its loss of speed per tick.
@@ -92,11 +93,32 @@ fn dropout_edges(setup: Setup) -> List<i32> {
   if setup.sensor.dropouts.is_empty() { return [] }
   limit = ticks(setup.time_limit)
   var edges = List<i32>()
-  for dropout in setup.sensor.joined_dropouts() {
+  for dropout in lost_spans(setup.sensor) {
     edges.grow_to(min(dropout.start, limit), i32(dropout.start))
     edges.grow_to(min(dropout.end, limit), i32(-dropout.end))
   }
 
   edges.grow_to(limit, i32(limit))
   edges
+}
+
+// The spans in which every reading is lost, in order. Each starts and ends as a reading is due, and
+// is as long as it can be, since a lane has to stop at both of its ends.
+fn lost_spans(sensor: Sensor) -> List<Span> {
+  period = ticks(sensor.period)
+  var spans = List<Span>()
+  for dropout in sensor.dropouts.sorted_by(dropout => dropout.start) {
+    span = Span {
+      start: dropout.span().start.round_up(period),
+      end: dropout.span().end.round_up(period),
+    }
+
+    if edit spans.last() is some(last) and span.start <= last.end {
+      last.end = max(last.end, span.end)
+    } else if span.start < span.end {
+      spans.push(span)
+    }
+  }
+
+  spans
 }

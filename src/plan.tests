@@ -1,12 +1,17 @@
 import ./rule { Rule, Stage }
 import ./sensor { Sensor }
-import ./units { Window }
+import ./units { Amount, Window }
 
 test "the schedule has the sensor's dropouts" {
   dropouts = [Window { start: 0.06, duration: 9 }, Window { start: 0.01, duration: 0.02 }]
   sensor = Sensor { period: 0.02, dropouts }
   plan = Plan.new(Setup { rule: Rule { stages: [] }, sensor, time_limit: 0.07 })
-  expect plan.period == 2 and plan.dropout_edges == [1, -3, -3, 6, 6, 6, -906]
+  expect plan.period == 2 and plan.dropout_edges == [2, 2, -4, -4, 6, 6, -906]
+}
+
+test "dropouts that lose no reading are left out, and those that lose readings in a row are joined" {
+  dropouts = [Amount(0.11), 0.2, 0.25].map(start => Window { start, duration: 0.02 })
+  expect lost_spans(Sensor { period: 0.05, dropouts }) == [Span { start: 20, end: 30 }]
 }
 
 test "the gentlest braking outranks a warning, and the earliest warning counts" {

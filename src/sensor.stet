@@ -18,21 +18,6 @@ pub data Sensor {
   dropouts: List<Window> = [],
 }
 
-// The dropouts in order, with those that meet or overlap joined, and none that's empty.
-internal fn Sensor.joined_dropouts(self) -> List<Span> {
-  var spans = List<Span>()
-  for dropout in @dropouts.sorted_by(dropout => dropout.start) {
-    span = dropout.span()
-    if edit spans.last() is some(last) and span.start <= last.end {
-      last.end = max(last.end, span.end)
-    } else if span.start < span.end {
-      spans.push(span)
-    }
-  }
-
-  spans
-}
-
 // What was true at the tick `taken_at`, in micrometers and micrometers per tick. `zone` gives the
 // target's size.
 pub data Reading {
