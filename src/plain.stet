@@ -288,7 +288,7 @@ inline fn Simulation.advance(edit self) -> Outcome? {
     }
   }
 
-  tested claim if result is some(:stopped | :clear) { @world.is_harmless(@course, @zone, 0) }
+  claim if result is some(:stopped | :clear) { @world.is_harmless(@course, @zone, 0) }
 
   before = @world
   @braking = @next_braking()

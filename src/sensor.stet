@@ -49,7 +49,7 @@ pub fn Scanner.new(sensor: Sensor, hidden: Window) -> Scanner {
 
 // Returns the reading that's taken in this tick, if there's one.
 pub inline fn Scanner.measure(edit self, world: World, zone: Zone, tick: Tick) -> Reading? {
-  tested claim if result is some(reading) {
+  claim if result is some(reading) {
     reading.taken_at == tick
       and (reading.gap, reading.offset) == (world.place.gap, world.place.offset)
       and (reading.closing_speed, reading.drift) == (world.closing_speed(), world.drift)

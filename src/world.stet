@@ -50,7 +50,7 @@ pub inline fn World.closing_speed(self) -> Int { @car_speed - @target_speed }
 
 // Returns the world at the end of this tick, if the car's brakes take `braking` off its speed.
 pub inline fn World.after(self, course: Course, tick: Int, braking: Loss) -> World {
-  tested claim result.target_speed >= course.final_speed
+  claim result.target_speed >= course.final_speed
 
   car_speed = max(@car_speed - braking, 0)
   target_speed = max(@target_speed - course.loss(@target_speed, tick), course.final_speed)
