@@ -25,6 +25,20 @@ pub spec fn is_inside_at(zone: Zone, from: Place, to: Place, part: Int, whole: I
     and -zone.reach * whole <= offset <= zone.reach * whole
 }
 
+// Whether a move begins and ends beyond the same side of the zone.
+pub spec fn is_wholly_outside(
+  zone: Zone,
+  from_gap: Int,
+  to_gap: Int,
+  from_offset: Int,
+  to_offset: Int,
+) -> Bool {
+  min(from_gap, to_gap) > skin
+    or max(from_gap, to_gap) < -zone.length - skin
+    or min(from_offset, to_offset) > zone.reach
+    or max(from_offset, to_offset) < -zone.reach
+}
+
 // Whether an offset is level with the zone.
 pub inline fn Zone.spans(self, offset: Coordinate) -> Bool { -@reach <= offset <= @reach }
 
@@ -32,6 +46,12 @@ pub inline fn Zone.spans(self, offset: Coordinate) -> Bool { -@reach <= offset <
 // beyond it.
 pub inline fn Zone.ticks_on_same_side(self, offset: Coordinate, drift: Int, margin: Extent) -> Int {
   require drift != 0
+  claim every k: Int {
+    if 0 <= k <= result {
+      (offset + drift * k > @reach) == (offset > @reach)
+        and (offset + drift * k < -@reach) == (offset < -@reach)
+    }
+  }
 
   onward = if drift > 0 { offset } else { -offset }
   for edge in [-@reach - 1, @reach, @reach + margin] {

@@ -5,7 +5,7 @@
 
 import hint
 
-import ./contact { Coordinate, Extent, Place, Zone, is_inside_at, skin }
+import ./contact { Coordinate, Extent, Place, Zone, is_inside_at, is_wholly_outside, skin }
 import ./encounter { Encounter }
 import ./outcome { Impact, Outcome, Run, max_gap }
 import ./rule { Command, Controller }
@@ -140,6 +140,11 @@ inline fn Simulation.consult_rule(edit self, setup: Setup, taken: Reading?) {
     if given is some(reading) { reading.taken_at + setup.sensor.delay.units == tick }
   }
 
+  // A change of command is dated with the tick in which the rule made it.
+  claim before Simulation.queue_order(_, due_at) {
+    last Controller.decide(tick: due_at) returned true
+  }
+
   if taken is some(reading) {
     arrival = reading.taken_at + ticks(setup.sensor.delay)
     if @controller.decide(setup.rule, arrival, reading) { @queue_order(arrival) }
@@ -153,6 +158,8 @@ inline fn Simulation.consult_rule(edit self, setup: Setup, taken: Reading?) {
 }
 
 fn Simulation.queue_order(edit self, due_at: Int) {
+  claim @orders.last() == Order { due_at, command: @controller.command }
+
   hint.no_inline()
   @orders.push_back(Order { due_at, command: @controller.command })
   @next_change = min(@next_change, due_at)
@@ -164,6 +171,12 @@ inline fn Simulation.obey(edit self) {
 }
 
 fn Simulation.take_changes(edit self) {
+  // No command comes into force before its date.
+  claim @command == old @command
+    or ((old @orders).first() is some(order)
+      and order.due_at <= @tick
+      and @command == order.command)
+
   hint.no_inline()
   if @orders.first() is some(order) and order.due_at <= @tick {
     _ = @orders.pop_front()
@@ -198,7 +211,17 @@ fn Simulation.cruise(edit self, setup: Setup) {
 }
 
 inline fn Simulation.cruise_at(edit self, setup: Setup, drift: Move) {
+  proved require drift == @world.drift
+
+  // No tick of a cruise holds a touch, and it ends where those ticks lead.
+  spec begun = old @world
+  spec steady_fall = old @braking - (old @course).loss(begun.target_speed, old @tick)
+  claim @world.place.gap == gap_after(begun, steady_fall, @tick - old @tick)
+  claim @world.place.offset == begun.place.offset + drift * (@tick - old @tick)
+  claim every k in 0..@tick - old @tick { is_clear_tick(old @zone, begun, steady_fall, k) }
+
   World { place, car_speed, target_speed, .. } = @world
+  zone = @zone
   (low, high) = @safe_gaps() else return
   is_quiet = @is_quiet()
   start = @tick
@@ -210,7 +233,13 @@ inline fn Simulation.cruise_at(edit self, setup: Setup, drift: Move) {
   half_fall = (fall + 1) >> 1
   var tick: Tick = start, gap: Coordinate = place.gap, least_gap = gap
   var closed = car_speed - target_speed + half_fall
+  spec first_last = last
   while tick < last {
+    invariant start <= tick and last <= first_last and (gap == place.gap or low <= gap <= high)
+    invariant closed == begun.closing_speed() + half_fall - fall * (tick - start)
+    invariant gap == gap_after(begun, fall, tick - start)
+    invariant every k in 0..tick - start { is_clear_tick(zone, begun, fall, k) }
+
     next_gap = gap - (closed - fall)
     if next_gap < low or next_gap > high { break }
     (tick, gap, closed) = (tick + 1, next_gap, closed - fall)
@@ -224,7 +253,7 @@ inline fn Simulation.cruise_at(edit self, setup: Setup, drift: Move) {
       closing_speed: closed - half_fall,
       offset,
       drift,
-      zone: @zone,
+      zone,
     }
 
     @consult_rule(setup, if @scanner.sees(gap, tick) { reading } else { none })
@@ -244,6 +273,25 @@ inline fn Simulation.cruise_at(edit self, setup: Setup, drift: Move) {
   @peak_loss = max(@peak_loss, @braking)
   if gap > 0 and @zone.spans(place.offset) { @least_gap = min(@least_gap, least_gap) }
   @quiet_ticks = if is_quiet { @quiet_ticks + count } else { 0 }
+}
+
+// The gap after `count` ticks, if the closing speed falls by `fall` in each.
+spec fn gap_after(world: World, fall: Int, count: Int) -> Int {
+  if count <= 0 { return world.place.gap }
+  first_speed = world.closing_speed() - fall * (count - 1)
+  gap_after(world, fall, count - 1) - (first_speed + first_speed - fall).ceil_div(2)
+}
+
+// Whether the target stays outside the zone throughout the tick after `count` such ticks.
+spec fn is_clear_tick(zone: Zone, world: World, fall: Int, count: Int) -> Bool {
+  offset = world.place.offset + world.drift * count
+  is_wholly_outside(
+    zone,
+    gap_after(world, fall, count),
+    gap_after(world, fall, count + 1),
+    offset,
+    offset + world.drift,
+  )
 }
 
 // The least and most gap that keep the target ahead of the zone, beside it or behind it, as it is
