@@ -1,10 +1,10 @@
 // What a search finds.
 
-import hint
 import parallel
 
-import ./encounter { Body, Encounter }
-import ./outcome { Run, blank_run }
+import ./case_lists { blank_cases, map_pages }
+import ./encounter { Encounter }
+import ./outcome { Run }
 import ./units { Amount }
 
 // The encounter that the family gave for a point, which has a value for each axis, and its run.
@@ -14,46 +14,6 @@ pub data Case<n> {
   run: Run,
   // The car braked hard, though it would have passed without braking at all.
   is_needless_stop: Bool,
-}
-
-// Returns a list for the cores to fill. Every byte of it is zero, so the runtime can leave a long
-// one untouched, and each core pays only for the pages that it writes.
-pub fn blank_cases<n>(count: Size) -> List<Case<n>> {
-  // A Case ends in padding, which would hold whatever was there before. So it's built over zeros.
-  var slot = Slot<n>.zeros([Amount(0); n], [0; 32])
-  slot.write_blank()
-  :blank(case) = slot else panic("it was just written")
-  List.filled(count, case)
-}
-
-// About how many cases fill a huge page, which is 2 MB.
-const cases_per_page = 9000
-
-// Has the system map the pages of some blank cases, a page on each core. Cores that came to a page
-// together would each clear one, and all but the first would be wasted.
-pub fn map_pages<n>(edit cases: [Case<n>]) {
-  cases.parallel_chunks(cases_per_page, (_, edit page) => {
-    page[page.size - 1].is_needless_stop = false
-  })
-}
-
-type Slot<n> = zeros([Amount; n], [u64; 32]) | blank(Case<n>)
-
-const blank_encounter = Encounter {
-  car_speed: 0,
-  gap: 0,
-  target: Body { length: 0, width: 0 },
-  grip: 0,
-}
-
-fn Slot.write_blank(edit self) {
-  hint.no_inline()
-  self = :blank(Case {
-    point: [Amount(0); n],
-    encounter: blank_encounter,
-    run: blank_run,
-    is_needless_stop: false,
-  })
 }
 
 // Two cases that differ only along `axis`, by at most its tolerance. One passes and the other ends

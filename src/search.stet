@@ -3,13 +3,14 @@
 
 import parallel
 
+import ./case_lists { blank_cases, map_pages }
 import ./encounter { Encounter }
 import ./grid { Axis, Grid, GridError }
 import ./lanes { Pool }
 import ./outcome { Run }
 import ./plain
 import ./plan { Plan }
-import ./report { Boundary, Case, Report, blank_cases, map_pages }
+import ./report { Boundary, Case, Report }
 import ./rule { Rule }
 import ./setup { Setup }
 import ./units { Amount, Deceleration }
@@ -48,8 +49,9 @@ pub fn search<n, E>(
   grid = Grid<n>.new(axes)
   runner = Runner.new(setup)
 
-  // The room for as many cases again costs nothing unless they come.
-  var results = Results<n> { cases: blank_cases<n>(2 * grid.size), verdicts: [] }
+  // Spare room costs only address space until it's used. The list grows if it isn't enough.
+  spare = min(grid.size, 1_000_000)
+  var results = Results<n> { cases: blank_cases<n>(grid.size + spare), verdicts: [] }
   runner.add_cases(edit results, grid.size, family, (first, edit job) => {
     var point = grid.point(first)
     for edit case in job {
@@ -75,7 +77,7 @@ pub fn search<n, E>(
   results.cases.truncate(results.verdicts.size)
   cases = take results.cases
   boundaries = brackets.map(bracket => bracket.boundary(cases))
-  confirm(setup, boundaries)
+  parallel.each_index(boundaries.size, k => confirm(setup, boundaries[k]))
   Report { cases, grid_size: grid.size, boundaries }
 }
 
@@ -213,15 +215,8 @@ fn Bracket.boundary(self, cases: [Case<n>]) -> Boundary<n> {
   Boundary { axis: @axis, passing: cases[passing], failing: cases[failing] }
 }
 
-// Runs both cases of each boundary again in the plain version, and panics unless it agrees in every
-// detail.
-fn confirm<n>(setup: Setup, boundaries: [Boundary<n>]) {
-  claim every boundary in boundaries { is_confirmed(setup, boundary) }
-
-  _ = parallel.map(boundaries, boundary => confirm_one(setup, boundary))
-}
-
-fn confirm_one<n>(setup: Setup, boundary: Boundary<n>) -> Bool {
+// Runs both cases again in the plain version, and panics unless it agrees in every detail.
+fn confirm<n>(setup: Setup, boundary: Boundary<n>) {
   claim is_confirmed(setup, boundary)
 
   Boundary { passing, failing, .. } = boundary
@@ -233,6 +228,4 @@ fn confirm_one<n>(setup: Setup, boundary: Boundary<n>) -> Bool {
       or plain.simulate(setup, failing.encounter) != failing.run {
     panic("the vector and plain versions disagree")
   }
-
-  true
 }

@@ -1,6 +1,7 @@
 // Takes readings of the target.
 
 import hint
+
 import ./contact { Coordinate, Zone }
 import ./units {
   Delay, Distance, Move, Period, Span, Tick, Wait, Window, micrometers, never_tick, ticks,
