@@ -1,6 +1,12 @@
 import random
 
+import ../braking
+import ./model
+import ./rule { Stage }
 import ./samples { any_encounter, any_setup }
+import ./sensor { Sensor }
+import ./setup { Brakes }
+import ./units { Window }
 
 // Looks for an overlap at 20 instants of each tick, with each body braking smoothly. It uses only
 // the frames and floats, so it shares nothing with the contact test.
@@ -66,4 +72,37 @@ test "a search of random traffic keeps every rule" (seed: u32) {
   }
 
   expect report.boundaries.size == changes
+}
+
+const staged_rule = Rule {
+  stages: [
+    Stage { time_to_contact: 2.6, action: :warn },
+    Stage { time_to_contact: 1.6, action: :brake(4) },
+    Stage { time_to_contact: 0.9, action: :brake(9) },
+  ],
+  margin: 0.3,
+  confirmations: 2,
+}
+
+// Round numbers put many events exactly on a tick or an edge, which random ones seldom do.
+test "a coarse sensor study has the direct model's runs" {
+  set_time_limit(120s)
+  dropouts = [Window { start: 1.5, duration: 0.2 }, Window { start: 3.5, duration: 0.2 }]
+  setup = Setup {
+    rule: Rule { ..staged_rule, extrapolates: each(false, true) },
+    sensor: Sensor { period: each(0.02, 0.05), delay: 0.12, range: 150, dropouts },
+    brakes: Brakes { lag: 0.1, jerk: 40 },
+    time_limit: 20,
+  }
+
+  family = each(0..3)
+  axes = [Axis { from: 5, to: 35, step: 10, tolerance: 1 }, Axis { from: 0, to: 8, step: 2 }]
+  report = search(setup, axes, ([speed, x]) => match family {
+    0 => braking.lead_car(speed, 2 + x * 5, speed, deceleration: 5, brakes_at: 1)
+    1 => braking.cut_in(speed, 2 + x * 5, 10)
+    else => braking.crossing(speed, 4, aim: x - 4, visible_for: 2)
+  })
+
+  expect not report.boundaries.is_empty()
+  for case in report.cases { expect case.run == model.simulate(setup, case.encounter) }
 }
