@@ -1,10 +1,12 @@
 import random
 
+import ./encounter { Body, Shift }
 import ./plain
-import ./rule { Rule }
+import ./rule { Rule, Stage }
 import ./samples { any_close_call, any_encounter, any_restless_setup, any_setup }
 import ./sensor { Sensor }
-import ./setup { Setup }
+import ./setup { Brakes, Setup }
+import ./units { Position }
 
 fn expect_plain_runs(setup: Setup, encounters: [Encounter]) {
   runs = simulate_all(Plan.new(setup), encounters)
@@ -22,6 +24,55 @@ test "no leap passes the moment that a close call turns on" (seed: u32) {
   var rng = random.new(seed)
   setup = if rng.chance(0.5) { any_setup(edit rng) } else { any_restless_setup(edit rng) }
   expect_plain_runs(setup, List.filled_by(rng.below(6 * width), _ => any_close_call(edit rng)))
+}
+
+test "a leap stops where the target falls too far behind" {
+  setup = Setup {
+    rule: Rule { stages: [], memory: 5 },
+    sensor: Sensor { delay: 5 },
+    brakes: Brakes { lag: 5 },
+  }
+
+  encounter = Encounter { car_speed: 100, gap: -500 }
+  expect plain.simulate(setup, encounter).outcome == :undecided
+  expect_plain_runs(setup, [encounter])
+}
+
+test "a leap stops where a reading is carried past the car's rear" {
+  point = Body { length: 0, width: 0 }
+  setup = Setup {
+    rule: Rule {
+      stages: [Stage { time_to_contact: 1, action: :brake(2) }],
+      margin: 1,
+      hold: 0,
+      extrapolates: true,
+    },
+    sensor: Sensor { period: each(0.01, 0.02), delay: 0.4 },
+    brakes: Brakes { jerk: 10 },
+    car: point,
+  }
+
+  expect_plain_runs(setup, List.filled_by(200, k => {
+    Encounter { car_speed: 30, gap: Position.units(1200 + 3 * k), offset: 0.5, target: point }
+  }))
+}
+
+test "a leap stops where a prediction that's cut short enters the path" {
+  setup = Setup {
+    rule: Rule {
+      stages: [Stage { time_to_contact: 10, action: :brake(1) }],
+      memory: 5,
+      hold: 0,
+      extrapolates: true,
+    },
+    sensor: Sensor { period: each(2, 5) },
+    time_limit: 30,
+  }
+
+  expect_plain_runs(setup, List.filled_by(100, k => {
+    shift = Shift { speed: 0.3, to: 50 }
+    Encounter { car_speed: 10, gap: 130, offset: Position.units(-200 - 5 * k), shift }
+  }))
 }
 
 test "the time to contact is exact around every whole tick" (speed: u32) {
