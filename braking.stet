@@ -71,8 +71,7 @@ pub fn find_boundaries<n, E>(
   search.search(setup, axes, family)
 }
 
-// Runs many encounters in SIMD lanes, on all cores. It's fastest if neighbors in the list are
-// alike.
+// Runs many encounters in SIMD lanes, on all cores.
 pub fn simulate_all(setup: Setup, encounters: [Encounter]) -> List<Run> {
   lanes.simulate_all(Plan.new(setup), encounters)
 }
