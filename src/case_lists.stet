@@ -1,8 +1,6 @@
 // A long list of cases takes about as long to fill on one core as to run on all of them. These
 // calls let the cores share that work, and change no result.
 
-import hint
-
 import ./encounter { Body, Encounter }
 import ./outcome { blank_run }
 import ./report { Case }
@@ -11,10 +9,11 @@ import ./units { Amount }
 // Returns a list for the cores to fill. Every byte of it is zero, so the runtime can leave a long
 // one untouched, and each core pays only for the pages that it writes.
 pub fn blank_cases<n>(count: Size) -> List<Case<n>> {
-  // A Case ends in padding, which would hold whatever was there before. So it's built over zeros.
-  var slot = Slot<n>.zeros([Amount(0); n], [0; 32])
-  slot.write_blank()
-  :blank(case) = slot else panic("it was just written")
+  // A Case ends in padding, which would hold whatever was there before. So it's built over zeros,
+  // in a parallel call, where the compiler can't see that the zeros are never read and drop them.
+  var slots = [Slot<n>.zeros([Amount(0); n], [0; 32])].list()
+  slots.parallel_chunks(1, (_, edit slot) => slot[0].write_blank())
+  :blank(case) = slots[0] else panic("it was just written")
   List.filled(count, case)
 }
 
@@ -28,7 +27,6 @@ const blank_encounter = Encounter {
 }
 
 fn Slot.write_blank(edit self) {
-  hint.no_inline()
   self = :blank(Case {
     point: [Amount(0); n],
     encounter: blank_encounter,

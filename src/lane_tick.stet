@@ -2,8 +2,6 @@
 
 part of lanes
 
-import hint
-
 // What a tick found, which the leap after it builds on. A yes is 1, and a no is 0.
 data Findings {
   // Whether the target is neither hidden nor in a dropout, and the first tick in which that may
@@ -172,10 +170,7 @@ inline fn Lanes.brake(edit self, new_demands: Row, plan: Plan) {
     }
   }
 
-  if masks.bitmask_x16(k => last[k] != unset) != 0 {
-    hint.cold_path()
-    @later_demands.push(last)
-  }
+  if masks.bitmask_x16(k => last[k] != unset) != 0 { @later_demands.push(last) }
 
   // The queue moves up by one in each lane whose first demand is due.
   var behind: Row = [unset; width]

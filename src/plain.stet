@@ -3,8 +3,6 @@
 // It confirms the vector version's boundaries, so it shares no code with the leaps. It moves the
 // world one tick at a time, and gives the rule every reading.
 
-import hint
-
 import ./contact { Coordinate, Extent, Place, Zone, is_inside_at, is_wholly_outside, skin }
 import ./encounter { Encounter }
 import ./outcome { Impact, Outcome, Run, max_gap }
@@ -151,7 +149,6 @@ inline fn Simulation.consult_rule(edit self, setup: Setup, taken: Reading?) {
   }
 
   while @controller.review_at - ticks(setup.sensor.delay) < @scanner.due_at {
-    hint.cold_path()
     tick = @controller.review_at
     if @controller.decide(setup.rule, tick, none) { @queue_order(tick) }
   }
@@ -160,7 +157,6 @@ inline fn Simulation.consult_rule(edit self, setup: Setup, taken: Reading?) {
 fn Simulation.queue_order(edit self, due_at: Int) {
   claim @orders.last() == Order { due_at, command: @controller.command }
 
-  hint.no_inline()
   @orders.push_back(Order { due_at, command: @controller.command })
   @next_change = min(@next_change, due_at)
 }
@@ -177,7 +173,6 @@ fn Simulation.take_changes(edit self) {
       and order.due_at <= @tick
       and @command == order.command)
 
-  hint.no_inline()
   if @orders.first() is some(order) and order.due_at <= @tick {
     _ = @orders.pop_front()
     @command = order.command
@@ -204,8 +199,6 @@ inline fn Simulation.next_braking(self) -> Loss {
 // Does what `advance` and `sense` would, more cheaply, for as long as both bodies move steadily and
 // no outcome is near. The brakes have to be at their demand.
 fn Simulation.cruise(edit self, setup: Setup) {
-  hint.no_inline()
-
   // Each call gets its own copy of the loop, and the first has far less to do for a reading.
   if @world.drift == 0 { @cruise_at(setup, 0) } else { @cruise_at(setup, @world.drift) }
 }

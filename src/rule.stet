@@ -1,6 +1,5 @@
 // The braking rule. It's given readings as they arrive, and never the world itself.
 
-import hint
 import ./contact { Zone }
 import ./sensor { Reading, blank_reading }
 import ./units { Deceleration, Delay, Dimension, Horizon, micrometers, never_tick, ticks }
@@ -63,7 +62,6 @@ pub inline fn Controller.decide(edit self, rule: Rule, tick: Deadline, arrival: 
       return false
     }
 
-    hint.cold_path()
     if @unconfirmed > 0 { @unconfirmed -= 1 }
     @latest = reading
   }
@@ -72,7 +70,6 @@ pub inline fn Controller.decide(edit self, rule: Rule, tick: Deadline, arrival: 
 }
 
 fn Controller.review(edit self, rule: Rule, tick: Deadline) -> Bool {
-  hint.no_inline()
   if tick >= @forgotten_at or @unconfirmed > 0 or @latest.closing_speed <= 0 {
     @review_at = never_tick
     return @let_go(rule, tick)
@@ -108,7 +105,6 @@ inline fn Controller.meet_threat(
 ) -> Bool {
   @release_at = never_tick
   if time_to_contact <= @next_stage {
-    hint.cold_path()
     @command = rule.with_stages(@command, time_to_contact)
     @next_stage = rule.next_stage(@command)
     return true
@@ -132,7 +128,6 @@ inline fn Controller.let_go(edit self, rule: Rule, tick: Deadline) -> Bool {
     return false
   }
 
-  hint.cold_path()
   @command = Command {}
   @next_stage = rule.next_stage(Command {})
   true
@@ -140,7 +135,6 @@ inline fn Controller.let_go(edit self, rule: Rule, tick: Deadline) -> Bool {
 
 // The command with every stage added that starts at this time to contact.
 fn Rule.with_stages(self, command: Command, time_to_contact: Int) -> Command {
-  hint.no_inline()
   var result = command
   for stage in @stages {
     if time_to_contact <= ticks(stage.time_to_contact) { result.start(stage.action) }
@@ -151,7 +145,6 @@ fn Rule.with_stages(self, command: Command, time_to_contact: Int) -> Command {
 
 // The longest time to contact at which a stage would add to the command, or -1.
 fn Rule.next_stage(self, command: Command) -> Int {
-  hint.no_inline()
   var longest = -1
   for stage in @stages {
     var started = command

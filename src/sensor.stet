@@ -1,7 +1,5 @@
 // Takes readings of the target.
 
-import hint
-
 import ./contact { Coordinate, Zone }
 import ./units {
   Delay, Distance, Move, Period, Span, Tick, Wait, Window, micrometers, never_tick, ticks,
@@ -69,10 +67,7 @@ pub inline fn Scanner.measure(edit self, world: World, zone: Zone, tick: Tick) -
 
 // Takes the reading that's due, and says whether it shows a target at this gap.
 pub inline fn Scanner.sees(edit self, gap: Int, tick: Tick) -> Bool {
-  if tick >= @watches_until {
-    hint.cold_path()
-    if @is_blind(tick) { return false }
-  }
+  if tick >= @watches_until and @is_blind(tick) { return false }
 
   @due_at = tick + @period
   0 <= gap <= @range
@@ -80,7 +75,6 @@ pub inline fn Scanner.sees(edit self, gap: Int, tick: Tick) -> Bool {
 
 // Says whether the reading that's due is lost, and if so puts the next one after that blind span.
 fn Scanner.is_blind(edit self, tick: Tick) -> Bool {
-  hint.no_inline()
   while @blind_spans.last() is some(span) and span.start <= tick {
     _ = @blind_spans.pop()
     if span.end > tick {
