@@ -1,6 +1,6 @@
 import random
 
-import ./encounter { Body, Shift }
+import ./encounter { Body, Shift, Slowing }
 import ./plain
 import ./rule { Rule, Stage }
 import ./samples { any_close_call, any_encounter, any_restless_setup, any_setup }
@@ -24,6 +24,25 @@ test "no leap passes the moment that a close call turns on" (seed: u32) {
   var rng = random.new(seed)
   setup = if rng.chance(0.5) { any_setup(edit rng) } else { any_restless_setup(edit rng) }
   expect_plain_runs(setup, List.filled_by(rng.below(6 * width), _ => any_close_call(edit rng)))
+}
+
+// Its longest leap is 50,000 ticks, and 50,000 * 50,001 doesn't fit in a lane.
+test "a leap of many minutes ends where its ticks would" {
+  setup = Setup {
+    rule: Rule {
+      stages: [Stage { time_to_contact: 1.2, action: :brake(9) }],
+      memory: 0.2,
+      hold: 0.2,
+    },
+    sensor: Sensor { range: 150 },
+    time_limit: 3600,
+  }
+
+  slowing = Slowing { deceleration: 0.01 }
+  encounter = Encounter { car_speed: 10, gap: 200, target_speed: 15, slowing }
+  [run] = simulate_all(Plan.new(setup), [encounter]) else panic("there's one run")
+  expect run.outcome == :stopped and run.duration == 1403.75
+  expect run == plain.simulate(setup, encounter)
 }
 
 test "a leap stops where the target falls too far behind" {
