@@ -36,6 +36,40 @@ pub spec fn is_confirmed<n>(setup: Setup, boundary: Boundary<n>) -> Bool {
     and boundary.failing.run.outcome is :contact(_)
 }
 
+// The two points differ only along the boundary's axis, and by at most its tolerance.
+pub spec fn is_narrowed<n>(axes: [Axis; n], boundary: Boundary<n>) -> Bool {
+  Boundary { axis, passing, failing } = boundary
+  0 <= axis < n
+    and 0
+      < (passing.point[axis].units - failing.point[axis].units).abs()
+      <= axes[axis].tolerance.units
+    and every other in 0..n {
+      other == axis or passing.point[other] == failing.point[other]
+    }
+}
+
+// Whether the family gives the case's encounter for its point.
+pub spec fn is_member<n, E>(
+  family: pure fn([Amount; n]) -> Encounter fails E,
+  case: Case<n>,
+) -> Bool {
+  family(case.point) returns encounter and encounter == case.encounter
+}
+
+// Whether the cases are neighbors in the family, and the plain version confirms them.
+pub spec fn is_boundary<n, E>(
+  setup: Setup,
+  axes: [Axis; n],
+  family: pure fn([Amount; n]) -> Encounter fails E,
+  boundary: Boundary<n>,
+) -> Bool {
+  opaque
+  is_confirmed(setup, boundary)
+    and is_narrowed(axes, boundary)
+    and is_member(family, boundary.passing)
+    and is_member(family, boundary.failing)
+}
+
 pub fn search<n, E>(
   setup: Setup,
   axes: [Axis; n],
@@ -43,9 +77,20 @@ pub fn search<n, E>(
 ) -> Report<n> fails GridError | E {
   require n > 0
   claim if succeeds {
-    every boundary in result.boundaries { is_confirmed(setup, boundary) }
+    every boundary in result.boundaries { is_boundary(setup, axes, family, boundary) }
   }
 
+  report = explore(setup, axes, family)
+  confirm_all(setup, axes, family, report.boundaries)
+  report
+}
+
+// Runs the grid and narrows it down, in the vector version alone.
+fn explore<n, E>(
+  setup: Setup,
+  axes: [Axis; n],
+  family: pure fn([Amount; n]) -> Encounter fails E,
+) -> Report<n> fails GridError | E {
   grid = Grid<n>.new(axes)
   runner = Runner.new(setup)
 
@@ -77,7 +122,6 @@ pub fn search<n, E>(
   results.cases.truncate(results.verdicts.size)
   cases = take results.cases
   boundaries = brackets.map(bracket => bracket.boundary(cases))
-  parallel.each_index(boundaries.size, k => confirm(setup, boundaries[k]))
   Report { cases, grid_size: grid.size, boundaries }
 }
 
@@ -213,6 +257,46 @@ fn Bracket.is_decided(self, verdicts: [Verdict]) -> Bool {
 fn Bracket.boundary(self, cases: [Case<n>]) -> Boundary<n> {
   (passing, failing) = if cases[@low].run.is_pass() { (@low, @high) } else { (@high, @low) }
   Boundary { axis: @axis, passing: cases[passing], failing: cases[failing] }
+}
+
+fn confirm_all<n, E>(
+  setup: Setup,
+  axes: [Axis; n],
+  family: pure fn([Amount; n]) -> Encounter fails E,
+  boundaries: [Boundary<n>],
+) fails E {
+  claim if succeeds {
+    every boundary in boundaries { is_boundary(setup, axes, family, boundary) }
+  }
+
+  parallel.each_index(boundaries.size, k => {
+    confirm_points(axes, family, boundaries[k])
+    confirm(setup, boundaries[k])
+  })
+}
+
+// Panics unless the cases are neighbors, and the family gives their encounters again.
+fn confirm_points<n, E>(
+  axes: [Axis; n],
+  family: pure fn([Amount; n]) -> Encounter fails E,
+  boundary: Boundary<n>,
+) fails E {
+  claim if succeeds {
+    is_narrowed(axes, boundary)
+      and is_member(family, boundary.passing)
+      and is_member(family, boundary.failing)
+  }
+
+  Boundary { axis, passing, failing } = boundary
+  for at in 0..n {
+    distance = (passing.point[at] - failing.point[at]).abs()
+    is_near = if at == axis { 0 < distance <= axes[at].tolerance } else { distance == 0 }
+    if not is_near or not 0 <= axis < n { panic("a boundary's cases aren't neighbors") }
+  }
+
+  if family(passing.point) != passing.encounter or family(failing.point) != failing.encounter {
+    panic("a boundary's case isn't the family's")
+  }
 }
 
 // Runs both cases again in the plain version, and panics unless it agrees in every detail.
