@@ -25,20 +25,6 @@ pub spec fn is_inside_at(zone: Zone, from: Place, to: Place, part: Int, whole: I
     and -zone.reach * whole <= offset <= zone.reach * whole
 }
 
-// Whether a move begins and ends beyond the same side of the zone.
-pub spec fn is_wholly_outside(
-  zone: Zone,
-  from_gap: Int,
-  to_gap: Int,
-  from_offset: Int,
-  to_offset: Int,
-) -> Bool {
-  min(from_gap, to_gap) > skin
-    or max(from_gap, to_gap) < -zone.length - skin
-    or min(from_offset, to_offset) > zone.reach
-    or max(from_offset, to_offset) < -zone.reach
-}
-
 // Whether an offset is level with the zone.
 pub inline fn Zone.spans(self, offset: Coordinate) -> Bool { -@reach <= offset <= @reach }
 

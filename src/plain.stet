@@ -3,10 +3,13 @@
 // It confirms the vector version's boundaries, so it shares no code with the leaps. It moves the
 // world one tick at a time, and gives the rule every reading.
 
-import ./contact { Coordinate, Extent, Place, Zone, is_inside_at, is_wholly_outside, skin }
-import ./encounter { Encounter }
+part proofs/plain
+
+import ./contact { Coordinate, Extent, Place, Zone, is_inside_at, skin }
+import ./encounter { Body, Encounter }
 import ./outcome { Impact, Outcome, Run, max_gap }
 import ./rule { Command, Controller }
+import ./scene as scenes { Scene, State }
 import ./sensor { Reading, Scanner }
 import ./setup { Setup }
 import ./units { Deceleration, Loss, MeasuredLength, MeasuredSpeed, Move, Tick, Time, Wait }
@@ -14,8 +17,14 @@ import ./units { loss_per_tick, micrometers, never_tick, ticks }
 import ./world { Course, World }
 
 pub fn simulate(setup: Setup, encounter: Encounter) -> Run {
+  // A pass has no touch at any instant, and none is to come.
+  claim Scene.of(encounter, setup.car).bears_out(result)
+
   var simulation = Simulation.new(setup, encounter)
   loop {
+    invariant simulation.scene == Scene.of(encounter, setup.car)
+    invariant simulation.is_on_track() and simulation.is_untouched()
+
     _ = simulation.sense(setup)
     simulation.obey()
     if simulation.braking == simulation.wanted {
@@ -45,16 +54,25 @@ pub data Frame {
 pub data Timeline { run: Run, frames: List<Frame> }
 
 pub fn timeline(setup: Setup, encounter: Encounter) -> Timeline {
+  claim Scene.of(encounter, setup.car).bears_out(result.run)
+
   var simulation = Simulation.new(setup, encounter), frames = List<Frame>()
   var in_flight = Deque<Time>(), ending: Run? = none
   loop {
+    invariant simulation.scene == Scene.of(encounter, setup.car) and simulation.is_on_track()
+    invariant if ending is some(run) {
+      simulation.scene.bears_out(run)
+    } else {
+      simulation.is_untouched()
+    }
+
     now = Time.units(simulation.tick)
     if simulation.sense(setup) { in_flight.push_back(now) }
     has_arrival = in_flight.first() is some(oldest) and oldest + setup.sensor.delay == now
     simulation.obey()
     frames.push(simulation.frame(if has_arrival { in_flight.pop_front() } else { none }))
     if ending is some(run) { return Timeline { run, frames } }
-    ending = simulation.advance().map(outcome => simulation.run(outcome))
+    if simulation.advance() is some(outcome) { ending = simulation.run(outcome) }
   }
 }
 
@@ -94,9 +112,26 @@ type Simulation {
   braked_at: Int = never_tick,
   peak_loss: Int = 0,
   least_gap: Int = no_gap,
+  // The encounter, and the speed that the car has lost in each tick so far.
+  scene: ProofOnly<Scene>,
+  brakings: ProofOnly<List<Int>> = proof_only([]),
 }
 
+// Whether the world is where the car's braking so far really leads.
+spec fn Simulation.is_on_track(self) -> Bool {
+  describes(@scene, @course, @zone)
+    and @state() == @scene.state_after(@brakings)
+    and @scene.is_possible(@state())
+}
+
+spec fn Simulation.is_untouched(self) -> Bool { @scene.is_safe(@brakings, @peak_loss) }
+
+spec fn Simulation.state(self) -> State { state_of(@world, @tick) }
+
 inline fn Simulation.new(setup: Setup, encounter: Encounter) -> Simulation {
+  claim result.scene == Scene.of(encounter, setup.car)
+  claim result.is_on_track() and result.is_untouched()
+
   var simulation = Simulation {
     course: Course.new(encounter),
     zone: encounter.zone(setup.car),
@@ -111,9 +146,12 @@ inline fn Simulation.new(setup: Setup, encounter: Encounter) -> Simulation {
     controller: Controller.new(setup.rule),
     orders: Deque(),
     demands: Deque(),
+    scene: proof_only(Scene.of(encounter, setup.car)),
   }
 
   simulation.measure_gap()
+  proof scenes.starts_safely(simulation.scene, 0)
+  proof describes_encounter(encounter, setup.car)
   simulation
 }
 
@@ -199,19 +237,18 @@ inline fn Simulation.next_braking(self) -> Loss {
 // Does what `advance` and `sense` would, more cheaply, for as long as both bodies move steadily and
 // no outcome is near. The brakes have to be at their demand.
 fn Simulation.cruise(edit self, setup: Setup) {
+  proved require @is_on_track() and @is_untouched()
+  claim @is_on_track() and @is_untouched()
+
   // Each call gets its own copy of the loop, and the first has far less to do for a reading.
   if @world.drift == 0 { @cruise_at(setup, 0) } else { @cruise_at(setup, @world.drift) }
 }
 
 inline fn Simulation.cruise_at(edit self, setup: Setup, drift: Move) {
-  proved require drift == @world.drift
+  proved require drift == @world.drift and @is_on_track() and @is_untouched()
 
   // No tick of a cruise holds a touch, and it ends where those ticks lead.
-  spec begun = old @world
-  spec steady_fall = old @braking - (old @course).loss(begun.target_speed, old @tick)
-  claim @world.place.gap == gap_after(begun, steady_fall, @tick - old @tick)
-  claim @world.place.offset == begun.place.offset + drift * (@tick - old @tick)
-  claim every k in 0..@tick - old @tick { is_clear_tick(old @zone, begun, steady_fall, k) }
+  claim @is_on_track() and @is_untouched()
 
   World { place, car_speed, target_speed, .. } = @world
   zone = @zone
@@ -226,15 +263,26 @@ inline fn Simulation.cruise_at(edit self, setup: Setup, drift: Move) {
   half_fall = (fall + 1) >> 1
   var tick: Tick = start, gap: Coordinate = place.gap, least_gap = gap
   var closed = car_speed - target_speed + half_fall
-  spec first_last = last
+  spec begun = @state()
+  spec longest = last - start
+  spec peak = max(@peak_loss, @braking)
+  spec cruise = Cruise { begun, braking: @braking, loss, longest, low, high }
+  prove is_steady(@scene, cruise)
+  proof scenes.safe_under_higher_peak(@scene, @brakings, @peak_loss, peak)
   while tick < last {
-    invariant start <= tick and last <= first_last and (gap == place.gap or low <= gap <= high)
-    invariant closed == begun.closing_speed() + half_fall - fall * (tick - start)
-    invariant gap == gap_after(begun, fall, tick - start)
-    invariant every k in 0..tick - start { is_clear_tick(zone, begun, fall, k) }
+    invariant start <= tick <= start + longest and last <= start + longest
+    invariant gap == place.gap or low <= gap <= high
+    invariant closed == cruise.state(tick - start, gap).closing_speed() + half_fall
+    invariant @scene.state_after(@brakings) == cruise.state(tick - start, gap)
+    invariant @scene.is_possible(cruise.state(tick - start, gap))
+    invariant @scene.is_safe(@brakings, peak)
+    invariant tick > start or @brakings == old @brakings
 
     next_gap = gap - (closed - fall)
     if next_gap < low or next_gap > high { break }
+    proof cruise_tick(@scene, cruise, tick - start, gap, next_gap)
+    proof scenes.one_more_tick(@scene, @brakings, @braking, peak)
+    @brakings = proof_only(@brakings + [Int(@braking)])
     (tick, gap, closed) = (tick + 1, next_gap, closed - fall)
     least_gap = min(least_gap, gap)
     if tick < @scanner.due_at { continue }
@@ -268,25 +316,6 @@ inline fn Simulation.cruise_at(edit self, setup: Setup, drift: Move) {
   @quiet_ticks = if is_quiet { @quiet_ticks + count } else { 0 }
 }
 
-// The gap after `count` ticks, if the closing speed falls by `fall` in each.
-spec fn gap_after(world: World, fall: Int, count: Int) -> Int {
-  if count <= 0 { return world.place.gap }
-  first_speed = world.closing_speed() - fall * (count - 1)
-  gap_after(world, fall, count - 1) - (first_speed + first_speed - fall).ceil_div(2)
-}
-
-// Whether the target stays outside the zone throughout the tick after `count` such ticks.
-spec fn is_clear_tick(zone: Zone, world: World, fall: Int, count: Int) -> Bool {
-  offset = world.place.offset + world.drift * count
-  is_wholly_outside(
-    zone,
-    gap_after(world, fall, count),
-    gap_after(world, fall, count + 1),
-    offset,
-    offset + world.drift,
-  )
-}
-
 // The least and most gap that keep the target ahead of the zone, beside it or behind it, as it is
 // now. There are none if it's in the zone, or behind it and gaining.
 inline fn Simulation.safe_gaps(self) -> (Coordinate, Coordinate)? {
@@ -302,6 +331,12 @@ inline fn Simulation.safe_gaps(self) -> (Coordinate, Coordinate)? {
 // For how many ticks the motion is steady, the car keeps moving, the offset stays on its side of
 // each edge, and the run can't end by time.
 inline fn Simulation.steady_ticks(self, is_quiet: Bool) -> Int {
+  proved require @is_on_track()
+  claim result >= 0
+  claim result == 0 or @braking * result <= @world.car_speed
+  claim keeps_course(@scene, @state(), @course.loss(@world.target_speed, @tick), result)
+  claim @zone.spans(@world.place.offset) or stays_beside(@scene, @state(), result)
+
   World { place, car_speed, drift, .. } = @world
   if car_speed == 0 { return 0 }
   var count = min(min(@next_change, @time_limit - 1) - @tick, @course.steady_ticks(@world, @tick))
@@ -320,6 +355,12 @@ inline fn Simulation.is_quiet(self) -> Bool {
 
 // Works the brakes and moves the world, by one tick. Returns the outcome, if there now is one.
 inline fn Simulation.advance(edit self) -> Outcome? {
+  proved require @is_on_track() and @is_untouched()
+  claim @is_on_track()
+  claim if result is not some(:contact(_)) { @is_untouched() }
+  claim if result is some(:stopped | :clear) { @scene.is_never_hit(@state()) }
+  claim if result is some(:stopped) { @world.car_speed == 0 }
+
   // A touch at any instant of the tick ends the run in contact.
   claim every part: Int, whole: Int {
     if 0 <= part <= whole
@@ -337,6 +378,12 @@ inline fn Simulation.advance(edit self) -> Outcome? {
   @peak_loss = max(@peak_loss, before.car_speed - @world.car_speed)
   @measure_gap()
   @tick += 1
+
+  spec lost = before.car_speed - @world.car_speed
+  proof full_tick(@scene, @course, @zone, before, @world, old @tick, @braking)
+  proof scenes.safe_under_higher_peak(@scene, @brakings, old @peak_loss, @peak_loss)
+  proof scenes.one_more_tick(@scene, @brakings, lost, @peak_loss)
+  @brakings = proof_only(@brakings + [lost])
 
   if @zone.is_touched(before.place, @world.place) { return :contact(impact(before, @world)) }
   if @world.car_speed == 0 and @world.is_harmless(@course, @zone, 0) { return :stopped }
@@ -362,7 +409,15 @@ inline fn Simulation.measure_gap(edit self) {
 }
 
 inline fn Simulation.run(self, outcome: Outcome) -> Run {
-  Run {
+  // A run only passes if the drive that it really took was safe.
+  proved require if outcome is :stopped | :clear {
+    @is_on_track() and @is_untouched() and @scene.is_never_hit(@state())
+  }
+
+  proved require outcome is not :stopped or @world.car_speed == 0
+  claim @scene.bears_out(result)
+
+  run = Run {
     outcome,
     duration: Time.units(@tick),
     warned_at: if @warned_at == never_tick { none } else { Time.units(@warned_at) },
@@ -370,6 +425,9 @@ inline fn Simulation.run(self, outcome: Outcome) -> Run {
     peak_deceleration: Deceleration.units(@peak_loss),
     least_gap: if @least_gap == no_gap { none } else { MeasuredLength.units(@least_gap) },
   }
+
+  proof scenes.borne_out_by(@scene, @brakings, run)
+  run
 }
 
 fn Simulation.frame(self, reading_from: Time?) -> Frame {

@@ -1,0 +1,135 @@
+// Facts about drives, which the proofs of both versions use.
+
+part of scene
+
+// The ranges that the types of an Encounter give.
+pub spec fn Scene.is_valid(self) -> Bool {
+  0 <= @length <= 100_000_000
+    and 0 <= @reach <= 50_000_000
+    and 0 <= @slowing_start <= 360_000
+    and 0 <= @slowing <= 2000
+    and 0 <= @final_speed <= @start.target_speed <= 1_000_000
+    and (@slowing > 0 or @final_speed == @start.target_speed)
+    and 0 <= @shift_start <= 360_000
+    and 0 <= @side_speed <= 500_000
+    and -500_000_000 <= @final_offset <= 500_000_000
+    and (@side_speed > 0 or @final_offset == @start.offset)
+    and @start.tick == 0
+    and -500_000_000 <= @start.gap <= 500_000_000
+    and -500_000_000 <= @start.offset <= 500_000_000
+    and 0 <= @start.car_speed <= 1_000_000
+    and @start.drift == @sideways_move(@start)
+}
+
+// What's true at every tick of every drive, short of exactly where the target is.
+pub spec fn Scene.is_possible(self, state: State) -> Bool {
+  state.tick >= 0
+    and 0 <= state.car_speed <= @start.car_speed
+    and @final_speed <= state.target_speed <= @start.target_speed
+    and min(@start.offset, @final_offset) <= state.offset <= max(@start.offset, @final_offset)
+    and -@side_speed <= state.drift <= @side_speed
+    and (state.drift == 0
+      or state.offset == @final_offset
+      or (state.tick >= @shift_start
+        and (state.drift == toward(@final_offset - state.offset + state.drift, @side_speed)
+          or state.drift == @sideways_move(state))))
+}
+
+pub proof fn stays_possible(scene: Scene, state: State, braking: Int) {
+  require scene.is_valid(), scene.is_possible(state), braking >= 0
+  claim scene.is_possible(scene.next(state, braking))
+}
+
+pub proof fn starts_safely(scene: Scene, peak: Int) {
+  claim scene.state_after([]) == scene.start and scene.is_safe([], peak)
+}
+
+// What one more tick does to a drive.
+pub proof fn one_more_tick(scene: Scene, brakings: [Int], braking: Int, peak: Int) {
+  spec state = scene.state_after(brakings)
+  claim scene.state_after(brakings + [braking]) == scene.next(state, braking)
+  claim scene.is_safe(brakings + [braking], peak)
+    == (scene.is_safe(brakings, peak)
+      and 0 <= braking <= peak
+      and not scene.touches(state, scene.next(state, braking)))
+}
+
+pub proof fn safe_under_higher_peak(scene: Scene, brakings: [Int], peak: Int, higher: Int) {
+  require scene.is_safe(brakings, peak), peak <= higher
+  claim scene.is_safe(brakings, higher)
+}
+
+// Whether a move begins and ends beyond the same side of the zone.
+pub spec fn Scene.is_wholly_outside(self, from: State, to: State) -> Bool {
+  min(from.gap, to.gap) > skin
+    or max(from.gap, to.gap) < -@length - skin
+    or min(from.offset, to.offset) > @reach
+    or max(from.offset, to.offset) < -@reach
+}
+
+pub proof fn outside_is_untouched(scene: Scene, from: State, to: State) {
+  require scene.is_wholly_outside(from, to)
+  claim not scene.touches(from, to)
+
+  prove every part: Int, whole: Int { not scene.overlaps_at(from, to, part, whole) }
+}
+
+// The code's contact test misses no touch.
+pub proof fn touch_is_found(
+  scene: Scene,
+  zone: Zone,
+  from: State,
+  to: State,
+  first: Place,
+  last: Place,
+) {
+  require zone.length == scene.length, zone.reach == scene.reach
+  require first.gap == from.gap,
+    first.offset == from.offset,
+    last.gap == to.gap,
+    last.offset == to.offset
+  claim if not zone.is_touched(first, last) { not scene.touches(from, to) }
+
+  prove every part: Int, whole: Int {
+    if scene.overlaps_at(from, to, part, whole) {
+      is_inside_at(zone, first, last, part, whole) and zone.is_touched(first, last)
+    }
+  }
+}
+
+// Whether the target will stay ahead, behind or to one side, as long as the car keeps its speed.
+pub spec fn Scene.is_out_of_reach(self, state: State) -> Bool {
+  (state.gap > skin and state.car_speed <= @final_speed)
+    or (state.gap < -@length - skin and state.car_speed >= state.target_speed)
+    or @reach < state.offset <= @final_offset
+    or @final_offset <= state.offset < -@reach
+}
+
+pub proof fn out_of_reach_for_good(scene: Scene, state: State) {
+  require scene.is_valid(), scene.is_possible(state), scene.is_out_of_reach(state)
+  claim scene.is_never_hit(state)
+
+  prove every count: Int { not scene.is_hit_within(state, count) } by {
+    out_of_reach_for(scene, state, count)
+  }
+}
+
+proof fn out_of_reach_for(scene: Scene, state: State, count: Int) {
+  require scene.is_valid(), scene.is_possible(state), scene.is_out_of_reach(state)
+  claim not scene.is_hit_within(state, count)
+  decreases count
+
+  if count > 0 {
+    outside_is_untouched(scene, state, scene.next(state, 0))
+    stays_possible(scene, state, 0)
+    out_of_reach_for(scene, scene.next(state, 0), count - 1)
+  }
+}
+
+pub proof fn borne_out_by(scene: Scene, brakings: [Int], run: Run) {
+  require run.outcome is :contact(_) | :undecided or scene.is_pass_by(brakings, run)
+  claim scene.bears_out(run)
+
+  spec drive = Drive { brakings }
+  prove run.outcome is :contact(_) | :undecided or scene.is_pass_by(drive.brakings, run)
+}
