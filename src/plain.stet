@@ -20,6 +20,9 @@ pub fn simulate(setup: Setup, encounter: Encounter) -> Run {
   // A pass has no touch at any instant, and none is to come.
   claim Scene.of(encounter, setup.car).bears_out(result)
 
+  // The rule gets readings in just one place, whose claims say what they show and when.
+  claim never uses Controller.decide except [Simulation.consult_rule]
+
   var simulation = Simulation.new(setup, encounter)
   loop {
     invariant simulation.scene == Scene.of(encounter, setup.car)
@@ -55,6 +58,7 @@ pub data Timeline { run: Run, frames: List<Frame> }
 
 pub fn timeline(setup: Setup, encounter: Encounter) -> Timeline {
   claim Scene.of(encounter, setup.car).bears_out(result.run)
+  claim never uses Controller.decide except [Simulation.consult_rule]
 
   var simulation = Simulation.new(setup, encounter), frames = List<Frame>()
   var in_flight = Deque<Time>(), ending: Run? = none
@@ -157,6 +161,9 @@ inline fn Simulation.new(setup: Setup, encounter: Encounter) -> Simulation {
 
 // Takes this tick's reading, if one is due, and returns whether it showed the target.
 inline fn Simulation.sense(edit self, setup: Setup) -> Bool {
+  proved require @is_on_track()
+  claim @command == old @command and @wanted == old @wanted
+
   // A reading is stamped with the tick that it shows.
   claim before Simulation.consult_rule(_, _, taken) {
     if taken is some(reading) { reading.taken_at == old @tick }
@@ -171,6 +178,13 @@ inline fn Simulation.sense(edit self, setup: Setup) -> Bool {
 // Runs the rule in the tick that this reading arrives in, and on up to the next reading's. Those
 // ticks are ahead of the world's, so what the rule decides is queued until the world gets there.
 inline fn Simulation.consult_rule(edit self, setup: Setup, taken: Reading?) {
+  // Wherever a reading was taken, it shows the run as it really is at the tick on its stamp.
+  proved require if taken is some(reading) { shows(reading, @scene, @scene.state_after(@brakings)) }
+
+  // The rule is given no other reading, and what it decides has no effect yet.
+  claim before Controller.decide(_, _, _, given) { given is none or given == taken }
+  claim @command == old @command and @wanted == old @wanted and @braking == old @braking
+
   // The rule gets a reading a whole delay after it was taken, and no later.
   claim before Controller.decide(_, _, tick, given) {
     if given is some(reading) { reading.taken_at + setup.sensor.delay.units == tick }
@@ -192,6 +206,13 @@ inline fn Simulation.consult_rule(edit self, setup: Setup, taken: Reading?) {
   }
 }
 
+spec fn shows(reading: Reading, scene: Scene, state: State) -> Bool {
+  reading.taken_at == state.tick
+    and (reading.gap, reading.offset) == (state.gap, state.offset)
+    and (reading.closing_speed, reading.drift) == (state.closing_speed(), state.drift)
+    and (reading.zone.length, reading.zone.reach) == (scene.length, scene.reach)
+}
+
 fn Simulation.queue_order(edit self, due_at: Int) {
   claim @orders.last() == Order { due_at, command: @controller.command }
 
@@ -211,6 +232,16 @@ fn Simulation.take_changes(edit self) {
       and order.due_at <= @tick
       and @command == order.command)
 
+  // The brakes are only told what the command in force asks for, and follow it after their lag.
+  claim every demand in @demands.items() {
+    (old @demands).items().has(demand) or demand == @new_demand()
+  }
+
+  claim if @wanted != old @wanted {
+    demand = (old @demands).first() else @new_demand()
+    demand.due_at <= @tick and @wanted == demand.braking
+  }
+
   if @orders.first() is some(order) and order.due_at <= @tick {
     _ = @orders.pop_front()
     @command = order.command
@@ -229,6 +260,10 @@ fn Simulation.take_changes(edit self) {
     min(@orders.first()?.due_at else never_tick, @demands.first()?.due_at else never_tick)
 }
 
+spec fn Simulation.new_demand(self) -> Demand {
+  Demand { due_at: @tick + @lag, braking: min(@command.deceleration, @grip).units }
+}
+
 // What the brakes take off the car's speed in this tick.
 inline fn Simulation.next_braking(self) -> Loss {
   @wanted.clamp(@braking - @jerk, @braking + @jerk)
@@ -239,6 +274,7 @@ inline fn Simulation.next_braking(self) -> Loss {
 fn Simulation.cruise(edit self, setup: Setup) {
   proved require @is_on_track() and @is_untouched()
   claim @is_on_track() and @is_untouched()
+  claim @command == old @command and @wanted == old @wanted
 
   // Each call gets its own copy of the loop, and the first has far less to do for a reading.
   if @world.drift == 0 { @cruise_at(setup, 0) } else { @cruise_at(setup, @world.drift) }
@@ -360,6 +396,7 @@ inline fn Simulation.advance(edit self) -> Outcome? {
   claim if result is not some(:contact(_)) { @is_untouched() }
   claim if result is some(:stopped | :clear) { @scene.is_never_hit(@state()) }
   claim if result is some(:stopped) { @world.car_speed == 0 }
+  claim @command == old @command and @wanted == old @wanted
 
   // A touch at any instant of the tick ends the run in contact.
   claim every part: Int, whole: Int {
