@@ -1,6 +1,9 @@
 // One meeting between the car, which drives straight ahead, and one other road user, the target.
 
+part proofs/encounter
+
 import ./contact { Zone }
+import ./scene as scenes { Scene, State }
 import ./units { Deceleration, Dimension, Position, SideSpeed, Speed, Time, Window }
 import ./units { micrometers, micrometers_per_tick, ticks }
 
@@ -52,6 +55,9 @@ internal fn Encounter.zone(self, car: Body) -> Zone {
 // Whether the car's front is sure to reach the target if the car never brakes, given all the time
 // that it needs. If this says no, the two may still touch.
 internal fn Encounter.is_collision_course(self, car: Body) -> Bool {
+  spec scene = Scene.of(self, car)
+  claim if result { not scene.is_never_hit(scene.start) }
+
   fastest_closing = micrometers_per_tick(@car_speed) - micrometers_per_tick(@final_speed())
   if fastest_closing <= 0 or @gap <= 0 { return false }
 
@@ -60,6 +66,9 @@ internal fn Encounter.is_collision_course(self, car: Body) -> Bool {
   tick = (micrometers(@gap) - 1) / fastest_closing
   is_steady = @final_speed() == @target_speed
   last_offset = if is_steady { @offset_at(tick + 1) } else { micrometers(@final_offset()) }
+  proof collision_course_is_hit(scene, tick)
+  prove @offset_at(tick) == scene.offset_at(tick)
+    and @offset_at(tick + 1) == scene.offset_at(tick + 1)
   @zone(car).spans(@offset_at(tick)) and @zone(car).spans(last_offset)
 }
 

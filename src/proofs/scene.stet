@@ -40,6 +40,28 @@ pub proof fn stays_possible(scene: Scene, state: State, braking: Int) {
   claim scene.is_possible(scene.next(state, braking))
 }
 
+// The target doesn't react to the car, so its offset and speed only depend on the tick.
+pub spec fn Scene.offset_at(self, tick: Int) -> Int {
+  @start.offset + toward(@final_offset - @start.offset, @side_speed * max(tick - @shift_start, 0))
+}
+
+pub spec fn Scene.target_speed_at(self, tick: Int) -> Int {
+  max(@start.target_speed - @slowing * max(tick - @slowing_start, 0), @final_speed)
+}
+
+pub spec fn Scene.is_on_course(self, state: State) -> Bool {
+  opaque
+  state.offset == @offset_at(state.tick) and state.target_speed == @target_speed_at(state.tick)
+}
+
+pub proof fn stays_on_course(scene: Scene, state: State, braking: Int) {
+  require scene.is_valid(), scene.is_on_course(state)
+  claim scene.is_on_course(scene.next(state, braking))
+
+  prove scene.next(state, braking).offset == scene.offset_at(state.tick + 1)
+  prove scene.next(state, braking).target_speed == scene.target_speed_at(state.tick + 1)
+}
+
 pub proof fn starts_safely(scene: Scene, peak: Int) {
   claim scene.state_after([]) == scene.start and scene.is_safe([], peak)
 }
