@@ -315,6 +315,11 @@ const third: i32 = -0x5555_5555
 // The closing speed after `n` ticks of a leap, and the distance that they close. These are sums of
 // powers of `n`. Their terms may wrap, but the results fit, and so are exact.
 inline fn Lanes.closing_after(self, k: Lane16, n: i32, pace: Pace) -> (i32, i32) {
+  spec closing = @closing(k, pace)
+  claim if closing.fits_after(n) {
+    result.0 == closing.speed_after(n) and result.1 == closing.distance_in(n)
+  }
+
   fall = pace.braking[k] -% pace.target_loss[k]
   ramp = pace.ramp[k]
   lost = fall *% n +% ramp *% triangle(n)
@@ -329,11 +334,24 @@ inline fn Lanes.closing_after(self, k: Lane16, n: i32, pace: Pace) -> (i32, i32)
     0
   }
 
+  prove if closing.fits_after(n) {
+    lost == closing.speed - closing.speed_after(n)
+      and is_wrapped(sum_of_speeds, closing.sum_of_speeds(n))
+      and (lost +% odd_falls) >> 1 == closing.distance_in(n) - closing.sum_of_speeds(n)
+  } by {
+    sums_are_exact(@closing_speed(k), fall, ramp, n)
+    prove odd_falls == closing.odd_falls(n)
+  }
+
   (@closing_speed(k) -% lost, sum_of_speeds +% ((lost +% odd_falls) >> 1))
 }
 
 // 1 + 2 + … + n
-inline fn triangle(n: i32) -> i32 { (n | 1) *% ((n +% 1) >> 1) }
+inline fn triangle(n: i32) -> i32 {
+  claim if 0 <= n <= forever { is_wrapped(result, sum_to(n)) } by { triangle_factors(n) }
+
+  (n | 1) *% ((n +% 1) >> 1)
+}
 
 // Gives the track the last reading of the leap, and carries it forward to the leap's last tick.
 inline fn Lanes.catch_up_track(edit self, length: Row, is_seen: Row, pace: Pace, plan: Plan) {

@@ -1,0 +1,163 @@
+// Why a leap's wrapping sums give just what adding up its ticks would.
+
+part of lanes
+
+// A closing speed that falls by `fall + ramp` in the first tick, `fall + 2 * ramp` in the next, and
+// so on.
+spec data Closing { speed: Int, fall: Int, ramp: Int }
+
+spec fn Lanes.closing(self, k: Lane16, pace: Pace) -> Closing {
+  Closing {
+    speed: @now.car_speed[k] - @now.target_speed[k],
+    fall: pace.braking[k] - pace.target_loss[k],
+    ramp: pace.ramp[k],
+  }
+}
+
+spec fn Closing.speed_after(self, n: Int) -> Int {
+  opaque
+
+  decreases n
+
+  if n <= 0 { @speed } else { @speed_after(n - 1) - (@fall + @ramp * n) }
+}
+
+spec fn Closing.distance_in(self, n: Int) -> Int {
+  opaque
+
+  decreases n
+
+  if n <= 0 { return 0 }
+  @distance_in(n - 1) + (@speed_after(n - 1) + @speed_after(n)).ceil_div(2)
+}
+
+// Whether the results after `n` ticks are in range, though the terms that make them up may not be.
+spec fn Closing.fits_after(self, n: Int) -> Bool {
+  0 <= n <= forever
+    and -4096 <= @fall <= 4096
+    and -1_000_000 <= @speed <= 1_000_000
+    and -1_000_000 <= @speed_after(n) <= 1_000_000
+    and i32.min_value() <= @distance_in(n) <= i32.max_value()
+}
+
+// Whether a lane holds the low 32 bits of a number.
+spec fn is_wrapped(lane: i32, exact: Int) -> Bool { (exact - lane) % (1 << 32) == 0 }
+
+// 1 + 2 + … + n
+spec fn sum_to(n: Int) -> Int {
+  opaque
+
+  claim n < 0 or 2 * result == n * (n + 1)
+  decreases n
+
+  if n <= 0 { 0 } else { sum_to(n - 1) + n }
+}
+
+spec fn sum_of_sums_to(n: Int) -> Int {
+  opaque
+
+  claim n < 0 or 3 * result == sum_to(n) * (n + 2)
+  decreases n
+
+  if n <= 0 { 0 } else { sum_of_sums_to(n - 1) + sum_to(n) }
+}
+
+// In how many of the first `n` ticks the speed falls by an odd number.
+spec fn Closing.odd_falls(self, n: Int) -> Int {
+  if @ramp.floor_mod(2) == 1 { (n + 1 - @fall.floor_mod(2)) / 2 } else { n * @fall.floor_mod(2) }
+}
+
+spec fn Closing.sum_of_speeds(self, n: Int) -> Int {
+  @speed * n - @fall * sum_to(n) - @ramp * sum_of_sums_to(n)
+}
+
+proof fn speed_formula(closing: Closing, n: Int) {
+  require n >= 0
+  claim closing.speed_after(n) == closing.speed - closing.fall * n - closing.ramp * sum_to(n)
+  decreases n
+
+  if n > 0 { speed_formula(closing, n - 1) }
+}
+
+proof fn one_more_fall(closing: Closing, n: Int) {
+  require n > 0
+  claim closing.odd_falls(n)
+    == closing.odd_falls(n - 1) + (closing.fall + closing.ramp * n).floor_mod(2)
+
+  spec half = closing.ramp.floor_div(2)
+  prove closing.ramp * n == 2 * (half * n) + if closing.ramp.floor_mod(2) == 1 { n } else { 0 }
+}
+
+proof fn distance_formula(closing: Closing, n: Int) {
+  require n >= 0
+  claim 2 * closing.distance_in(n)
+    == 2 * closing.sum_of_speeds(n) + closing.speed - closing.speed_after(n) + closing.odd_falls(n)
+  decreases n
+
+  if n > 0 {
+    distance_formula(closing, n - 1)
+    speed_formula(closing, n)
+    one_more_fall(closing, n)
+    prove closing.sum_of_speeds(n) == closing.sum_of_speeds(n - 1) + closing.speed_after(n)
+  }
+}
+
+proof fn wrapped_product(a: i32, b: i32, exact_a: Int, exact_b: Int) {
+  require is_wrapped(a, exact_a), is_wrapped(b, exact_b)
+  claim is_wrapped(a *% b, exact_a * exact_b)
+
+  spec turns_a = (exact_a - a) / (1 << 32)
+  spec turns_b = (exact_b - b) / (1 << 32)
+  prove exact_a * exact_b == a * b + (turns_a * exact_b + a * turns_b) * (1 << 32)
+}
+
+proof fn triangle_factors(n: i32) {
+  claim if 0 <= n <= forever { (n | 1) * ((n +% 1) >> 1) == sum_to(n) }
+
+  if 0 <= n <= forever {
+    prove (n | 1) == n + 1 - n % 2
+    prove (n +% 1) >> 1 == (n + 1) / 2
+    prove (n | 1) * ((n + 1) / 2) == sum_to(n) by { cases n % 2 == 0 }
+  }
+}
+
+proof fn wrapped_sum_of_speeds(
+  closing: Closing,
+  speed: i32,
+  fall: i32,
+  ramp: i32,
+  n: i32,
+  sum: i32,
+) {
+  require closing == Closing { speed, fall, ramp }, 0 <= n <= forever, is_wrapped(sum, sum_to(n))
+  claim is_wrapped(
+    speed *% n -% sum *% (fall +% ramp *% third *% (n +% 2)),
+    closing.sum_of_speeds(n),
+  )
+
+  spec factor = fall + ramp * third * (n + 2)
+  wrapped_product(ramp *% third, n +% 2, ramp * third, n + 2)
+  wrapped_product(sum, fall +% ramp *% third *% (n +% 2), sum_to(n), factor)
+
+  // 3 * third is 1 - 2^32.
+  prove sum_to(n) * factor == fall * sum_to(n) + 3 * third * (ramp * sum_of_sums_to(n))
+}
+
+proof fn sums_are_exact(speed: i32, fall: i32, ramp: i32, n: i32) {
+  spec closing = Closing { speed, fall, ramp }
+  spec lost = speed - closing.speed_after(n)
+
+  require closing.fits_after(n)
+
+  claim fall *% n +% ramp *% triangle(n) == lost
+  claim is_wrapped(
+    speed *% n -% triangle(n) *% (fall +% ramp *% third *% (n +% 2)),
+    closing.sum_of_speeds(n),
+  )
+  claim lost + closing.odd_falls(n) == 2 * (closing.distance_in(n) - closing.sum_of_speeds(n))
+
+  speed_formula(closing, n)
+  wrapped_product(ramp, triangle(n), ramp, sum_to(n))
+  distance_formula(closing, n)
+  wrapped_sum_of_speeds(closing, speed, fall, ramp, n, triangle(n))
+}
