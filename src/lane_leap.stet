@@ -78,15 +78,30 @@ inline fn Lanes.leap(edit self, findings: Findings, plan: Plan) {
 // rounding errors add up to, and each estimate gives it away.
 const float_slack: F32 = 1.0 / 65_536.0
 
-inline fn whole_ticks(time: F32) -> i32 { i32.wrap(time.to_int_clamped(0, forever)) }
+inline fn whole_ticks(time: F32) -> i32 {
+  claim 0 <= result <= forever
+
+  i32.wrap(time.to_int_clamped(0, forever))
+}
 
 // For how many ticks `room` lasts, if each takes at most `rate` of it.
 inline fn time_within(room: i32, rate: i32) -> F32 {
+  claim not result.is_nan()
+  claim if room >= 0 { whole_ticks(result) * rate <= room }
+
   if rate > 0 { F32(room) / F32(rate) * (1.0 - float_slack) } else { F32(forever) }
 }
 
 // The same, if the rate starts at `rate` and falls by `fall` in each tick.
 inline fn time_within_curve(room: i32, rate: F32, fall: i32) -> F32 {
+  claim every twice_rate: Int, t: Int {
+    if is_curve(room, twice_rate, rate, fall) and 0 <= t <= whole_ticks(result) {
+      not result.is_nan() and (twice_rate - fall * t) * t <= 2 * room + 1
+    }
+  } by {
+    curve_stays_within(room, twice_rate, rate, fall, t)
+  }
+
   // What's used is a whole number, so half more is safe. It keeps 0 / 0 out of the formula.
   twice_room = 2.0 * F32(room) + 1.0
   twice_mean_rate = rate + (rate * rate * (1.0 + float_slack) - F32(fall) * twice_room).sqrt()
@@ -100,6 +115,10 @@ inline fn time_within_curve(room: i32, rate: F32, fall: i32) -> F32 {
 }
 
 inline fn sooner(a: F32, b: F32) -> F32 {
+  claim if not a.is_nan() and not b.is_nan() {
+    not result.is_nan() and whole_ticks(result) <= min(whole_ticks(a), whole_ticks(b))
+  }
+
   if a < b { a } else { b }
 }
 
