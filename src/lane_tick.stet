@@ -20,6 +20,17 @@ data Findings {
 }
 
 inline fn Lanes.run_tick(edit self, edit findings: Findings, plan: Plan) {
+  // A lane runs its encounter's true next tick, and is flagged if that holds a touch.
+  claim every k in 0..width {
+    if (old self).is_running(k, plan) {
+      @has_ticked(k)
+        and @histories[k].scene == (old @histories)[k].scene
+        and (findings.may_end[k] != 0 or @can_leap(k, plan))
+    }
+  } by {
+    full_tick(old self, self, k, findings.may_end[k] != 0, plan)
+  }
+
   if plan.extrapolates { @extrapolate() }
   @watch(edit findings, plan)
   @measure(findings, plan)
@@ -28,6 +39,7 @@ inline fn Lanes.run_tick(edit self, edit findings: Findings, plan: Plan) {
   @brake(demands, plan)
   @move()
   @score(edit findings, plan)
+  @histories = proof_only(@histories_after_tick())
 }
 
 inline fn bit(is_set: Bool) -> i32 {
@@ -158,6 +170,10 @@ inline fn Lanes.decide(edit self, edit findings: Findings, plan: Plan) -> Row {
 
 // Sorts the new demands into the queue, and has the brakes follow the one that's due.
 inline fn Lanes.brake(edit self, new_demands: Row, plan: Plan) {
+  claim every k in 0..width {
+    if (old self).has_sane_brakes(k) { @has_sane_brakes(k) }
+  }
+
   var first = zeros, last = zeros
   for k in 0..width {
     (first[k], last[k]) =
@@ -202,6 +218,17 @@ inline fn Lanes.sideways_move(self, k: Lane16) -> i32 {
 }
 
 inline fn Lanes.move(edit self) {
+  claim every k in 0..width {
+    if @histories.get(k) is some(history)
+        and (old self).can_move(k, history.scene)
+        and -max_gap <= (old @now).gap[k] <= max_gap {
+      State { ..@state(k), tick: @tick[k] + 1 }
+          == history.scene.next((old self).state(k), @braking[k])
+        and @gap_before[k] == (old @now).gap[k]
+        and @car_speed_before[k] == (old @now).car_speed[k]
+    }
+  }
+
   for k in 0..width {
     car_speed = max(@now.car_speed[k] -% @braking[k], 0)
     target_speed = max(@now.target_speed[k] -% @target_loss(k), @courses.final_speed[k])
@@ -219,6 +246,15 @@ inline fn Lanes.move(edit self) {
 }
 
 inline fn Lanes.score(edit self, edit findings: Findings, plan: Plan) {
+  claim every k in 0..width {
+    @tick[k] == (old @tick)[k] +% 1
+      and @peak_loss[k] == max((old @peak_loss)[k], @car_speed_before[k] -% @now.car_speed[k])
+      and (findings.may_end[k] != 0 or not (@may_touch(k) or @is_out_of_bounds(k, plan)))
+      and (not 0 <= (old @tick)[k] < plan.time_limit
+        or not @is_clear(k)
+        or @is_harmless(k, plan.margin))
+  }
+
   for k in 0..width {
     @peak_loss[k] = max(@peak_loss[k], @car_speed_before[k] -% @now.car_speed[k])
     @least_gap[k] = min(@least_gap[k], @gap_in_path(k))

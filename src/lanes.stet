@@ -7,7 +7,7 @@
 // overflow by then, as may those of a track that's been forgotten, which is why the arithmetic in a
 // step wraps. The limits in units.stet and `max_gap` keep all the others in range.
 
-part lane_leap, lane_tick, proofs/leap_estimates, proofs/leap_sums
+part lane_leap, lane_tick, proofs/lane_tick, proofs/leap_estimates, proofs/leap_sums
 
 import masks { Lane16 }
 import cpu/simd
@@ -18,6 +18,7 @@ import ./encounter { Encounter }
 import ./outcome { Impact, Outcome, Run, blank_run, max_gap }
 import ./plan { Plan, warning_level }
 import ./rule { max_lookahead }
+import ./scene as scenes { Scene, State }
 import ./units { Deceleration, MeasuredLength, MeasuredSpeed, Time }
 import ./units { loss_per_tick, micrometers, micrometers_per_tick, ticks }
 
@@ -100,6 +101,38 @@ type Lanes {
   braked_at: Row = zeros,
   peak_loss: Row = zeros,
   least_gap: Row = zeros,
+  histories: ProofOnly<List<History>> = proof_only([]),
+}
+
+// A lane's encounter, mirrored as the lane holds it, and the speed that the car has lost in each
+// tick so far, including those that were leapt over.
+spec data History { scene: Scene, brakings: List<Int> }
+
+// Whether a lane holds the state that its car's braking really leads to.
+spec fn Lanes.is_on_track(self, k: Lane16) -> Bool {
+  History { scene, brakings } = @histories.get(k) else return false
+  @state(k) == scene.state_after(brakings) and @can_move(k, scene) and scene.is_on_course(@state(k))
+}
+
+// Whether a lane has had no touch so far, and may take another step.
+spec fn Lanes.is_running(self, k: Lane16, plan: Plan) -> Bool {
+  History { scene, brakings } = @histories.get(k) else return false
+  @is_on_track(k)
+    and scene.is_safe(brakings, @peak_loss[k])
+    and @tick[k] < plan.time_limit
+    and -max_gap <= @now.gap[k] <= max_gap
+}
+
+// Whether a lane has just run a full tick, and had no touch before that one.
+spec fn Lanes.has_ticked(self, k: Lane16) -> Bool {
+  History { scene, brakings } = @histories.get(k) else return false
+  if brakings.is_empty() { return false }
+  previous = scene.state_after(brakings[..brakings.size - 1])
+  @is_on_track(k)
+    and (scene.is_safe(brakings, @peak_loss[k]) or scene.touches(previous, @state(k)))
+    and previous.gap == @gap_before[k]
+    and previous.offset == @now.offset[k] - @now.drift[k]
+    and (@tick[k] <= @clear_in[k] or scene.is_out_of_reach(@state(k)))
 }
 
 // How many of `count` encounters a core should take at a time. A larger job leaves fewer lanes idle

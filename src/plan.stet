@@ -19,13 +19,13 @@ pub data Plan {
   // For each tick up to the time limit, when the next dropout starts, or minus when the one that
   // it's in ends. It's empty if there are no dropouts.
   dropout_edges: List<i32>,
-  delay: i32,
-  range: i32,
+  delay: i32 where 0 <= it <= 500,
+  range: i32 where 0 <= it <= 500_000_000,
   // From the highest level down, without those that a higher one would always start before.
   triggers: List<Trigger>,
   // The longest time to contact that starts a warning, or -1.
   warning_time: i32,
-  margin: i32,
+  margin: i32 where 0 <= it <= 50_000_000,
   confirmations: i32,
   memory: i32,
   hold: i32,
@@ -34,11 +34,11 @@ pub data Plan {
   first_age: i32,
   last_age: i32,
   lag: i32,
-  jerk: i32,
+  jerk: i32 where 1 <= it <= 2000,
   ticks_per_braking: F32,
-  settling_ticks: i32,
-  time_limit: i32,
-}
+  settling_ticks: i32 where 1 <= it <= 1501,
+  time_limit: i32 where 1 <= it <= 360_000,
+} where ticks_per_braking == 1.0 / F32(jerk)
 
 pub fn Plan.new(setup: Setup) -> Plan {
   var triggers = List<Trigger>(), warning_time: i32 = -1
