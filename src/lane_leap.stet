@@ -25,7 +25,51 @@ data Pace {
 }
 
 inline fn Lanes.leap(edit self, findings: Findings, plan: Plan) {
-  var pace = Pace {}, length = zeros, is_seen = zeros
+  // A leap ends exactly where its ticks would, and none of them holds a touch.
+  claim every k in 0..width {
+    if (old self).can_leap(k, plan) and findings.may_end[k] == 0 {
+      @is_running(k, plan) and @histories[k].scene == (old @histories)[k].scene
+    }
+  }
+
+  // A lane that may have an outcome stays where it is.
+  claim every k in 0..width {
+    if (old self).has_ticked(k) and findings.may_end[k] != 0 {
+      @has_ticked(k) and @histories[k] == (old @histories)[k]
+    }
+  }
+
+  pace = @pace(plan)
+  var is_seen = zeros
+  for k in 0..width {
+    is_seen[k] = bit((findings.is_watched[k] != 0) & @is_in_range(k, plan))
+  }
+
+  length = @leap_length(findings, is_seen, pace, plan)
+  @catch_up_track(length, is_seen, pace, plan)
+  @advance(length, findings, pace, plan)
+  @histories = proof_only((old self).histories_after_leap(pace, length))
+  prove every k in 0..width {
+    if (old self).can_leap(k, plan) { @is_running(k, plan) }
+  } by {
+    whole_leap(old self, self, k, length[k], pace, plan)
+  }
+
+  prove every k in 0..width {
+    if (old self).has_ticked(k) and length[k] == 0 {
+      @has_ticked(k) and @histories[k] == (old @histories)[k]
+    }
+  } by {
+    no_leap(old self, self, k, pace, plan)
+  }
+}
+
+inline fn Lanes.pace(self, plan: Plan) -> Pace {
+  claim every k in 0..width {
+    if @has_sane_brakes(k) { @has_pace(k, result, plan) }
+  }
+
+  var pace = Pace {}
   for k in 0..width {
     // The brakes of a car at rest make no difference.
     is_moving = @now.car_speed[k] > 0
@@ -44,9 +88,22 @@ inline fn Lanes.leap(edit self, findings: Findings, plan: Plan) {
     pace.target_loss[k] = loss
     pace.least_fall[k] = min(braking, wanted) -% loss
     pace.most_fall[k] = max(braking, wanted) -% loss
-    is_seen[k] = bit((findings.is_watched[k] != 0) & @is_in_range(k, plan))
   }
 
+  pace
+}
+
+// How many ticks each lane can leap over.
+inline fn Lanes.leap_length(self, findings: Findings, is_seen: Row, pace: Pace, plan: Plan) -> Row {
+  claim every k in 0..width {
+    result[k] >= 0 and (findings.may_end[k] == 0 or result[k] == 0)
+  }
+
+  claim every k in 0..width {
+    if @is_running(k, plan) and @has_pace(k, pace, plan) { @is_free_for(k, result[k], pace, plan) }
+  }
+
+  var length = zeros
   for k in 0..width {
     steady = min(@ticks_on_schedule(k, findings, plan), @ticks_of_steady_motion(k, pace, plan))
     length[k] = if findings.may_end[k] != 0 { 0 } else { steady }
@@ -70,19 +127,14 @@ inline fn Lanes.leap(edit self, findings: Findings, plan: Plan) {
       max(min(length[k], min(until_news, if is_replaced { forever } else { old_track[k] })), 0)
   }
 
-  @catch_up_track(length, is_seen, pace, plan)
-  @advance(length, findings, pace, plan)
+  length
 }
 
 // Vectors can't divide integers, so the estimates below use floats. This is far more than their
 // rounding errors add up to, and each estimate gives it away.
 const float_slack: F32 = 1.0 / 65_536.0
 
-inline fn whole_ticks(time: F32) -> i32 {
-  claim 0 <= result <= forever
-
-  i32.wrap(time.to_int_clamped(0, forever))
-}
+inline fn whole_ticks(time: F32) -> i32 { i32.wrap(time.to_int_clamped(0, forever)) }
 
 // For how many ticks `room` lasts, if each takes at most `rate` of it.
 inline fn time_within(room: i32, rate: i32) -> F32 {
@@ -133,6 +185,10 @@ inline fn readings_within(tick_count: i32, plan: Plan) -> i32 {
 
 // Until the next thing whose tick is already known.
 inline fn Lanes.ticks_on_schedule(self, k: Lane16, findings: Findings, plan: Plan) -> i32 {
+  claim if @is_running(k, plan) {
+    every t in 1..=result { @is_on_schedule_at(k, t, plan) }
+  }
+
   tick = @tick[k]
   fixed = nearer(
     nearer(@courses.slowing_start[k] -% tick, @courses.slowing_end[k] -% tick),
@@ -154,6 +210,14 @@ inline fn Lanes.ticks_on_schedule(self, k: Lane16, findings: Findings, plan: Pla
     fixed
   }
 
+  prove if @is_running(k, plan) {
+    every t in 1..=course { @is_on_schedule_at(k, t, plan) }
+  } by {
+    prove every t in 1..=course { @is_on_schedule_at(k, t, plan) } by {
+      keeps_schedule(self, k, t, plan)
+    }
+  }
+
   is_quiet = (findings.is_calm[k] != 0) & (not @is_commanding(k, plan))
   is_letting_go = (@level[k] != 0) & (findings.keeps_stages[k] == 0)
   clear = if is_quiet { @clear_in[k] } else { forever }
@@ -164,6 +228,11 @@ inline fn Lanes.ticks_on_schedule(self, k: Lane16, findings: Findings, plan: Pla
 // Until the brakes reach their demand, the car stops, the closing speed changes its sign, or the
 // gap reaches an edge. So in a leap the gap only moves one way, and is least at one of its ends.
 inline fn Lanes.ticks_of_steady_motion(self, k: Lane16, pace: Pace, plan: Plan) -> i32 {
+  claim result <= forever
+  claim if @is_running(k, plan) and @has_pace(k, pace, plan) {
+    every t in 1..=result { @is_steady_at(k, t, pace) }
+  }
+
   (least_fall, most_fall) = (pace.least_fall[k], pace.most_fall[k])
   to_ramp = most_fall -% least_fall
   ramping = if to_ramp > 0 { (F32(to_ramp) - 0.5) * plan.ticks_per_braking } else { F32(forever) }
@@ -177,21 +246,55 @@ inline fn Lanes.ticks_of_steady_motion(self, k: Lane16, pace: Pace, plan: Plan) 
   room = if is_closing { @room_to_close(k, plan) } else { @room_to_open(k, plan) }
   rate = F32(speed) + pace.rounding(k)
   same_side = time_within_curve(room, rate, if is_closing { least_fall } else { 0 -% most_fall })
+  prove every t in 1..=whole_ticks(sooner(sooner(ramping, moving), sooner(same_sign, same_side))) {
+    if @is_running(k, plan) and @has_pace(k, pace, plan) { @is_steady_at(k, t, pace) }
+  } by {
+    spec twice_rate = 2 * speed + pace.twice_rounding(k)
+    prove 0 <= speed <= 1_000_000 and speed == @closing(k, pace).speed.abs()
+    half_a_tick_more(speed, pace.rounding(k), pace.twice_rounding(k))
+    prove is_curve(room, twice_rate, rate, if is_closing { least_fall } else { 0 -% most_fall })
+    prove 0 <= t <= whole_ticks(same_side) and not same_side.is_nan()
+    prove 0 <= to_ramp <= 2047
+    prove not ramping.is_nan()
+    prove t <= whole_ticks(ramping) and t <= whole_ticks(moving) and t <= whole_ticks(same_sign)
+    if to_ramp > 0 {
+      ramp_is_short_enough(to_ramp, plan.jerk, plan.ticks_per_braking, t)
+    }
+
+    prove (most_fall + pace.target_loss[k]) * t <= @now.car_speed[k]
+    prove if is_closing { most_fall * t <= closing_speed } else { closing_speed <= least_fall * t }
+    prove if is_closing {
+      (twice_rate - least_fall * t) * t <= 2 * room + 1
+    } else {
+      (twice_rate + most_fall * t) * t <= 2 * room + 1
+    }
+
+    stays_steady(self, k, t, pace, room, plan)
+  }
+
   whole_ticks(sooner(sooner(ramping, moving), sooner(same_sign, same_side)))
 }
 
 // The most that rounding adds to the distance that's closed in a tick.
 inline fn Pace.rounding(self, k: Lane16) -> F32 {
+  claim result == if @twice_rounding(k) == 0 { 0.0 } else { 0.5 } by {
+    either_is_set(@least_fall[k], @most_fall[k])
+  }
+
   if (@least_fall[k] | @most_fall[k]) != 0 { 0.5 } else { 0.0 }
 }
 
 inline fn Lanes.room_to_close(self, k: Lane16, plan: Plan) -> i32 {
+  claim if @is_running(k, plan) { result >= 0 and @is_on_same_side(k, @now.gap[k] - result) }
+
   gap = @now.gap[k]
   zone = nearer(gap -% (skin + 1), gap +% skin +% @courses.length[k])
   nearer(nearer(zone, gap +% max_gap), nearer(gap, gap -% plan.range -% 1))
 }
 
 inline fn Lanes.room_to_open(self, k: Lane16, plan: Plan) -> i32 {
+  claim if @is_running(k, plan) { result >= 0 and @is_on_same_side(k, @now.gap[k] + result) }
+
   gap = @now.gap[k]
   zone = nearer(skin -% gap, (-skin - 1) -% @courses.length[k] -% gap)
   nearer(nearer(zone, max_gap -% gap), nearer(-1 -% gap, plan.range -% gap))
@@ -409,6 +512,8 @@ inline fn Lanes.catch_up_track(edit self, length: Row, is_seen: Row, pace: Pace,
 }
 
 inline fn Lanes.advance(edit self, length: Row, findings: Findings, pace: Pace, plan: Plan) {
+  claim every k in 0..width { has_advanced(old self, self, k, length[k], pace) }
+
   for k in 0..width {
     n = length[k]
     last = @tick[k] +% n -% 1

@@ -7,7 +7,8 @@
 // overflow by then, as may those of a track that's been forgotten, which is why the arithmetic in a
 // step wraps. The limits in units.stet and `max_gap` keep all the others in range.
 
-part lane_leap, lane_tick, proofs/lane_tick, proofs/leap_estimates, proofs/leap_sums
+part lane_leap, lane_tick
+part proofs/lane_leap, proofs/lane_tick, proofs/leap_estimates, proofs/leap_sums
 
 import masks { Lane16 }
 import cpu/simd

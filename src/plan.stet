@@ -35,10 +35,10 @@ pub data Plan {
   last_age: i32,
   lag: i32,
   jerk: i32 where 1 <= it <= 2000,
-  ticks_per_braking: F32,
+  ticks_per_braking: F32 where 0.0004 < it <= 1.0,
   settling_ticks: i32 where 1 <= it <= 1501,
   time_limit: i32 where 1 <= it <= 360_000,
-} where ticks_per_braking == 1.0 / F32(jerk)
+} where ticks_per_braking <= 1.0 / F32(jerk)
 
 pub fn Plan.new(setup: Setup) -> Plan {
   var triggers = List<Trigger>(), warning_time: i32 = -1

@@ -11,7 +11,11 @@ spec fn is_curve(room: i32, twice_rate: Int, rate: F32, fall: i32) -> Bool {
     and -2047 <= fall <= 2047
     and 0 <= twice_rate <= 2_000_001
     and (twice_rate > 0 or fall == 0)
-    and rate == F32(twice_rate) / 2.0
+    and is_half(rate, twice_rate)
+}
+
+spec fn is_half(rate: F32, twice_rate: Int) -> Bool {
+  0.0 <= rate <= 2e6 and F64(twice_rate) * 0.4999999 <= F64(rate) <= F64(twice_rate) * 0.5000001
 }
 
 spec fn doubled(room: i32) -> F32 { 2.0 * F32(room) + 1.0 }
@@ -82,7 +86,7 @@ proof fn root_of_falling_curve(
   root: F32,
   millionths: Int,
 ) {
-  require 0 <= room, 1 <= twice_rate <= 2_000_001, 1 <= fall <= 2047, rate == F32(twice_rate) / 2.0
+  require 0 <= room, 1 <= twice_rate <= 2_000_001, 1 <= fall <= 2047, is_half(rate, twice_rate)
   require rate * rate * (1.0 + float_slack) - F32(fall) * (2.0 * F32(room) + 1.0) >= 0.0
   require root == (rate * rate * (1.0 + float_slack) - F32(fall) * (2.0 * F32(room) + 1.0)).sqrt()
   require 0 <= millionths <= 10_000_000_000_000, F64(millionths) >= F64(root) * 1e6
@@ -98,7 +102,7 @@ proof fn root_of_rising_curve(
   root: F32,
   millionths: Int,
 ) {
-  require 0 <= room, 1 <= twice_rate <= 2_000_001, -2047 <= fall <= 0, rate == F32(twice_rate) / 2.0
+  require 0 <= room, 1 <= twice_rate <= 2_000_001, -2047 <= fall <= 0, is_half(rate, twice_rate)
   require root == (rate * rate * (1.0 + float_slack) - F32(fall) * (2.0 * F32(room) + 1.0)).sqrt()
   require 0 <= millionths <= 10_000_000_000_000, F64(millionths) >= F64(root) * 1e6
   claim millionths * millionths
@@ -113,7 +117,7 @@ proof fn time_is_short_enough(
   millionths: Int,
   t: Int,
 ) {
-  require 0 <= room, 1 <= twice_rate <= 2_000_001, 0.0 <= root <= 1e7, rate == F32(twice_rate) / 2.0
+  require 0 <= room, 1 <= twice_rate <= 2_000_001, 0.0 <= root <= 1e7, is_half(rate, twice_rate)
   require 0 <= millionths <= 10_000_000_000_000, F64(millionths) <= F64(root) * 1e6 + 1.5
   require 1 <= t <= whole_ticks((2.0 * F32(room) + 1.0) / (rate + root) * (1.0 - float_slack))
   claim t * (500_000 * twice_rate + millionths) <= 999_990 * (2 * room + 1)
@@ -129,4 +133,10 @@ proof fn before_first_root(limit: Int, rate: Int, fall: Int, root: Int, t: Int) 
 
   prove (limit - rate * t) * (limit - rate * t) >= (root * t) * (root * t)
   prove root * root * (t * t) >= (rate * rate - fall * limit) * (t * t)
+}
+
+proof fn half_a_tick_more(speed: i32, rounding: F32, twice_rounding: Int) {
+  require 0 <= speed <= 1_000_000
+  require (rounding == 0.0 and twice_rounding == 0) or (rounding == 0.5 and twice_rounding == 1)
+  claim is_half(F32(speed) + rounding, 2 * speed + twice_rounding) by { cases twice_rounding == 0 }
 }

@@ -1,0 +1,305 @@
+// Why a leap ends where its ticks would, with no touch in any of them.
+
+part of lanes
+
+spec fn Lanes.has_pace(self, k: Lane16, pace: Pace, plan: Plan) -> Bool {
+  (braking, wanted) = if @now.car_speed[k] > 0 { (@braking[k], @wanted[k]) } else { (0, 0) }
+  pace.braking[k] == braking
+    and pace.ramp[k] == plan.jerk * (wanted - braking).sign()
+    and pace.target_loss[k] == @target_loss(k)
+    and (not 0 <= pace.target_loss[k] <= 2000
+      or (pace.least_fall[k] == min(braking, wanted) - pace.target_loss[k]
+        and pace.most_fall[k] == max(braking, wanted) - pace.target_loss[k]))
+}
+
+spec fn Pace.braking_at(self, k: Lane16, t: Int) -> Int { @braking[k] + @ramp[k] * t }
+
+// Where a lane's sums put it after `t` ticks of a leap.
+spec fn Lanes.state_at(self, k: Lane16, t: Int, pace: Pace) -> State {
+  target_speed = @now.target_speed[k] - pace.target_loss[k] * t
+  State {
+    tick: @tick[k] + t,
+    gap: @now.gap[k] - @closing(k, pace).distance_in(t),
+    offset: @now.offset[k] + @now.drift[k] * t,
+    car_speed: target_speed + @closing(k, pace).speed_after(t),
+    target_speed,
+    drift: @now.drift[k],
+  }
+}
+
+// Whether the target has kept its drift and its loss for `t` ticks, and hasn't come within reach.
+spec fn Lanes.is_on_schedule_at(self, k: Lane16, t: Int, plan: Plan) -> Bool {
+  opaque
+  History { scene, .. } = @histories.get(k) else return false
+  offset = @now.offset[k] + @now.drift[k] * t
+  @tick[k] + t < plan.time_limit
+    and scene.offset_at(@tick[k] + t) == offset
+    and scene.target_speed_at(@tick[k] + t) == @now.target_speed[k] - @target_loss(k) * t
+    and (@now.offset[k] >= -scene.reach or offset < -scene.reach)
+}
+
+// Whether `t` ticks end by `end`, unless that's already past.
+spec fn Lanes.ends_by(self, k: Lane16, t: Int, end: Int) -> Bool {
+  end < @tick[k] or @tick[k] + t <= end
+}
+
+proof fn keeps_schedule(lanes: Lanes, k: Lane16, t: Int, plan: Plan) {
+  require lanes.is_running(k, plan), t > 0, lanes.tick[k] + t < plan.time_limit
+
+  spec scene = lanes.histories[k].scene
+  spec state = lanes.state(k)
+  spec courses = lanes.courses
+
+  require scene.final_speed == scene.start.target_speed
+    or (lanes.ends_by(k, t, courses.slowing_start[k])
+      and lanes.ends_by(k, t, courses.slowing_end[k]))
+  require state.drift == scene.sideways_move(state)
+  require scene.final_offset == scene.start.offset or lanes.ends_by(k, t, courses.shift_start[k])
+  require state.drift == 0 or lanes.ends_by(k, t, courses.shift_end[k])
+  require state.drift == 0
+    or state.offset >= -scene.reach
+    or lanes.ends_by(k, t, courses.reach_entry[k])
+
+  claim lanes.is_on_schedule_at(k, t, plan)
+
+  prove state.offset == scene.offset_at(state.tick)
+    and state.target_speed == scene.target_speed_at(state.tick)
+  prove scene.target_speed_at(state.tick + t) == state.target_speed - lanes.target_loss(k) * t
+  prove state.drift == 0 or state.tick <= courses.shift_end[k]
+  prove state.drift == 0 or state.drift == scene.side_speed
+  prove scene.offset_at(state.tick + t) == state.offset + state.drift * t
+  prove state.drift == 0 or state.offset >= -scene.reach or state.tick <= courses.reach_entry[k]
+}
+
+// Whether a gap is in bounds, and is ahead of the zone or behind it if the lane's is.
+spec fn Lanes.is_on_same_side(self, k: Lane16, gap: Int) -> Bool {
+  rear = -@courses.length[k] - skin
+  -max_gap <= gap <= max_gap
+    and (gap > skin) == (@now.gap[k] > skin)
+    and (gap < rear) == (@now.gap[k] < rear)
+}
+
+// Whether the brakes are in range after `t` ticks, the car hasn't stopped, and the gap has crossed
+// no edge.
+spec fn Lanes.is_steady_at(self, k: Lane16, t: Int, pace: Pace) -> Bool {
+  opaque
+  state = @state_at(k, t, pace)
+  0 <= pace.braking_at(k, t) < 1 << demand_bits
+    and state.car_speed >= 0
+    and @is_on_same_side(k, state.gap)
+    and i32.min_value() <= @closing(k, pace).distance_in(t) <= i32.max_value()
+}
+
+spec fn Pace.twice_rounding(self, k: Lane16) -> Int {
+  if @least_fall[k] == 0 and @most_fall[k] == 0 { 0 } else { 1 }
+}
+
+proof fn either_is_set(a: i32, b: i32) { claim ((a | b) == 0) == (a == 0 and b == 0) by bits }
+
+proof fn ramp_is_short_enough(to_ramp: i32, jerk: i32, ticks_per_braking: F32, t: Int) {
+  require 0 < to_ramp <= 2047, 1 <= jerk <= 2000
+  require 0.0004 < ticks_per_braking <= 1.0, ticks_per_braking <= 1.0 / F32(jerk)
+  require 0 < t <= whole_ticks((F32(to_ramp) - 0.5) * ticks_per_braking)
+  claim t * jerk <= to_ramp
+
+  prove t <= forever and F64(t) <= F64((F32(to_ramp) - 0.5) * ticks_per_braking)
+}
+
+// How far a closing speed can take the gap, if each tick's fall is from `least` to `most`.
+proof fn closing_bounds(closing: Closing, least: Int, most: Int, t: Int) {
+  spec rounding = if least == 0 and most == 0 { 0 } else { 1 }
+
+  require t >= 0, least <= closing.fall <= most, least <= closing.fall + closing.ramp * t <= most
+
+  claim closing.speed - most * t <= closing.speed_after(t) <= closing.speed - least * t
+  claim 2 * closing.distance_in(t) >= (2 * closing.speed - most * t) * t
+  claim 2 * closing.distance_in(t) <= (2 * closing.speed + rounding - least * t) * t
+  claim if closing.speed <= 0 and closing.speed <= least * t { closing.distance_in(t) <= 0 }
+
+  decreases t
+
+  if t > 0 { closing_bounds(closing, least, most, t - 1) }
+}
+
+proof fn stays_steady(lanes: Lanes, k: Lane16, t: Int, pace: Pace, room: Int, plan: Plan) {
+  spec closing = lanes.closing(k, pace)
+  spec least = pace.least_fall[k]
+  spec most = pace.most_fall[k]
+  spec twice_rate = 2 * closing.speed.abs() + pace.twice_rounding(k)
+
+  require lanes.is_running(k, plan),
+    lanes.has_pace(k, pace, plan),
+    t > 0,
+    0 <= room <= i32.max_value()
+  require least == most or plan.jerk * t <= most - least
+  require (most + pace.target_loss[k]) * t <= lanes.now.car_speed[k]
+  require if closing.speed > 0 {
+    most * t <= closing.speed
+      and (twice_rate - least * t) * t <= 2 * room + 1
+      and lanes.is_on_same_side(k, lanes.now.gap[k] - room)
+  } else {
+    closing.speed <= least * t
+      and (twice_rate + most * t) * t <= 2 * room + 1
+      and lanes.is_on_same_side(k, lanes.now.gap[k] + room)
+  }
+
+  claim lanes.is_steady_at(k, t, pace)
+
+  closing_bounds(closing, least, most, t)
+  prove if closing.speed > 0 {
+    0 <= closing.distance_in(t) <= room
+  } else {
+    -room <= closing.distance_in(t) <= 0
+  }
+}
+
+// The drive so far, and `t` ticks of a leap.
+spec fn Pace.brakings_after(self, k: Lane16, brakings: [Int], t: Int) -> [Int] {
+  opaque
+
+  decreases t
+
+  if t <= 0 { brakings } else { @brakings_after(k, brakings, t - 1) + [@braking_at(k, t)] }
+}
+
+spec fn Lanes.histories_after_leap(self, pace: Pace, length: Row) -> List<History> {
+  opaque
+
+  claim result.size == min(@histories.size, width)
+  claim every k in 0..result.size {
+    result[k].scene == @histories[k].scene
+      and result[k].brakings == pace.brakings_after(k, @histories[k].brakings, length[k])
+  }
+
+  var histories = List<History>()
+  for k in 0..min(@histories.size, width) {
+    History { scene, brakings } = @histories[k]
+    histories.push(History { scene, brakings: pace.brakings_after(k, brakings, length[k]) })
+  }
+
+  histories
+}
+
+spec fn Lanes.is_free_for(self, k: Lane16, n: Int, pace: Pace, plan: Plan) -> Bool {
+  opaque
+  every t in 1..=n { @is_on_schedule_at(k, t, plan) and @is_steady_at(k, t, pace) }
+}
+
+// The first `t` ticks of a leap are a safe drive to where its sums put it.
+proof fn leap_is_safe(lanes: Lanes, k: Lane16, t: Int, pace: Pace, peak: Int, plan: Plan) {
+  require lanes.can_leap(k, plan), lanes.has_pace(k, pace, plan), t >= 0
+  require every i in 1..=t {
+    lanes.is_on_schedule_at(k, i, plan) and lanes.is_steady_at(k, i, pace)
+  }
+
+  require peak >= max(lanes.peak_loss[k], pace.braking[k]), peak >= pace.braking_at(k, t)
+
+  spec scene = lanes.histories[k].scene
+  spec brakings = pace.brakings_after(k, lanes.histories[k].brakings, t)
+  spec state = lanes.state_at(k, t, pace)
+
+  claim scene.state_after(brakings) == state and scene.is_safe(brakings, peak)
+  claim scene.is_possible(state) and scene.is_on_course(state)
+
+  decreases t
+
+  if t == 0 {
+    scenes.safe_under_higher_peak(scene, brakings, lanes.peak_loss[k], peak)
+  } else {
+    spec previous = lanes.state_at(k, t - 1, pace)
+    spec braking = pace.braking_at(k, t)
+    leap_is_safe(lanes, k, t - 1, pace, peak, plan)
+    prove t == 1 or (lanes.is_on_schedule_at(k, t - 1, plan) and lanes.is_steady_at(k, t - 1, pace))
+    leap_tick(lanes, k, t, pace, plan)
+    scenes.one_more_tick(
+      scene,
+      pace.brakings_after(k, lanes.histories[k].brakings, t - 1),
+      braking,
+      peak,
+    )
+  }
+}
+
+proof fn leap_tick(lanes: Lanes, k: Lane16, t: Int, pace: Pace, plan: Plan) {
+  require lanes.can_leap(k, plan), pace.target_loss[k] == lanes.target_loss(k), t > 0
+
+  spec scene = lanes.histories[k].scene
+  spec previous = lanes.state_at(k, t - 1, pace)
+  spec state = lanes.state_at(k, t, pace)
+  spec braking = pace.braking_at(k, t)
+
+  require scene.is_possible(previous), scene.is_on_course(previous)
+  require lanes.is_on_schedule_at(k, t, plan), lanes.is_steady_at(k, t, pace)
+  require t == 1 or lanes.is_steady_at(k, t - 1, pace)
+
+  claim braking >= 0 and state == scene.next(previous, braking)
+  claim scene.is_possible(state) and scene.is_on_course(state)
+  claim not scene.touches(previous, state)
+
+  spec next = scene.next(previous, braking)
+  scenes.stays_possible(scene, previous, braking)
+  scenes.stays_on_course(scene, previous, braking)
+  prove next.offset == state.offset and next.target_speed == state.target_speed
+  prove state.car_speed == previous.car_speed - braking
+  prove lanes.is_on_same_side(k, previous.gap)
+  prove lanes.now.offset[k] <= previous.offset <= state.offset
+  scenes.outside_is_untouched(scene, previous, state)
+}
+
+// What `advance` does to a lane, if its results are in range.
+spec fn has_advanced(was: Lanes, now: Lanes, k: Lane16, n: Int, pace: Pace) -> Bool {
+  state = was.state_at(k, n, pace)
+  is_in_range = was.closing(k, pace).fits_after(n)
+    and 0 <= pace.braking_at(k, n) < 1 << demand_bits
+    and [state.tick, state.gap, state.offset, state.car_speed, state.target_speed].all(
+      x => i32.min_value() <= x <= i32.max_value()
+    )
+  now.clear_in[k] >= was.clear_in[k]
+    and now.peak_loss[k] == max(was.peak_loss[k], now.braking[k])
+    and (not is_in_range or (now.state(k) == state and now.braking[k] == pace.braking_at(k, n)))
+}
+
+spec fn has_leapt(was: Lanes, now: Lanes, k: Lane16, n: Int, pace: Pace) -> Bool {
+  k < was.histories.size
+    and k < now.histories.size
+    and has_advanced(was, now, k, n, pace)
+    and now.courses == was.courses
+    and now.wanted == was.wanted
+    and now.gap_before == was.gap_before
+    and now.histories[k].scene == was.histories[k].scene
+    and now.histories[k].brakings == pace.brakings_after(k, was.histories[k].brakings, n)
+}
+
+proof fn whole_leap(was: Lanes, now: Lanes, k: Lane16, n: Int, pace: Pace, plan: Plan) {
+  require was.can_leap(k, plan),
+    was.has_pace(k, pace, plan),
+    n >= 0,
+    has_leapt(was, now, k, n, pace)
+  require was.is_free_for(k, n, pace, plan)
+
+  claim now.is_running(k, plan)
+
+  prove was.peak_loss[k] >= pace.braking[k] or n == 0 or pace.braking_at(k, n) == 0
+
+  leap_is_safe(was, k, n, pace, max(was.peak_loss[k], pace.braking_at(k, n)), plan)
+  prove n == 0 or (was.is_on_schedule_at(k, n, plan) and was.is_steady_at(k, n, pace))
+  prove was.closing(k, pace).fits_after(n)
+  prove now.state(k) == was.state_at(k, n, pace) and now.braking[k] == pace.braking_at(k, n)
+}
+
+proof fn no_leap(was: Lanes, now: Lanes, k: Lane16, pace: Pace, plan: Plan) {
+  require was.has_ticked(k), was.has_pace(k, pace, plan), has_leapt(was, now, k, 0, pace)
+  claim now.has_ticked(k) and now.histories[k] == was.histories[k]
+
+  spec history = was.histories[k]
+  prove was.state_at(k, 0, pace) == was.state(k) and was.closing(k, pace).fits_after(0)
+  prove now.state(k) == was.state(k) and now.histories[k] == history
+  if history.scene.is_safe(history.brakings, was.peak_loss[k]) {
+    scenes.safe_under_higher_peak(
+      history.scene,
+      history.brakings,
+      was.peak_loss[k],
+      now.peak_loss[k],
+    )
+  }
+}
