@@ -13,6 +13,7 @@ import ./src/plain
 import ./src/plan { Plan }
 import ./src/report
 import ./src/rule
+import ./src/scene { Scene }
 import ./src/search
 import ./src/sensor
 import ./src/setup as setups
@@ -67,12 +68,18 @@ pub fn find_boundaries<n, E>(
   family: pure fn([Amount; n]) -> Encounter fails E,
 ) -> Report<n> fails GridError | E {
   require n > 0
+  claim if succeeds {
+    every boundary in result.boundaries { search.is_boundary(setup, axes, family, boundary) }
+  }
 
   search.search(setup, axes, family)
 }
 
 // Runs many encounters in SIMD lanes, on all cores.
 pub fn simulate_all(setup: Setup, encounters: [Encounter]) -> List<Run> {
+  claim result.size == encounters.size
+  claim every at, run in result { Scene.of(encounters[at], setup.car).bears_out(run) }
+
   lanes.simulate_all(Plan.new(setup), encounters)
 }
 
@@ -80,10 +87,18 @@ pub fn simulate_all(setup: Setup, encounters: [Encounter]) -> List<Run> {
 pub fn kmh(speed: Amount) -> Amount { units.kmh(speed) }
 
 // Runs one encounter in the plain version.
-pub fn simulate(setup: Setup, encounter: Encounter) -> Run { plain.simulate(setup, encounter) }
+pub fn simulate(setup: Setup, encounter: Encounter) -> Run {
+  claim Scene.of(encounter, setup.car).bears_out(result)
+
+  plain.simulate(setup, encounter)
+}
 
 // Runs one encounter in the plain version, and records every tick.
-pub fn timeline(setup: Setup, encounter: Encounter) -> Timeline { plain.timeline(setup, encounter) }
+pub fn timeline(setup: Setup, encounter: Encounter) -> Timeline {
+  claim Scene.of(encounter, setup.car).bears_out(result.run)
+
+  plain.timeline(setup, encounter)
+}
 
 // The usual families of encounters follow. Each function gives one member of its family.
 

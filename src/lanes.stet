@@ -8,7 +8,7 @@
 // step wraps. The limits in units.stet and `max_gap` keep all the others in range.
 
 part lane_leap, lane_tick
-part proofs/lane_leap, proofs/lane_tick, proofs/leap_estimates, proofs/leap_sums
+part proofs/lane_leap, proofs/lane_tick, proofs/lanes, proofs/leap_estimates, proofs/leap_sums
 
 import masks { Lane16 }
 import cpu/simd
@@ -142,27 +142,43 @@ pub fn job_size(count: Size) -> Size { (count / 24).clamp(8 * width, 128 * width
 
 // Returns a run for each encounter, in order, using all cores.
 pub fn simulate_all(plan: Plan, encounters: [Encounter]) -> List<Run> {
+  // A pass has no touch at any instant, and none is to come.
+  claim result.size == encounters.size
+  claim every at, run in result { Scene.of(encounters[at], plan.car).bears_out(run) }
+
   var runs = List.filled(encounters.size, blank_run)
   runs.parallel_chunks(job_size(runs.size), (start, edit job) => {
-    var pool = Pool.new(plan), next = 0
-    loop {
-      while next < job.size and pool.has_room() {
-        pool.start(next, encounters[start + next])
-        next += 1
-      }
+    invariant every at, run in runs { Scene.of(encounters[at], plan.car).bears_out(run) }
 
-      (at, run) = pool.finish_one() else break
-      job[at] = run
-    }
+    run_job(plan, encounters[start..start + job.size], edit job)
   })
 
   runs
 }
 
+fn run_job(plan: Plan, encounters: [Encounter], edit runs: [Run]) {
+  require runs.size == encounters.size
+  proved require every at, run in runs { Scene.of(encounters[at], plan.car).bears_out(run) }
+  claim every at, run in runs { Scene.of(encounters[at], plan.car).bears_out(run) }
+
+  var pool = Pool.new(plan, proof_only(encounters)), next = 0
+  loop {
+    while next < encounters.size and pool.has_room() {
+      pool.start(next, encounters[next])
+      next += 1
+    }
+
+    (at, run) = pool.finish_one() else break
+    runs[at] = run
+  }
+}
+
 // The lanes of one core. Each mask has a bit for each lane.
 pub type Pool {
   lanes: Lanes = Lanes {},
-  plan: read Plan,
+  pub readonly plan: read Plan,
+  // The encounter that each label stands for.
+  pub readonly encounters: ProofOnly<List<Encounter>>,
   // The number that the caller gave each lane's encounter, and its handedness.
   labels: [Int; width] = [0; width],
   sides: Row = zeros,
@@ -170,31 +186,75 @@ pub type Pool {
   // The live lanes that may have an outcome, and haven't been looked at since the last step.
   flagged: u16 = 0,
 }
+  // No lane takes another step after a touch until its outcome has been looked at.
+  claim every k in 0..width { @is_sound(k) }
 
-pub fn Pool.new(plan: Plan) -> Pool { Pool { plan } }
+spec fn Pool.is_sound(self, k: Lane16) -> Bool {
+  if not has_bit(@live, k) { return not has_bit(@flagged, k) }
+  encounter = @encounters.get(@labels[k]) else return false
+  @lanes.holds(k, Scene.of(encounter, @plan.car), has_bit(@flagged, k), @plan)
+}
+
+pub fn Pool.new(plan: Plan, encounters: ProofOnly<List<Encounter>>) -> Pool {
+  Pool { plan, encounters }
+}
 
 pub inline fn Pool.has_room(self) -> Bool { @live != u16.max_value() }
 
 pub fn Pool.start(edit self, label: Int, encounter: Encounter) {
   require @has_room()
+  proved require @encounters.get(label) == encounter
 
   k: Lane16 = masks.first_set_bit(~@live)
   @live |= u16(1) << k
   @labels[k] = label
   @sides[k] = i32(handedness(encounter))
   @lanes.load(k, encounter, @plan)
+  prove not has_bit(old @live, k)
+    and every j in 0..width { has_bit(@live, j) == (j == k or has_bit(old @live, j)) }
+  prove every j in 0..width {
+    if has_bit(old @live, j) { @is_sound(j) }
+  } by {
+    same_lane_holds(
+      old @lanes,
+      @lanes,
+      j,
+      Scene.of(@encounters[@labels[j]], @plan.car),
+      has_bit(@flagged, j),
+      @plan,
+    )
+  }
 }
 
 // Steps until some encounter has an outcome, and returns its label and its run. Returns none if no
 // lane has an encounter.
 pub inline fn Pool.finish_one(edit self) -> (Int, Run)? {
+  claim if result is some((label, run)) {
+    @encounters.get(label) is some(encounter) and Scene.of(encounter, @plan.car).bears_out(run)
+  }
+
   while @live != 0 {
-    while @flagged == 0 { @flagged = @live & @lanes.step(@plan) }
+    invariant every j in 0..width { @is_sound(j) }
+
+    while @flagged == 0 {
+      invariant every j in 0..width { @is_sound(j) }
+
+      @flagged = @live & @lanes.step(@plan)
+    }
+
     k: Lane16 = masks.first_set_bit(@flagged)
+    spec flagged = @flagged
+    spec live = @live
+    prove has_bit(@flagged, k) and @is_sound(k)
+    spec scene = Scene.of(@encounters[@labels[k]], @plan.car)
     @flagged &= ~(u16(1) << k)
+    prove every j in 0..width { has_bit(@flagged, j) == (j != k and has_bit(flagged, j)) }
     outcome = @lanes.outcome(k, @sides[k], @plan) else continue
     @live &= ~(u16(1) << k)
-    return (@labels[k], @lanes.run(k, outcome))
+    prove every j in 0..width { has_bit(@live, j) == (j != k and has_bit(live, j)) }
+    run = @lanes.run(k, outcome)
+    proof run_is_borne_out(@lanes, k, scene, run)
+    return (@labels[k], run)
   }
 
   none
@@ -202,6 +262,12 @@ pub inline fn Pool.finish_one(edit self) -> (Int, Run)? {
 
 // Returns a bit for each lane that may now have an outcome.
 simd fn Lanes.step(edit self, plan: Plan) -> u16 {
+  claim every k in 0..width {
+    every scene: Scene {
+      if (old self).holds(k, scene, false, plan) { @holds(k, scene, has_bit(result, k), plan) }
+    }
+  }
+
   simd512.enable()
   simd.enable_gathers()
 
@@ -220,6 +286,9 @@ fn handedness(encounter: Encounter) -> Int {
 const past = -1
 
 fn Courses.load(edit self, k: Lane16, encounter: Encounter, plan: Plan) {
+  claim @describes(k, facing_left(Scene.of(encounter, plan.car)))
+  claim every other in 0..width { other == k or is_same_course(old self, self, other) }
+
   zone = encounter.zone(plan.car)
   @length[k] = i32(zone.length)
   @reach[k] = i32(zone.reach)
@@ -261,6 +330,9 @@ fn Courses.tick_beyond(self, k: Lane16, distance: i32) -> i32 {
 }
 
 fn Lanes.load(edit self, k: Lane16, encounter: Encounter, plan: Plan) {
+  claim @holds(k, Scene.of(encounter, plan.car), false, plan)
+  claim every other in 0..width { other == k or is_same_lane(old self, self, other) }
+
   @courses.load(k, encounter, plan)
   @tick[k] = 0
   @now.gap[k] = i32(micrometers(encounter.gap))
@@ -282,12 +354,19 @@ fn Lanes.load(edit self, k: Lane16, encounter: Encounter, plan: Plan) {
   @braked_at[k] = unset
   @peak_loss[k] = 0
   @least_gap[k] = @gap_in_path(k)
+  @histories = proof_only(@histories_with(k, facing_left(Scene.of(encounter, plan.car))))
+  proof lane_starts(self, k, Scene.of(encounter, plan.car), plan)
 }
 
 inline fn Lanes.outcome(self, k: Lane16, side: i32, plan: Plan) -> Outcome? {
+  proved require @has_ticked(k)
+  claim if result is some(outcome) { @may_end_in(k, outcome) } else { @is_running(k, plan) }
+
   zone = Zone { length: @courses.length[k], reach: @courses.reach[k] }
   before = Place { gap: @gap_before[k], offset: @now.offset[k] - @now.drift[k] }
-  if zone.is_touched(before, Place { gap: @now.gap[k], offset: @now.offset[k] }) {
+  after = Place { gap: @now.gap[k], offset: @now.offset[k] }
+  proof last_tick(self, k, zone, before, after)
+  if zone.is_touched(before, after) {
     return :contact(Impact {
       car_speed: MeasuredSpeed.units(@car_speed_before[k]),
       closing_speed: MeasuredSpeed.units(@closing_speed_before[k]),

@@ -41,6 +41,8 @@ pub data Plan {
 } where ticks_per_braking <= 1.0 / F32(jerk)
 
 pub fn Plan.new(setup: Setup) -> Plan {
+  claim result.car == setup.car
+
   var triggers = List<Trigger>(), warning_time: i32 = -1
   for stage in setup.rule.stages {
     time_to_contact = i32(ticks(stage.time_to_contact))

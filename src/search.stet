@@ -170,7 +170,9 @@ fn Runner.add_cases<n, E>(
 
 // Gives each case its run and its verdict, and finds the needless hard stops.
 fn Runner.run_job<n>(self, edit cases: [Case<n>], edit verdicts: [Verdict]) {
-  var pool = Pool.new(@braked), next = 0, suspects = List<Int>()
+  var pool = Pool.new(@braked, proof_only(cases.map(case => case.encounter)))
+  var next = 0
+  var suspects = List<Int>()
   loop {
     while next < cases.size and pool.has_room() {
       pool.start(next, cases[next].encounter)
@@ -189,7 +191,7 @@ fn Runner.run_job<n>(self, edit cases: [Case<n>], edit verdicts: [Verdict]) {
 
 // Runs the suspects again without braking.
 fn Runner.judge_stops<n>(self, edit cases: [Case<n>], take suspects: List<Int>) {
-  var pool = Pool.new(@unbraked)
+  var pool = Pool.new(@unbraked, proof_only(cases.map(case => case.encounter)))
   loop {
     while pool.has_room() and suspects.pop() is some(at) { pool.start(at, cases[at].encounter) }
     (at, run) = pool.finish_one() else break

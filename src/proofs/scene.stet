@@ -155,3 +155,59 @@ pub proof fn borne_out_by(scene: Scene, brakings: [Int], run: Run) {
   spec drive = Drive { brakings }
   prove run.outcome is :contact(_) | :undecided or scene.is_pass_by(drive.brakings, run)
 }
+
+// The same, with left and right swapped.
+pub spec fn State.mirrored(self) -> State { State { ..self, offset: -@offset, drift: -@drift } }
+
+pub spec fn Scene.mirrored(self) -> Scene {
+  Scene { ..self, final_offset: -@final_offset, start: @start.mirrored() }
+}
+
+proof fn mirrored_tick(scene: Scene, from: State, braking: Int) {
+  spec to = scene.next(from, braking)
+
+  require scene.side_speed >= 0
+
+  claim scene.mirrored().next(from.mirrored(), braking) == to.mirrored()
+  claim if scene.touches(from, to) { scene.mirrored().touches(from.mirrored(), to.mirrored()) }
+
+  prove every part: Int, whole: Int {
+    if scene.overlaps_at(from, to, part, whole) {
+      scene.mirrored().overlaps_at(from.mirrored(), to.mirrored(), part, whole)
+    }
+  }
+}
+
+pub proof fn mirrored_drive(scene: Scene, brakings: [Int], peak: Int) {
+  require scene.side_speed >= 0
+  claim scene.mirrored().state_after(brakings) == scene.state_after(brakings).mirrored()
+  claim if scene.mirrored().is_safe(brakings, peak) { scene.is_safe(brakings, peak) }
+
+  if brakings.last() is some(last) {
+    spec earlier = brakings[..brakings.size - 1]
+    mirrored_drive(scene, earlier, peak)
+    mirrored_tick(scene, scene.state_after(earlier), last)
+  }
+}
+
+proof fn mirrored_hit(scene: Scene, state: State, count: Int) {
+  require scene.side_speed >= 0, scene.is_hit_within(state, count)
+  claim scene.mirrored().is_hit_within(state.mirrored(), count)
+  decreases count
+
+  mirrored_tick(scene, state, 0)
+  if not scene.touches(state, scene.next(state, 0)) {
+    mirrored_hit(scene, scene.next(state, 0), count - 1)
+  }
+}
+
+pub proof fn mirrored_never_hit(scene: Scene, state: State) {
+  require scene.side_speed >= 0
+  claim if scene.mirrored().is_never_hit(state.mirrored()) { scene.is_never_hit(state) }
+
+  prove every count: Int {
+    if scene.is_hit_within(state, count) { scene.mirrored().is_hit_within(state.mirrored(), count) }
+  } by {
+    mirrored_hit(scene, state, count)
+  }
+}
