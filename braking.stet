@@ -72,6 +72,10 @@ pub fn find_boundaries<n, E>(
     every boundary in result.boundaries { search.is_boundary(setup, axes, family, boundary) }
   }
 
+  claim if succeeds {
+    every case in result.cases { search.is_judged_fairly(setup.car, setup.hard_braking, case) }
+  }
+
   search.search(setup, axes, family)
 }
 

@@ -39,6 +39,10 @@ inline fn Lanes.leap(edit self, findings: Findings, plan: Plan) {
     }
   }
 
+  claim every k in 0..width {
+    if (old self).has_never_braked(k) { @has_never_braked(k) }
+  }
+
   pace = @pace(plan)
   var is_seen = zeros
   for k in 0..width {
@@ -513,6 +517,9 @@ inline fn Lanes.catch_up_track(edit self, length: Row, is_seen: Row, pace: Pace,
 
 inline fn Lanes.advance(edit self, length: Row, findings: Findings, pace: Pace, plan: Plan) {
   claim every k in 0..width { has_advanced(old self, self, k, length[k], pace) }
+  claim every k in 0..width {
+    if pace.braking[k] == 0 and pace.ramp[k] == 0 { @braking[k] == 0 }
+  }
 
   for k in 0..width {
     n = length[k]

@@ -31,6 +31,15 @@ inline fn Lanes.run_tick(edit self, edit findings: Findings, plan: Plan) {
     full_tick(old self, self, k, findings.may_end[k] != 0, plan)
   }
 
+  // A rule with no stages never brakes.
+  claim every k in 0..width {
+    if (old self).is_running(k, plan)
+        and (old self).has_never_braked(k)
+        and plan.triggers.is_empty() {
+      @has_never_braked(k)
+    }
+  }
+
   if plan.extrapolates { @extrapolate() }
   @watch(edit findings, plan)
   @measure(findings, plan)
@@ -138,6 +147,10 @@ const demand_bits = 11
 
 // Starts and ends stages. Returns each lane's change of demand, or `unset`.
 inline fn Lanes.decide(edit self, edit findings: Findings, plan: Plan) -> Row {
+  claim every k in 0..width {
+    if plan.triggers.is_empty() and (old @level)[k] == 0 { @level[k] == 0 and result[k] == unset }
+  }
+
   var level = zeros, next_stage: Row = [-1; width], demands = zeros
   for k in 0..width {
     level[k] = if @tick[k] > @held_until[k] { 0 } else { @level[k] }
@@ -172,6 +185,12 @@ inline fn Lanes.decide(edit self, edit findings: Findings, plan: Plan) -> Row {
 inline fn Lanes.brake(edit self, new_demands: Row, plan: Plan) {
   claim every k in 0..width {
     if (old self).has_sane_brakes(k) { @has_sane_brakes(k) }
+  }
+
+  claim every k in 0..width {
+    if (old self).has_idle_brakes(k) and new_demands[k] == unset and @tick[k] < plan.time_limit {
+      @has_idle_brakes(k)
+    }
   }
 
   var first = zeros, last = zeros

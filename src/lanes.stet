@@ -233,6 +233,8 @@ pub inline fn Pool.finish_one(edit self) -> (Int, Run)? {
     @encounters.get(label) is some(encounter) and Scene.of(encounter, @plan.car).bears_out(run)
   }
 
+  claim if result is some((_, run)) and @plan.triggers.is_empty() { run.peak_deceleration == 0 }
+
   while @live != 0 {
     invariant every j in 0..width { @is_sound(j) }
 

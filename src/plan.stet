@@ -42,6 +42,7 @@ pub data Plan {
 
 pub fn Plan.new(setup: Setup) -> Plan {
   claim result.car == setup.car
+  claim if setup.rule.stages.is_empty() { result.triggers.is_empty() }
 
   var triggers = List<Trigger>(), warning_time: i32 = -1
   for stage in setup.rule.stages {

@@ -4,14 +4,15 @@
 import parallel
 
 import ./case_lists { blank_cases, map_pages }
-import ./encounter { Encounter }
+import ./encounter { Body, Encounter }
 import ./grid { Axis, Grid, GridError }
 import ./lanes { Pool }
-import ./outcome { Run }
+import ./outcome { Run, blank_run }
 import ./plain
 import ./plan { Plan }
 import ./report { Boundary, Case, Report }
 import ./rule { Rule }
+import ./scene as scenes { Scene }
 import ./setup { Setup }
 import ./units { Amount, Deceleration }
 
@@ -56,6 +57,16 @@ pub spec fn is_member<n, E>(
   family(case.point) returns encounter and encounter == case.encounter
 }
 
+// Whether a case's pass is a true one, and a stop that it calls needless was hard, and would never
+// have led to a touch if the car had kept its speed.
+pub spec fn is_judged_fairly<n>(car: Body, hard_braking: Deceleration, case: Case<n>) -> Bool {
+  opaque
+  scene = Scene.of(case.encounter, car)
+  scene.bears_out(case.run)
+    and (not case.is_needless_stop
+      or (case.run.peak_deceleration >= hard_braking and scene.is_never_hit(scene.start)))
+}
+
 // Whether the cases are neighbors in the family, and the plain version confirms them.
 pub spec fn is_boundary<n, E>(
   setup: Setup,
@@ -80,6 +91,10 @@ pub fn search<n, E>(
     every boundary in result.boundaries { is_boundary(setup, axes, family, boundary) }
   }
 
+  claim if succeeds {
+    every case in result.cases { is_judged_fairly(setup.car, setup.hard_braking, case) }
+  }
+
   report = explore(setup, axes, family)
   confirm_all(setup, axes, family, report.boundaries)
   report
@@ -91,6 +106,10 @@ fn explore<n, E>(
   axes: [Axis; n],
   family: pure fn([Amount; n]) -> Encounter fails E,
 ) -> Report<n> fails GridError | E {
+  claim if succeeds {
+    every case in result.cases { is_judged_fairly(setup.car, setup.hard_braking, case) }
+  }
+
   grid = Grid<n>.new(axes)
   runner = Runner.new(setup)
 
@@ -108,6 +127,8 @@ fn explore<n, E>(
   // Each round halves every bracket at once, so that the lanes stay full.
   var brackets = first_brackets(grid, axes, results.verdicts)
   loop {
+    invariant runner.has_judged(results)
+
     middles = brackets.filter_map(bracket => bracket.middle(axes))
     if middles.is_empty() { break }
     first_middle = results.verdicts.size
@@ -131,6 +152,16 @@ data Results<n> { cases: List<Case<n>>, verdicts: List<Verdict> }
 
 // Runs cases. `unbraked` shows what would have happened without a hard stop.
 type Runner { braked: Plan, unbraked: Plan, hard_braking: Deceleration }
+  claim @unbraked.car == @braked.car and @unbraked.triggers.is_empty()
+
+spec fn Runner.is_fair<n>(self, case: Case<n>) -> Bool {
+  is_judged_fairly(@braked.car, @hard_braking, case)
+}
+
+spec fn Runner.has_judged<n>(self, results: Results<n>) -> Bool {
+  results.verdicts.size <= results.cases.size
+    and every at in 0..results.verdicts.size { @is_fair(results.cases[at]) }
+}
 
 fn Runner.new(setup: Setup) -> Runner {
   // The system's margin and delays are left out, since waiting for them could use up the time
@@ -145,7 +176,7 @@ fn Runner.new(setup: Setup) -> Runner {
 }
 
 // Adds `count` cases. `place` gives a job's cases their points, when told how many new cases come
-// before them. A core takes a job from start to finish, while it's in its cache.
+// before them.
 fn Runner.add_cases<n, E>(
   self,
   edit results: Results<n>,
@@ -153,27 +184,62 @@ fn Runner.add_cases<n, E>(
   family: pure fn([Amount; n]) -> Encounter fails E,
   place: pure fn(Int, edit [Case<n>]),
 ) fails E {
+  proved require @has_judged(results)
+  claim if succeeds { @has_judged(results) }
+
   first = results.verdicts.size
   results.cases.append(blank_cases<n>(max(first + count - results.cases.size, 0)))
   results.verdicts.grow_by(count, :pass)
-  edit cases = results.cases[first..first + count]
-  edit verdicts = results.verdicts[first..]
+  @run_jobs(edit results.cases[first..first + count], edit results.verdicts[first..], family, place)
+}
+
+// A core takes a job from start to finish, while it's in its cache.
+fn Runner.run_jobs<n, E>(
+  self,
+  edit cases: [Case<n>],
+  edit verdicts: [Verdict],
+  family: pure fn([Amount; n]) -> Encounter fails E,
+  place: pure fn(Int, edit [Case<n>]),
+) fails E {
+  claim every case in cases { @is_fair(case) }
+
   map_pages(edit cases)
-  size = lanes.job_size(count)
-  parallel.each_index(count.ceil_div(size), k => {
+  size = lanes.job_size(cases.size)
+  parallel.each_index(cases.size.ceil_div(size), k => {
+    invariant every at, case in cases { at >= k * size or @is_fair(case) }
+
     edit job = cases.chunk_up_to(k, size)
     place(k * size, edit job)
-    for edit case in job { case.encounter = family(case.point) }
-    @run_job(edit job, edit verdicts.chunk_up_to(k, size))
+    @run_job(edit job, edit verdicts.chunk_up_to(k, size), family)
   })
 }
 
-// Gives each case its run and its verdict, and finds the needless hard stops.
-fn Runner.run_job<n>(self, edit cases: [Case<n>], edit verdicts: [Verdict]) {
-  var pool = Pool.new(@braked, proof_only(cases.map(case => case.encounter)))
-  var next = 0
-  var suspects = List<Int>()
+// Gives each case its encounter, its run and its verdict, and finds the needless hard stops.
+fn Runner.run_job<n, E>(
+  self,
+  edit cases: [Case<n>],
+  edit verdicts: [Verdict],
+  family: pure fn([Amount; n]) -> Encounter fails E,
+) fails E {
+  claim every case in cases { @is_fair(case) }
+
+  // The cases are blank already. Saying so here keeps the claim true even if the family fails.
+  for edit case in cases { (case.run, case.is_needless_stop) = (blank_run, false) }
+  for edit case in cases { case.encounter = family(case.point) }
+  @run_braked(edit cases, edit verdicts)
+  suspects = @suspects(cases)
+  if not suspects.is_empty() { @judge_stops(edit cases, suspects) }
+}
+
+fn Runner.run_braked<n>(self, edit cases: [Case<n>], edit verdicts: [Verdict]) {
+  proved require every case in cases { @is_fair(case) and not case.is_needless_stop }
+  claim every case in cases { @is_fair(case) }
+
+  var pool = Pool.new(@braked, proof_only(cases.map(case => case.encounter))), next = 0
   loop {
+    invariant every at, case in cases { case.encounter == pool.encounters[at] }
+    invariant every case in cases { @is_fair(case) and not case.is_needless_stop }
+
     while next < cases.size and pool.has_room() {
       pool.start(next, cases[next].encounter)
       next += 1
@@ -182,20 +248,61 @@ fn Runner.run_job<n>(self, edit cases: [Case<n>], edit verdicts: [Verdict]) {
     (at, run) = pool.finish_one() else break
     cases[at].run = run
     verdicts[at] = verdict(run)
-    is_hard = run.peak_deceleration >= @hard_braking
-    if is_hard and not cases[at].encounter.is_collision_course(@braked.car) { suspects.push(at) }
+  }
+}
+
+// The positions of the hard stops that may have been needless.
+fn Runner.suspects<n>(self, cases: [Case<n>]) -> List<Int> {
+  claim every at in result {
+    cases.get(at) is some(case) and case.run.peak_deceleration >= @hard_braking
   }
 
-  if not suspects.is_empty() { @judge_stops(edit cases, suspects) }
+  // A hard stop is only left out if the car would have hit the target without it.
+  claim every at, case in cases {
+    scene = Scene.of(case.encounter, @braked.car)
+    result.has(at)
+      or case.run.peak_deceleration < @hard_braking
+      or not scene.is_never_hit(scene.start)
+  }
+
+  var suspects = List<Int>()
+  for at, case in cases {
+    is_hard = case.run.peak_deceleration >= @hard_braking
+    if is_hard and not case.encounter.is_collision_course(@braked.car) { suspects.push(at) }
+  }
+
+  suspects
 }
 
 // Runs the suspects again without braking.
-fn Runner.judge_stops<n>(self, edit cases: [Case<n>], take suspects: List<Int>) {
-  var pool = Pool.new(@unbraked, proof_only(cases.map(case => case.encounter)))
+fn Runner.judge_stops<n>(self, edit cases: [Case<n>], suspects: [Int]) {
+  proved require every case in cases { @is_fair(case) }
+  proved require every at in suspects {
+    cases.get(at) is some(case) and case.run.peak_deceleration >= @hard_braking
+  }
+
+  claim every case in cases { @is_fair(case) }
+
+  var pool = Pool.new(@unbraked, proof_only(suspects.map(at => cases[at].encounter))), next = 0
   loop {
-    while pool.has_room() and suspects.pop() is some(at) { pool.start(at, cases[at].encounter) }
-    (at, run) = pool.finish_one() else break
-    cases[at].is_needless_stop = run.is_pass()
+    invariant every at, case in cases {
+      @is_fair(case)
+        and case.encounter == (old cases)[at].encounter
+        and case.run == (old cases)[at].run
+    }
+
+    while next < suspects.size and pool.has_room() {
+      pool.start(next, cases[suspects[next]].encounter)
+      next += 1
+    }
+
+    (k, run) = pool.finish_one() else break
+    edit case = cases[suspects[k]]
+    proof if run.is_pass() {
+      scenes.unbraked_pass(Scene.of(case.encounter, @braked.car), run)
+    }
+
+    case.is_needless_stop = run.is_pass()
   }
 }
 

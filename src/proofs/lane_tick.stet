@@ -39,6 +39,17 @@ spec fn Lanes.has_sane_brakes(self, k: Lane16) -> Bool {
   0 <= @wanted[k] < 1 << demand_bits and 0 <= @braking[k] < 1 << demand_bits
 }
 
+spec fn Lanes.has_idle_brakes(self, k: Lane16) -> Bool {
+  @wanted[k] == 0
+    and @braking[k] == 0
+    and @next_demand[k] == unset
+    and every demands in @later_demands { demands[k] == unset }
+}
+
+spec fn Lanes.has_never_braked(self, k: Lane16) -> Bool {
+  @level[k] == 0 and @has_idle_brakes(k) and @peak_loss[k] == 0
+}
+
 spec fn Lanes.can_move(self, k: Lane16, scene: Scene) -> Bool {
   @courses.describes(k, scene)
     and scene.is_possible(@state(k))

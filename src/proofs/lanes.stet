@@ -34,6 +34,7 @@ spec fn is_same_lane(was: Lanes, now: Lanes, k: Lane16) -> Bool {
     and now.braking[k] == was.braking[k]
     and now.clear_in[k] == was.clear_in[k]
     and now.peak_loss[k] == was.peak_loss[k]
+    and (not was.has_never_braked(k) or now.has_never_braked(k))
     and (k >= was.histories.size or now.histories.get(k) == was.histories[k])
 }
 
@@ -57,6 +58,7 @@ spec fn Lanes.holds(self, k: Lane16, scene: Scene, is_flagged: Bool, plan: Plan)
   @histories.get(k) is some(history)
     and history.scene == facing_left(scene)
     and if is_flagged { @has_ticked(k) } else { @is_running(k, plan) }
+    and (not plan.triggers.is_empty() or @has_never_braked(k))
 }
 
 proof fn same_lane_holds(
@@ -78,6 +80,8 @@ proof fn lane_starts(lanes: Lanes, k: Lane16, scene: Scene, plan: Plan) {
     lanes.histories[k].scene == held,
     lanes.histories[k].brakings == []
   require lanes.courses.describes(k, held), lanes.state(k) == held.start, lanes.has_sane_brakes(k)
+
+  require lanes.has_never_braked(k)
 
   claim lanes.holds(k, scene, false, plan)
 

@@ -156,6 +156,34 @@ pub proof fn borne_out_by(scene: Scene, brakings: [Int], run: Run) {
   prove run.outcome is :contact(_) | :undecided or scene.is_pass_by(drive.brakings, run)
 }
 
+// A pass in which the car never slowed shows that it had no need to.
+pub proof fn unbraked_pass(scene: Scene, run: Run) {
+  require scene.bears_out(run), run.outcome is :stopped | :clear, run.peak_deceleration == 0
+  claim scene.is_never_hit(scene.start)
+
+  prove every drive: Drive {
+    if scene.is_pass_by(drive.brakings, run) { scene.is_never_hit(scene.start) }
+  } by {
+    never_hit_from_start(scene, drive.brakings)
+  }
+}
+
+proof fn never_hit_from_start(scene: Scene, brakings: [Int]) {
+  require scene.is_safe(brakings, 0), scene.is_never_hit(scene.state_after(brakings))
+  claim scene.is_never_hit(scene.start)
+
+  if not brakings.is_empty() {
+    spec earlier = brakings[..brakings.size - 1]
+    prove scene.state_after(brakings) == scene.next(scene.state_after(earlier), 0)
+    prove every count: Int {
+      count <= 0 or not scene.is_hit_within(scene.state_after(brakings), count - 1)
+    }
+
+    prove every count: Int { not scene.is_hit_within(scene.state_after(earlier), count) }
+    never_hit_from_start(scene, earlier)
+  }
+}
+
 // The same, with left and right swapped.
 pub spec fn State.mirrored(self) -> State { State { ..self, offset: -@offset, drift: -@drift } }
 
