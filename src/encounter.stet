@@ -67,8 +67,6 @@ internal fn Encounter.is_collision_course(self, car: Body) -> Bool {
   is_steady = @final_speed() == @target_speed
   last_offset = if is_steady { @offset_at(tick + 1) } else { micrometers(@final_offset()) }
   proof collision_course_is_hit(scene, tick)
-  prove @offset_at(tick) == scene.offset_at(tick)
-    and @offset_at(tick + 1) == scene.offset_at(tick + 1)
   @zone(car).spans(@offset_at(tick)) and @zone(car).spans(last_offset)
 }
 

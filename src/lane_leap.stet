@@ -250,6 +250,8 @@ inline fn Lanes.ticks_of_steady_motion(self, k: Lane16, pace: Pace, plan: Plan) 
   room = if is_closing { @room_to_close(k, plan) } else { @room_to_open(k, plan) }
   rate = F32(speed) + pace.rounding(k)
   same_side = time_within_curve(room, rate, if is_closing { least_fall } else { 0 -% most_fall })
+
+  // A tick that's within every estimate meets each one's limit, in whole numbers.
   prove every t in 1..=whole_ticks(sooner(sooner(ramping, moving), sooner(same_sign, same_side))) {
     if @is_running(k, plan) and @has_pace(k, pace, plan) { @is_steady_at(k, t, pace) }
   } by {
@@ -281,9 +283,7 @@ inline fn Lanes.ticks_of_steady_motion(self, k: Lane16, pace: Pace, plan: Plan) 
 
 // The most that rounding adds to the distance that's closed in a tick.
 inline fn Pace.rounding(self, k: Lane16) -> F32 {
-  claim result == if @twice_rounding(k) == 0 { 0.0 } else { 0.5 } by {
-    either_is_set(@least_fall[k], @most_fall[k])
-  }
+  claim result == if @twice_rounding(k) == 0 { 0.0 } else { 0.5 }
 
   if (@least_fall[k] | @most_fall[k]) != 0 { 0.5 } else { 0.0 }
 }

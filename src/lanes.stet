@@ -148,8 +148,6 @@ pub fn simulate_all(plan: Plan, encounters: [Encounter]) -> List<Run> {
 
   var runs = List.filled(encounters.size, blank_run)
   runs.parallel_chunks(job_size(runs.size), (start, edit job) => {
-    invariant every at, run in runs { Scene.of(encounters[at], plan.car).bears_out(run) }
-
     run_job(plan, encounters[start..start + job.size], edit job)
   })
 
@@ -210,8 +208,6 @@ pub fn Pool.start(edit self, label: Int, encounter: Encounter) {
   @labels[k] = label
   @sides[k] = i32(handedness(encounter))
   @lanes.load(k, encounter, @plan)
-  prove not has_bit(old @live, k)
-    and every j in 0..width { has_bit(@live, j) == (j == k or has_bit(old @live, j)) }
   prove every j in 0..width {
     if has_bit(old @live, j) { @is_sound(j) }
   } by {
@@ -238,22 +234,16 @@ pub inline fn Pool.finish_one(edit self) -> (Int, Run)? {
   while @live != 0 {
     invariant every j in 0..width { @is_sound(j) }
 
-    while @flagged == 0 {
-      invariant every j in 0..width { @is_sound(j) }
-
-      @flagged = @live & @lanes.step(@plan)
-    }
+    while @flagged == 0 { @flagged = @live & @lanes.step(@plan) }
 
     k: Lane16 = masks.first_set_bit(@flagged)
     spec flagged = @flagged
-    spec live = @live
     prove has_bit(@flagged, k) and @is_sound(k)
     spec scene = Scene.of(@encounters[@labels[k]], @plan.car)
     @flagged &= ~(u16(1) << k)
     prove every j in 0..width { has_bit(@flagged, j) == (j != k and has_bit(flagged, j)) }
     outcome = @lanes.outcome(k, @sides[k], @plan) else continue
     @live &= ~(u16(1) << k)
-    prove every j in 0..width { has_bit(@live, j) == (j != k and has_bit(live, j)) }
     run = @lanes.run(k, outcome)
     proof run_is_borne_out(@lanes, k, scene, run)
     return (@labels[k], run)

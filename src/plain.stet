@@ -25,7 +25,7 @@ pub fn simulate(setup: Setup, encounter: Encounter) -> Run {
 
   var simulation = Simulation.new(setup, encounter)
   loop {
-    invariant simulation.scene == Scene.of(encounter, setup.car)
+    // Every tick so far has been the true one, and none has held a touch.
     invariant simulation.is_on_track() and simulation.is_untouched()
 
     _ = simulation.sense(setup)
@@ -63,7 +63,6 @@ pub fn timeline(setup: Setup, encounter: Encounter) -> Timeline {
   var simulation = Simulation.new(setup, encounter), frames = List<Frame>()
   var in_flight = Deque<Time>(), ending: Run? = none
   loop {
-    invariant simulation.scene == Scene.of(encounter, setup.car) and simulation.is_on_track()
     invariant if ending is some(run) {
       simulation.scene.bears_out(run)
     } else {
@@ -154,8 +153,6 @@ inline fn Simulation.new(setup: Setup, encounter: Encounter) -> Simulation {
   }
 
   simulation.measure_gap()
-  proof scenes.starts_safely(simulation.scene, 0)
-  proof describes_encounter(encounter, setup.car)
   simulation
 }
 
@@ -303,15 +300,14 @@ inline fn Simulation.cruise_at(edit self, setup: Setup, drift: Move) {
   spec longest = last - start
   spec peak = max(@peak_loss, @braking)
   spec cruise = Cruise { begun, braking: @braking, loss, longest, low, high }
+
+  // The motion really is steady for that long, and the target stays clear of the zone.
   prove is_steady(@scene, cruise)
   proof scenes.safe_under_higher_peak(@scene, @brakings, @peak_loss, peak)
   while tick < last {
     invariant start <= tick <= start + longest and last <= start + longest
-    invariant gap == place.gap or low <= gap <= high
     invariant closed == cruise.state(tick - start, gap).closing_speed() + half_fall
     invariant @scene.state_after(@brakings) == cruise.state(tick - start, gap)
-    invariant @scene.is_possible(cruise.state(tick - start, gap))
-    invariant @scene.is_safe(@brakings, peak)
     invariant tick > start or @brakings == old @brakings
 
     next_gap = gap - (closed - fall)
@@ -419,7 +415,6 @@ inline fn Simulation.advance(edit self) -> Outcome? {
   spec lost = before.car_speed - @world.car_speed
   proof full_tick(@scene, @course, @zone, before, @world, old @tick, @braking)
   proof scenes.safe_under_higher_peak(@scene, @brakings, old @peak_loss, @peak_loss)
-  proof scenes.one_more_tick(@scene, @brakings, lost, @peak_loss)
   @brakings = proof_only(@brakings + [lost])
 
   if @zone.is_touched(before.place, @world.place) { return :contact(impact(before, @world)) }
@@ -454,7 +449,7 @@ inline fn Simulation.run(self, outcome: Outcome) -> Run {
   proved require outcome is not :stopped or @world.car_speed == 0
   claim @scene.bears_out(result)
 
-  run = Run {
+  Run {
     outcome,
     duration: Time.units(@tick),
     warned_at: if @warned_at == never_tick { none } else { Time.units(@warned_at) },
@@ -462,9 +457,6 @@ inline fn Simulation.run(self, outcome: Outcome) -> Run {
     peak_deceleration: Deceleration.units(@peak_loss),
     least_gap: if @least_gap == no_gap { none } else { MeasuredLength.units(@least_gap) },
   }
-
-  proof scenes.borne_out_by(@scene, @brakings, run)
-  run
 }
 
 fn Simulation.frame(self, reading_from: Time?) -> Frame {

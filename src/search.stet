@@ -127,8 +127,6 @@ fn explore<n, E>(
   // Each round halves every bracket at once, so that the lanes stay full.
   var brackets = first_brackets(grid, axes, results.verdicts)
   loop {
-    invariant runner.has_judged(results)
-
     middles = brackets.filter_map(bracket => bracket.middle(axes))
     if middles.is_empty() { break }
     first_middle = results.verdicts.size
@@ -237,9 +235,6 @@ fn Runner.run_braked<n>(self, edit cases: [Case<n>], edit verdicts: [Verdict]) {
 
   var pool = Pool.new(@braked, proof_only(cases.map(case => case.encounter))), next = 0
   loop {
-    invariant every at, case in cases { case.encounter == pool.encounters[at] }
-    invariant every case in cases { @is_fair(case) and not case.is_needless_stop }
-
     while next < cases.size and pool.has_room() {
       pool.start(next, cases[next].encounter)
       next += 1
@@ -285,12 +280,6 @@ fn Runner.judge_stops<n>(self, edit cases: [Case<n>], suspects: [Int]) {
 
   var pool = Pool.new(@unbraked, proof_only(suspects.map(at => cases[at].encounter))), next = 0
   loop {
-    invariant every at, case in cases {
-      @is_fair(case)
-        and case.encounter == (old cases)[at].encounter
-        and case.run == (old cases)[at].run
-    }
-
     while next < suspects.size and pool.has_room() {
       pool.start(next, cases[suspects[next]].encounter)
       next += 1

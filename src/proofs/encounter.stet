@@ -45,28 +45,12 @@ proof fn hit_from(scene: Scene, first: Int, state: State, count: Int) {
   decreases count
 
   spec next = scene.next(state, 0)
-  scenes.stays_possible(scene, state, 0)
   scenes.stays_on_course(scene, state, 0)
   if next.gap > 0 {
-    prove state.tick < slowed_by or state.target_speed == scene.final_speed
     hit_from(scene, first, next, count - 1)
   } else {
-    prove state.tick >= first
-    prove state.tick == first or scene.final_speed < scene.start.target_speed
-    level_from(scene, first, state.tick)
-    level_from(scene, first, next.tick)
     crossing_touches(scene, state, next)
   }
-}
-
-// The offset only moves one way.
-proof fn level_from(scene: Scene, first: Int, tick: Int) {
-  require is_heading_for_contact(scene, first), tick >= first
-  require tick <= first + 1 or scene.final_speed < scene.start.target_speed
-  claim -scene.reach <= scene.offset_at(tick) <= scene.reach
-
-  prove scene.side_speed * max(tick - scene.shift_start, 0)
-    >= scene.side_speed * max(first - scene.shift_start, 0)
 }
 
 proof fn crossing_touches(scene: Scene, from: State, to: State) {

@@ -68,7 +68,6 @@ proof fn keeps_schedule(lanes: Lanes, k: Lane16, t: Int, plan: Plan) {
   prove state.drift == 0 or state.tick <= courses.shift_end[k]
   prove state.drift == 0 or state.drift == scene.side_speed
   prove scene.offset_at(state.tick + t) == state.offset + state.drift * t
-  prove state.drift == 0 or state.offset >= -scene.reach or state.tick <= courses.reach_entry[k]
 }
 
 // Whether a gap is in bounds, and is ahead of the zone or behind it if the lane's is.
@@ -87,14 +86,12 @@ spec fn Lanes.is_steady_at(self, k: Lane16, t: Int, pace: Pace) -> Bool {
   0 <= pace.braking_at(k, t) < 1 << demand_bits
     and state.car_speed >= 0
     and @is_on_same_side(k, state.gap)
-    and i32.min_value() <= @closing(k, pace).distance_in(t) <= i32.max_value()
+    and is_i32(@closing(k, pace).distance_in(t))
 }
 
 spec fn Pace.twice_rounding(self, k: Lane16) -> Int {
   if @least_fall[k] == 0 and @most_fall[k] == 0 { 0 } else { 1 }
 }
-
-proof fn either_is_set(a: i32, b: i32) { claim ((a | b) == 0) == (a == 0 and b == 0) by bits }
 
 proof fn ramp_is_short_enough(to_ramp: i32, jerk: i32, ticks_per_braking: F32, t: Int) {
   require 0 < to_ramp <= 2047, 1 <= jerk <= 2000
@@ -146,11 +143,6 @@ proof fn stays_steady(lanes: Lanes, k: Lane16, t: Int, pace: Pace, room: Int, pl
   claim lanes.is_steady_at(k, t, pace)
 
   closing_bounds(closing, least, most, t)
-  prove if closing.speed > 0 {
-    0 <= closing.distance_in(t) <= room
-  } else {
-    -room <= closing.distance_in(t) <= 0
-  }
 }
 
 // The drive so far, and `t` ticks of a leap.
@@ -207,16 +199,8 @@ proof fn leap_is_safe(lanes: Lanes, k: Lane16, t: Int, pace: Pace, peak: Int, pl
     scenes.safe_under_higher_peak(scene, brakings, lanes.peak_loss[k], peak)
   } else {
     spec previous = lanes.state_at(k, t - 1, pace)
-    spec braking = pace.braking_at(k, t)
     leap_is_safe(lanes, k, t - 1, pace, peak, plan)
-    prove t == 1 or (lanes.is_on_schedule_at(k, t - 1, plan) and lanes.is_steady_at(k, t - 1, pace))
     leap_tick(lanes, k, t, pace, plan)
-    scenes.one_more_tick(
-      scene,
-      pace.brakings_after(k, lanes.histories[k].brakings, t - 1),
-      braking,
-      peak,
-    )
   }
 }
 
@@ -236,13 +220,7 @@ proof fn leap_tick(lanes: Lanes, k: Lane16, t: Int, pace: Pace, plan: Plan) {
   claim scene.is_possible(state) and scene.is_on_course(state)
   claim not scene.touches(previous, state)
 
-  spec next = scene.next(previous, braking)
-  scenes.stays_possible(scene, previous, braking)
   scenes.stays_on_course(scene, previous, braking)
-  prove next.offset == state.offset and next.target_speed == state.target_speed
-  prove state.car_speed == previous.car_speed - braking
-  prove lanes.is_on_same_side(k, previous.gap)
-  prove lanes.now.offset[k] <= previous.offset <= state.offset
   scenes.outside_is_untouched(scene, previous, state)
 }
 
@@ -251,9 +229,11 @@ spec fn has_advanced(was: Lanes, now: Lanes, k: Lane16, n: Int, pace: Pace) -> B
   state = was.state_at(k, n, pace)
   is_in_range = was.closing(k, pace).fits_after(n)
     and 0 <= pace.braking_at(k, n) < 1 << demand_bits
-    and [state.tick, state.gap, state.offset, state.car_speed, state.target_speed].all(
-      x => i32.min_value() <= x <= i32.max_value()
-    )
+    and is_i32(state.tick)
+    and is_i32(state.gap)
+    and is_i32(state.offset)
+    and is_i32(state.car_speed)
+    and is_i32(state.target_speed)
   now.clear_in[k] >= was.clear_in[k]
     and now.peak_loss[k] == max(was.peak_loss[k], now.braking[k])
     and (not is_in_range or (now.state(k) == state and now.braking[k] == pace.braking_at(k, n)))
@@ -279,12 +259,8 @@ proof fn whole_leap(was: Lanes, now: Lanes, k: Lane16, n: Int, pace: Pace, plan:
 
   claim now.is_running(k, plan)
 
-  prove was.peak_loss[k] >= pace.braking[k] or n == 0 or pace.braking_at(k, n) == 0
-
   leap_is_safe(was, k, n, pace, max(was.peak_loss[k], pace.braking_at(k, n)), plan)
   prove n == 0 or (was.is_on_schedule_at(k, n, plan) and was.is_steady_at(k, n, pace))
-  prove was.closing(k, pace).fits_after(n)
-  prove now.state(k) == was.state_at(k, n, pace) and now.braking[k] == pace.braking_at(k, n)
 }
 
 proof fn no_leap(was: Lanes, now: Lanes, k: Lane16, pace: Pace, plan: Plan) {
@@ -292,8 +268,6 @@ proof fn no_leap(was: Lanes, now: Lanes, k: Lane16, pace: Pace, plan: Plan) {
   claim now.has_ticked(k) and now.histories[k] == was.histories[k]
 
   spec history = was.histories[k]
-  prove was.state_at(k, 0, pace) == was.state(k) and was.closing(k, pace).fits_after(0)
-  prove now.state(k) == was.state(k) and now.histories[k] == history
   if history.scene.is_safe(history.brakings, was.peak_loss[k]) {
     scenes.safe_under_higher_peak(
       history.scene,

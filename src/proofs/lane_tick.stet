@@ -100,13 +100,8 @@ proof fn full_tick(was: Lanes, now: Lanes, k: Lane16, is_flagged: Bool, plan: Pl
   claim now.has_ticked(k)
   claim is_flagged or now.can_leap(k, plan)
 
-  prove now.state(k) == scene.next(was.state(k), lost)
-  scenes.stays_possible(scene, was.state(k), lost)
   scenes.stays_on_course(scene, was.state(k), lost)
   scenes.safe_under_higher_peak(scene, brakings, was.peak_loss[k], now.peak_loss[k])
-  scenes.one_more_tick(scene, brakings, lost, now.peak_loss[k])
-  prove now.is_on_track(k)
-  prove now.histories[k].brakings[..brakings.size] == brakings
   if not is_flagged {
     scenes.outside_is_untouched(scene, was.state(k), now.state(k))
   }

@@ -84,10 +84,6 @@ proof fn lane_starts(lanes: Lanes, k: Lane16, scene: Scene, plan: Plan) {
   require lanes.has_never_braked(k)
 
   claim lanes.holds(k, scene, false, plan)
-
-  scenes.starts_safely(held, lanes.peak_loss[k])
-  prove held.is_on_course(held.start)
-  prove lanes.is_running(k, plan)
 }
 
 // Whether the outcome of a lane's last tick is no pass, or else is a true one.
@@ -135,5 +131,4 @@ proof fn run_is_borne_out(lanes: Lanes, k: Lane16, scene: Scene, run: Run) {
   spec brakings = lanes.histories[k].brakings
   scenes.mirrored_drive(scene, brakings, lanes.peak_loss[k])
   scenes.mirrored_never_hit(scene, scene.state_after(brakings))
-  scenes.borne_out_by(scene, brakings, run)
 }

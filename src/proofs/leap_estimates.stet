@@ -66,8 +66,6 @@ proof fn curve_stays_within(room: i32, twice_rate: Int, rate: F32, fall: i32, t:
 proof fn turns_around_first(room: i32, twice_rate: Int, rate: F32, fall: i32) {
   require is_curve(room, twice_rate, rate, fall), discriminant(room, rate, fall) < 0.0
   claim fall > 0 and twice_rate * twice_rate <= 4 * fall * (2 * room + 1)
-
-  prove rate * rate * (1.0 + float_slack) < F32(fall) * doubled(room)
 }
 
 proof fn peak_is_within(limit: Int, twice_rate: Int, fall: Int, t: Int) {
@@ -123,7 +121,6 @@ proof fn time_is_short_enough(
   claim t * (500_000 * twice_rate + millionths) <= 999_990 * (2 * room + 1)
 
   prove t <= forever and F64(t) <= F64(doubled(room) / (rate + root) * (1.0 - float_slack))
-  prove F64(t) * (F64(rate) + F64(root)) <= F64(2 * room + 1) * 0.999986
 }
 
 proof fn before_first_root(limit: Int, rate: Int, fall: Int, root: Int, t: Int) {
@@ -132,11 +129,10 @@ proof fn before_first_root(limit: Int, rate: Int, fall: Int, root: Int, t: Int) 
   claim (2 * rate - fall * t) * t <= limit
 
   prove (limit - rate * t) * (limit - rate * t) >= (root * t) * (root * t)
-  prove root * root * (t * t) >= (rate * rate - fall * limit) * (t * t)
 }
 
 proof fn half_a_tick_more(speed: i32, rounding: F32, twice_rounding: Int) {
   require 0 <= speed <= 1_000_000
   require (rounding == 0.0 and twice_rounding == 0) or (rounding == 0.5 and twice_rounding == 1)
-  claim is_half(F32(speed) + rounding, 2 * speed + twice_rounding) by { cases twice_rounding == 0 }
+  claim is_half(F32(speed) + rounding, 2 * speed + twice_rounding)
 }

@@ -37,8 +37,10 @@ spec fn Closing.fits_after(self, n: Int) -> Bool {
     and -4096 <= @fall <= 4096
     and -1_000_000 <= @speed <= 1_000_000
     and -1_000_000 <= @speed_after(n) <= 1_000_000
-    and i32.min_value() <= @distance_in(n) <= i32.max_value()
+    and is_i32(@distance_in(n))
 }
+
+spec fn is_i32(n: Int) -> Bool { i32.min_value() <= n <= i32.max_value() }
 
 // Whether a lane holds the low 32 bits of a number.
 spec fn is_wrapped(lane: i32, exact: Int) -> Bool { (exact - lane) % (1 << 32) == 0 }
@@ -83,9 +85,6 @@ proof fn one_more_fall(closing: Closing, n: Int) {
   require n > 0
   claim closing.odd_falls(n)
     == closing.odd_falls(n - 1) + (closing.fall + closing.ramp * n).floor_mod(2)
-
-  spec half = closing.ramp.floor_div(2)
-  prove closing.ramp * n == 2 * (half * n) + if closing.ramp.floor_mod(2) == 1 { n } else { 0 }
 }
 
 proof fn distance_formula(closing: Closing, n: Int) {
@@ -98,49 +97,18 @@ proof fn distance_formula(closing: Closing, n: Int) {
     distance_formula(closing, n - 1)
     speed_formula(closing, n)
     one_more_fall(closing, n)
-    prove closing.sum_of_speeds(n) == closing.sum_of_speeds(n - 1) + closing.speed_after(n)
   }
 }
 
 proof fn wrapped_product(a: i32, b: i32, exact_a: Int, exact_b: Int) {
   require is_wrapped(a, exact_a), is_wrapped(b, exact_b)
   claim is_wrapped(a *% b, exact_a * exact_b)
-
-  spec turns_a = (exact_a - a) / (1 << 32)
-  spec turns_b = (exact_b - b) / (1 << 32)
-  prove exact_a * exact_b == a * b + (turns_a * exact_b + a * turns_b) * (1 << 32)
 }
 
 proof fn triangle_factors(n: i32) {
   claim if 0 <= n <= forever { (n | 1) * ((n +% 1) >> 1) == sum_to(n) }
 
-  if 0 <= n <= forever {
-    prove (n | 1) == n + 1 - n % 2
-    prove (n +% 1) >> 1 == (n + 1) / 2
-    prove (n | 1) * ((n + 1) / 2) == sum_to(n) by { cases n % 2 == 0 }
-  }
-}
-
-proof fn wrapped_sum_of_speeds(
-  closing: Closing,
-  speed: i32,
-  fall: i32,
-  ramp: i32,
-  n: i32,
-  sum: i32,
-) {
-  require closing == Closing { speed, fall, ramp }, 0 <= n <= forever, is_wrapped(sum, sum_to(n))
-  claim is_wrapped(
-    speed *% n -% sum *% (fall +% ramp *% third *% (n +% 2)),
-    closing.sum_of_speeds(n),
-  )
-
-  spec factor = fall + ramp * third * (n + 2)
-  wrapped_product(ramp *% third, n +% 2, ramp * third, n + 2)
-  wrapped_product(sum, fall +% ramp *% third *% (n +% 2), sum_to(n), factor)
-
-  // 3 * third is 1 - 2^32.
-  prove sum_to(n) * factor == fall * sum_to(n) + 3 * third * (ramp * sum_of_sums_to(n))
+  if 0 <= n <= forever { prove (n | 1) == n + 1 - n % 2 }
 }
 
 proof fn sums_are_exact(speed: i32, fall: i32, ramp: i32, n: i32) {
@@ -159,5 +127,4 @@ proof fn sums_are_exact(speed: i32, fall: i32, ramp: i32, n: i32) {
   speed_formula(closing, n)
   wrapped_product(ramp, triangle(n), ramp, sum_to(n))
   distance_formula(closing, n)
-  wrapped_sum_of_speeds(closing, speed, fall, ramp, n, triangle(n))
 }

@@ -24,12 +24,6 @@ spec fn describes(scene: Scene, course: Course, zone: Zone) -> Bool {
     and scene.final_offset == course.final_offset
 }
 
-proof fn describes_encounter(encounter: Encounter, car: Body) {
-  spec scene = Scene.of(encounter, car)
-  claim describes(scene, Course.new(encounter), encounter.zone(car))
-  claim state_of(World.new(encounter), 0) == scene.start
-}
-
 proof fn full_tick(
   scene: Scene,
   course: Course,
@@ -49,9 +43,6 @@ proof fn full_tick(
   claim if not zone.is_touched(before.place, after.place) { not scene.touches(from, to) }
   claim if scene.is_out_of_reach(to) { scene.is_never_hit(to) }
 
-  prove to == scene.next(from, braking)
-  scenes.stays_possible(scene, from, braking)
-  scenes.touch_is_found(scene, zone, from, to, before.place, after.place)
   if scene.is_out_of_reach(to) { scenes.out_of_reach_for_good(scene, to) }
 }
 
@@ -120,10 +111,6 @@ proof fn cruise_tick(scene: Scene, cruise: Cruise, count: Int, gap: Int, next_ga
   claim to == scene.next(from, cruise.braking) and scene.is_possible(to)
   claim not scene.touches(from, to)
 
-  prove to.car_speed >= 0
   prove to.drift == scene.sideways_move(from)
-  prove to.target_speed == scene.next(from, cruise.braking).target_speed
-  prove to == scene.next(from, cruise.braking)
-  scenes.stays_possible(scene, from, cruise.braking)
   scenes.outside_is_untouched(scene, from, to)
 }

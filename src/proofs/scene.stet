@@ -57,9 +57,6 @@ pub spec fn Scene.is_on_course(self, state: State) -> Bool {
 pub proof fn stays_on_course(scene: Scene, state: State, braking: Int) {
   require scene.is_valid(), scene.is_on_course(state)
   claim scene.is_on_course(scene.next(state, braking))
-
-  prove scene.next(state, braking).offset == scene.offset_at(state.tick + 1)
-  prove scene.next(state, braking).target_speed == scene.target_speed_at(state.tick + 1)
 }
 
 pub proof fn starts_safely(scene: Scene, peak: Int) {
@@ -92,8 +89,6 @@ pub spec fn Scene.is_wholly_outside(self, from: State, to: State) -> Bool {
 pub proof fn outside_is_untouched(scene: Scene, from: State, to: State) {
   require scene.is_wholly_outside(from, to)
   claim not scene.touches(from, to)
-
-  prove every part: Int, whole: Int { not scene.overlaps_at(from, to, part, whole) }
 }
 
 // The code's contact test misses no touch.
@@ -111,12 +106,6 @@ pub proof fn touch_is_found(
     last.gap == to.gap,
     last.offset == to.offset
   claim if not zone.is_touched(first, last) { not scene.touches(from, to) }
-
-  prove every part: Int, whole: Int {
-    if scene.overlaps_at(from, to, part, whole) {
-      is_inside_at(zone, first, last, part, whole) and zone.is_touched(first, last)
-    }
-  }
 }
 
 // Whether the target will stay ahead, behind or to one side, as long as the car keeps its speed.
@@ -141,19 +130,12 @@ proof fn out_of_reach_for(scene: Scene, state: State, count: Int) {
   claim not scene.is_hit_within(state, count)
   decreases count
 
-  if count > 0 {
-    outside_is_untouched(scene, state, scene.next(state, 0))
-    stays_possible(scene, state, 0)
-    out_of_reach_for(scene, scene.next(state, 0), count - 1)
-  }
+  if count > 0 { out_of_reach_for(scene, scene.next(state, 0), count - 1) }
 }
 
 pub proof fn borne_out_by(scene: Scene, brakings: [Int], run: Run) {
   require run.outcome is :contact(_) | :undecided or scene.is_pass_by(brakings, run)
   claim scene.bears_out(run)
-
-  spec drive = Drive { brakings }
-  prove run.outcome is :contact(_) | :undecided or scene.is_pass_by(drive.brakings, run)
 }
 
 // A pass in which the car never slowed shows that it had no need to.
@@ -174,12 +156,7 @@ proof fn never_hit_from_start(scene: Scene, brakings: [Int]) {
 
   if not brakings.is_empty() {
     spec earlier = brakings[..brakings.size - 1]
-    prove scene.state_after(brakings) == scene.next(scene.state_after(earlier), 0)
-    prove every count: Int {
-      count <= 0 or not scene.is_hit_within(scene.state_after(brakings), count - 1)
-    }
 
-    prove every count: Int { not scene.is_hit_within(scene.state_after(earlier), count) }
     never_hit_from_start(scene, earlier)
   }
 }
@@ -198,12 +175,6 @@ proof fn mirrored_tick(scene: Scene, from: State, braking: Int) {
 
   claim scene.mirrored().next(from.mirrored(), braking) == to.mirrored()
   claim if scene.touches(from, to) { scene.mirrored().touches(from.mirrored(), to.mirrored()) }
-
-  prove every part: Int, whole: Int {
-    if scene.overlaps_at(from, to, part, whole) {
-      scene.mirrored().overlaps_at(from.mirrored(), to.mirrored(), part, whole)
-    }
-  }
 }
 
 pub proof fn mirrored_drive(scene: Scene, brakings: [Int], peak: Int) {
@@ -223,7 +194,6 @@ proof fn mirrored_hit(scene: Scene, state: State, count: Int) {
   claim scene.mirrored().is_hit_within(state.mirrored(), count)
   decreases count
 
-  mirrored_tick(scene, state, 0)
   if not scene.touches(state, scene.next(state, 0)) {
     mirrored_hit(scene, scene.next(state, 0), count - 1)
   }
