@@ -129,11 +129,17 @@ spec fn Simulation.is_on_track(self) -> Bool {
 
 spec fn Simulation.is_untouched(self) -> Bool { @scene.is_safe(@brakings, @peak_loss) }
 
+// Whether the rule knows of no reading that's yet to be taken, and its next review follows the
+// latest one's arrival.
+spec fn Simulation.is_in_order(self, setup: Setup) -> Bool {
+  @controller.informed_at <= min(@brakings.size + setup.sensor.delay.units, @controller.review_at)
+}
+
 spec fn Simulation.state(self) -> State { state_of(@world, @tick) }
 
 inline fn Simulation.new(setup: Setup, encounter: Encounter) -> Simulation {
   claim result.scene == Scene.of(encounter, setup.car)
-  claim result.is_on_track() and result.is_untouched()
+  claim result.is_on_track() and result.is_untouched() and result.is_in_order(setup)
 
   var simulation = Simulation {
     course: Course.new(encounter),
@@ -158,7 +164,8 @@ inline fn Simulation.new(setup: Setup, encounter: Encounter) -> Simulation {
 
 // Takes this tick's reading, if one is due, and returns whether it showed the target.
 inline fn Simulation.sense(edit self, setup: Setup) -> Bool {
-  proved require @is_on_track()
+  proved require @is_on_track() and @is_in_order(setup)
+  claim @is_in_order(setup)
   claim @command == old @command and @wanted == old @wanted
 
   // A reading is stamped with the tick that it shows.
@@ -175,6 +182,9 @@ inline fn Simulation.sense(edit self, setup: Setup) -> Bool {
 // Runs the rule in the tick that this reading arrives in, and on up to the next reading's. Those
 // ticks are ahead of the world's, so what the rule decides is queued until the world gets there.
 inline fn Simulation.consult_rule(edit self, setup: Setup, taken: Reading?) {
+  proved require @scene.is_valid() and @is_in_order(setup)
+  claim @is_in_order(setup)
+
   // Wherever a reading was taken, it shows the run as it really is at the tick on its stamp.
   proved require if taken is some(reading) { shows(reading, @scene, @scene.state_after(@brakings)) }
 
@@ -269,8 +279,8 @@ inline fn Simulation.next_braking(self) -> Loss {
 // Does what `advance` and `sense` would, more cheaply, for as long as both bodies move steadily and
 // no outcome is near. The brakes have to be at their demand.
 fn Simulation.cruise(edit self, setup: Setup) {
-  proved require @is_on_track() and @is_untouched()
-  claim @is_on_track() and @is_untouched()
+  proved require @is_on_track() and @is_untouched() and @is_in_order(setup)
+  claim @is_on_track() and @is_untouched() and @is_in_order(setup)
   claim @command == old @command and @wanted == old @wanted
 
   // Each call gets its own copy of the loop, and the first has far less to do for a reading.
@@ -278,7 +288,11 @@ fn Simulation.cruise(edit self, setup: Setup) {
 }
 
 inline fn Simulation.cruise_at(edit self, setup: Setup, drift: Move) {
-  proved require drift == @world.drift and @is_on_track() and @is_untouched()
+  proved require drift == @world.drift
+    and @is_on_track()
+    and @is_untouched()
+    and @is_in_order(setup)
+  claim @is_in_order(setup)
 
   // No tick of a cruise holds a touch, and it ends where those ticks lead.
   claim @is_on_track() and @is_untouched()

@@ -45,6 +45,8 @@ pub type Controller {
   // When the stages end, if the target stays harmless.
   release_at: Deadline = never_tick,
   pub readonly review_at: Deadline = never_tick,
+  // The tick in which the latest reading arrived.
+  pub readonly informed_at: ProofOnly<Int> = proof_only(-1),
 }
 
 pub inline fn Controller.new(rule: Rule) -> Controller {
@@ -53,7 +55,14 @@ pub inline fn Controller.new(rule: Rule) -> Controller {
 
 // Returns whether the command has changed.
 pub inline fn Controller.decide(edit self, rule: Rule, tick: Deadline, arrival: Reading?) -> Bool {
+  // The rule remembers what it's given, so it's never asked about a tick before that arrived.
+  proved require tick >= @informed_at
+  claim @informed_at == if arrival is none { old @informed_at } else { tick }
+  claim @review_at >= tick
+
   if arrival is some(reading) {
+    @informed_at = proof_only(tick)
+
     // A reading that comes just as the track would be forgotten still continues it.
     if tick > @forgotten_at { @unconfirmed = rule.confirmations }
     @forgotten_at = tick + ticks(rule.memory) + 1
