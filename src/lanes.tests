@@ -4,6 +4,7 @@ import ./encounter { Body, Shift, Slowing }
 import ./plain
 import ./rule { Rule, Stage }
 import ./samples { any_close_call, any_encounter, any_restless_setup, any_setup }
+import ./samples { any_tiny_encounter, any_tiny_setup }
 import ./sensor { Sensor }
 import ./setup { Brakes, Setup }
 import ./units { Position }
@@ -24,6 +25,14 @@ test "no leap passes the moment that a close call turns on" (seed: u32) {
   var rng = random.new(seed)
   setup = if rng.chance(0.5) { any_setup(edit rng) } else { any_restless_setup(edit rng) }
   expect_plain_runs(setup, List.filled_by(rng.below(6 * width), _ => any_close_call(edit rng)))
+}
+
+test "no leap passes an edge that a tick lands exactly on" (seed: u32) {
+  var rng = random.new(seed)
+  for _ in 0..4 {
+    setup = any_tiny_setup(edit rng)
+    expect_plain_runs(setup, List.filled_by(8 * width, _ => any_tiny_encounter(edit rng)))
+  }
 }
 
 // Its longest leap is 50,000 ticks, and 50,000 * 50,001 doesn't fit in a lane.

@@ -4,6 +4,7 @@ import ./encounter { Body, Shift, Slowing }
 import ./model
 import ./rule { Rule, Stage }
 import ./samples { any_close_call, any_encounter, any_restless_setup, any_setup }
+import ./samples { any_tiny_encounter, any_tiny_setup }
 import ./sensor { Sensor }
 import ./setup { Brakes }
 import ./units { Window }
@@ -139,6 +140,15 @@ test "every run and every frame is the direct model's" (seed: u32) {
   for _ in 0..10 {
     setup = if rng.chance(0.5) { any_setup(edit rng) } else { any_restless_setup(edit rng) }
     encounter = if rng.chance(0.5) { any_encounter(edit rng) } else { any_close_call(edit rng) }
+    expect simulate(setup, encounter) == model.simulate(setup, encounter)
+    expect timeline(setup, encounter) == model.timeline(setup, encounter)
+  }
+}
+
+test "runs that land exactly on edges are the direct model's too" (seed: u32) {
+  var rng = random.new(seed)
+  for _ in 0..100 {
+    (setup, encounter) = (any_tiny_setup(edit rng), any_tiny_encounter(edit rng))
     expect simulate(setup, encounter) == model.simulate(setup, encounter)
     expect timeline(setup, encounter) == model.timeline(setup, encounter)
   }

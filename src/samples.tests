@@ -138,3 +138,72 @@ pub fn any_restless_setup(edit rng: Rng) -> Setup {
   setup.rule.hold = between(edit rng, 0, 0.05)
   setup
 }
+
+// The next two give a world of a few centimeters and ticks. Its speeds are whole centimeters per
+// tick, so things often land exactly on an edge, or happen in the same tick.
+
+fn few(edit rng: Rng, most: Int) -> Amount { Amount.units(rng.below(most + 1)) }
+
+fn tiny_window(edit rng: Rng) -> Window {
+  Window { start: few(edit rng, 30), duration: few(edit rng, 6) }
+}
+
+fn tiny_body(edit rng: Rng) -> Body {
+  Body { length: few(edit rng, 4), width: few(edit rng, 3) * 2 }
+}
+
+fn tiny_deceleration(edit rng: Rng) -> Amount {
+  if rng.chance(0.5) { few(edit rng, 4) * 500 } else { few(edit rng, 2000) }
+}
+
+pub fn any_tiny_setup(edit rng: Rng) -> Setup {
+  stages = List.filled_by(1 + rng.below(3), _ => Stage {
+    time_to_contact: few(edit rng, if rng.chance(0.8) { 15 } else { 60 }),
+    action: if rng.chance(0.3) { :warn } else { :brake(tiny_deceleration(edit rng)) },
+  })
+
+  Setup {
+    rule: Rule {
+      stages,
+      margin: few(edit rng, 4),
+      confirmations: u16(1 + rng.below(if rng.chance(0.7) { 1 } else { 4 })),
+      memory: few(edit rng, 4),
+      hold: few(edit rng, if rng.chance(0.7) { 2 } else { 30 }),
+      extrapolates: rng.chance(0.5),
+    },
+    sensor: Sensor {
+      period: 0.01 + few(edit rng, if rng.chance(0.5) { 1 } else { 5 }),
+      delay: few(edit rng, 6),
+      range: if rng.chance(0.5) { 500 } else { few(edit rng, 40) },
+      dropouts: List.filled_by(rng.below(3), _ => tiny_window(edit rng)),
+    },
+    brakes: Brakes {
+      lag: few(edit rng, 3),
+      jerk: if rng.chance(0.5) { 2000 } else { 1 + rng.below(1000) },
+    },
+    car: tiny_body(edit rng),
+    time_limit: 1.5,
+  }
+}
+
+pub fn any_tiny_encounter(edit rng: Rng) -> Encounter {
+  Encounter {
+    car_speed: few(edit rng, 4) * 100,
+    gap: few(edit rng, 60) - 0.1,
+    offset: few(edit rng, 40) - 0.2,
+    target: tiny_body(edit rng),
+    target_speed: few(edit rng, 3) * 100,
+    slowing: Slowing {
+      start: few(edit rng, 30),
+      deceleration: if rng.chance(0.5) { 0 } else { tiny_deceleration(edit rng) },
+      final_speed: few(edit rng, 1) * 100,
+    },
+    shift: Shift {
+      start: few(edit rng, 10),
+      speed: few(edit rng, 4) * 50,
+      to: few(edit rng, 60) - 0.3,
+    },
+    hidden: tiny_window(edit rng),
+    grip: if rng.chance(0.8) { 20 } else { 0 },
+  }
+}
