@@ -7,7 +7,7 @@ import ./samples { any_close_call, any_encounter, any_restless_setup, any_setup 
 import ./samples { any_tiny_encounter, any_tiny_setup }
 import ./sensor { Sensor }
 import ./setup { Brakes, Setup }
-import ./units { Position }
+import ./units { Position, Window }
 
 fn expect_plain_runs(setup: Setup, encounters: [Encounter]) {
   runs = simulate_all(Plan.new(setup), encounters)
@@ -101,6 +101,34 @@ test "a leap stops where a prediction that's cut short enters the path" {
     shift = Shift { speed: 0.3, to: 50 }
     Encounter { car_speed: 10, gap: 130, offset: Position.units(-200 - 5 * k), shift }
   }))
+}
+
+test "a leap stops for a reading that's carried to the very edge of the path" {
+  sliver = Body { length: 0.04, width: 0 }
+  setup = Setup {
+    rule: Rule {
+      stages: [Stage { time_to_contact: 0.07, action: :brake(12.75) }],
+      memory: 0,
+      hold: 0.02,
+      extrapolates: true,
+    },
+    sensor: Sensor { delay: 0.03, range: 0.39 },
+    brakes: Brakes { lag: 0.02, jerk: 963 },
+    car: sliver,
+  }
+
+  expect_plain_runs(setup, [
+    Encounter {
+      car_speed: 3,
+      gap: 0.18,
+      offset: 0.18,
+      target: sliver,
+      target_speed: 2,
+      slowing: Slowing { start: 0.21, deceleration: 15.05, final_speed: 1 },
+      shift: Shift { start: 0.06, speed: 1.5, to: -0.22 },
+      hidden: Window { start: 0.29, duration: 0.06 },
+    },
+  ])
 }
 
 test "the time to contact is exact around every whole tick" (speed: u32) {
