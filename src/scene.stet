@@ -113,6 +113,27 @@ pub spec fn Scene.touches(self, from: State, to: State) -> Bool {
   any part: Int, whole: Int { @overlaps_at(from, to, part, whole) }
 }
 
+// `skin` is enough. If the speeds change smoothly through a tick, the gap follows a curve, and
+// wherever the bare bodies meet on that curve, the tick counts as a touch.
+pub proof fn curve_hides_no_touch(scene: Scene, from: State, braking: Int, part: Int, whole: Int) {
+  require scene.is_valid(), scene.is_possible(from), 0 <= braking <= 2000
+  require 0 <= part <= whole <= Int.max_value(), whole > 0
+
+  spec to = scene.next(from, braking)
+  spec line = from.gap * whole + (to.gap - from.gap) * part
+  spec bend = (from.closing_speed() - to.closing_speed()) * (part * (whole - part))
+  spec offset = from.offset * whole + (to.offset - from.offset) * part
+
+  // The gap on the curve is (line * whole - bend / 2) / whole^2.
+  require -2 * scene.length * whole * whole <= 2 * line * whole - bend <= 0
+  require -scene.reach * whole <= offset <= scene.reach * whole
+
+  claim scene.touches(from, to)
+
+  bend_is_small(from.closing_speed() - to.closing_speed(), part, whole)
+  prove scene.overlaps_at(from, to, part, whole)
+}
+
 // Whether no tick of a drive holds a touch, or brakes by more than `peak`.
 pub spec fn Scene.is_safe(self, brakings: [Int], peak: Int) -> Bool {
   opaque

@@ -91,6 +91,17 @@ pub proof fn outside_is_untouched(scene: Scene, from: State, to: State) {
   claim not scene.touches(from, to)
 }
 
+proof fn bend_is_small(fall: Int, part: Int, whole: Int) {
+  require -2000 <= fall <= 2000, 0 <= part <= whole
+  claim -500 * whole * whole <= fall * (part * (whole - part)) <= 500 * whole * whole
+
+  prove (whole - 2 * part) * (whole - 2 * part) >= 0
+
+  mul_nonnegative(part, whole - part)
+  mul_monotonic(fall, 2000, part * (whole - part))
+  mul_monotonic(-2000, fall, part * (whole - part))
+}
+
 // The code's contact test misses no touch.
 pub proof fn touch_is_found(
   scene: Scene,
