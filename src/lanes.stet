@@ -210,15 +210,6 @@ pub fn Pool.start(edit self, label: Int, encounter: Encounter) {
   @lanes.load(k, encounter, @plan)
   prove every j in 0..width {
     if has_bit(old @live, j) { @is_sound(j) }
-  } by {
-    same_lane_holds(
-      old @lanes,
-      @lanes,
-      j,
-      Scene.of(@encounters[@labels[j]], @plan.car),
-      has_bit(@flagged, j),
-      @plan,
-    )
   }
 }
 

@@ -100,7 +100,6 @@ proof fn full_tick(was: Lanes, now: Lanes, k: Lane16, is_flagged: Bool, plan: Pl
   claim now.has_ticked(k)
   claim is_flagged or now.can_leap(k, plan)
 
-  scenes.stays_on_course(scene, was.state(k), lost)
   scenes.safe_under_higher_peak(scene, brakings, was.peak_loss[k], now.peak_loss[k])
   if not is_flagged {
     scenes.outside_is_untouched(scene, was.state(k), now.state(k))

@@ -61,18 +61,6 @@ spec fn Lanes.holds(self, k: Lane16, scene: Scene, is_flagged: Bool, plan: Plan)
     and (not plan.triggers.is_empty() or @has_never_braked(k))
 }
 
-proof fn same_lane_holds(
-  was: Lanes,
-  now: Lanes,
-  k: Lane16,
-  scene: Scene,
-  is_flagged: Bool,
-  plan: Plan,
-) {
-  require is_same_lane(was, now, k), was.holds(k, scene, is_flagged, plan)
-  claim now.holds(k, scene, is_flagged, plan)
-}
-
 proof fn lane_starts(lanes: Lanes, k: Lane16, scene: Scene, plan: Plan) {
   spec held = facing_left(scene)
 

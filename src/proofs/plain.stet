@@ -111,6 +111,5 @@ proof fn cruise_tick(scene: Scene, cruise: Cruise, count: Int, gap: Int, next_ga
   claim to == scene.next(from, cruise.braking) and scene.is_possible(to)
   claim not scene.touches(from, to)
 
-  prove to.drift == scene.sideways_move(from)
   scenes.outside_is_untouched(scene, from, to)
 }

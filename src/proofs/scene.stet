@@ -96,10 +96,6 @@ proof fn bend_is_small(fall: Int, part: Int, whole: Int) {
   claim -500 * whole * whole <= fall * (part * (whole - part)) <= 500 * whole * whole
 
   prove (whole - 2 * part) * (whole - 2 * part) >= 0
-
-  mul_nonnegative(part, whole - part)
-  mul_monotonic(fall, 2000, part * (whole - part))
-  mul_monotonic(-2000, fall, part * (whole - part))
 }
 
 // The code's contact test misses no touch.
