@@ -282,6 +282,8 @@ fn Simulation.cruise(edit self, setup: Setup) {
   proved require @is_on_track() and @is_untouched() and @is_in_order(setup)
   claim @is_on_track() and @is_untouched() and @is_in_order(setup)
   claim @command == old @command and @wanted == old @wanted
+  claim @braking == old @braking
+  claim @world.car_speed == old @world.car_speed - @braking * (@tick - old @tick)
 
   // Each call gets its own copy of the loop, and the first has far less to do for a reading.
   if @world.drift == 0 { @cruise_at(setup, 0) } else { @cruise_at(setup, @world.drift) }
@@ -407,6 +409,10 @@ inline fn Simulation.advance(edit self) -> Outcome? {
   claim if result is some(:stopped | :clear) { @scene.is_never_hit(@state()) }
   claim if result is some(:stopped) { @world.car_speed == 0 }
   claim @command == old @command and @wanted == old @wanted
+
+  // The car only slows by its brakes, which only move toward the demand that has reached them.
+  claim min(old @braking, @wanted) <= @braking <= max(old @braking, @wanted)
+  claim @world.car_speed == max(old @world.car_speed - @braking, 0)
 
   // A touch at any instant of the tick ends the run in contact.
   claim every part: Int, whole: Int {
