@@ -7,6 +7,7 @@ import ./samples { any_close_call, any_encounter, any_restless_setup, any_setup 
 import ./samples { any_tiny_encounter, any_tiny_setup }
 import ./sensor { Sensor }
 import ./setup { Brakes }
+import ./smooth { Motion }
 import ./units { Window }
 
 const warning = Stage { time_to_contact: 2.5, action: :warn }
@@ -131,6 +132,21 @@ test "after a pass, driving on brings no contact and no more braking" (seed: u32
       expect simulation.advance() is not some(:contact(_))
       expect simulation.world.car_speed == speed
       expect ending == :stopped or simulation.command.is_idle()
+    }
+  }
+}
+
+test "the gap is never further from the textbook's than the skin covers" (seed: u32) {
+  var rng = random.new(seed)
+  for _ in 0..10 {
+    setup = if rng.chance(0.5) { any_setup(edit rng) } else { any_restless_setup(edit rng) }
+    encounter = if rng.chance(0.5) { any_encounter(edit rng) } else { any_close_call(edit rng) }
+    frames = timeline(setup, encounter).frames
+    motion = Motion.new(encounter, frames)
+    for tick in 1..frames.size {
+      (from, to, part) = (frames[tick - 1], frames[tick], rng.float())
+      gap = F64(from.gap) + F64(to.gap - from.gap) * part
+      expect (gap - motion.gap_at(F64(from.time) + 0.01 * part)).abs() <= F64(skin) / 1e6
     }
   }
 }

@@ -98,6 +98,21 @@ pub spec fn Scene.state_after(self, brakings: [Int]) -> State {
   @next(@state_after(brakings[..brakings.size - 1]), last)
 }
 
+// Twice the distance that a drive closes, with nothing rounded off.
+pub spec fn Scene.twice_closed_by(self, brakings: [Int]) -> Int {
+  if brakings.is_empty() { return 0 }
+  earlier = brakings[..brakings.size - 1]
+  @twice_closed_by(earlier)
+    + @state_after(earlier).closing_speed()
+    + @state_after(brakings).closing_speed()
+}
+
+// However long a drive is, its gap is off by at most half a micrometer.
+pub proof fn rounding_never_adds_up(scene: Scene, brakings: [Int]) {
+  spec closed = scene.start.gap - scene.state_after(brakings).gap
+  claim (2 * closed - scene.twice_closed_by(brakings)).abs() <= 1
+}
+
 // Whether the bodies overlap when `part / whole` of a tick has gone by.
 pub spec fn Scene.overlaps_at(self, from: State, to: State, part: Int, whole: Int) -> Bool {
   gap = from.gap * whole + (to.gap - from.gap) * part
