@@ -6,9 +6,11 @@
 pub type Coordinate = Int where -2_100_000_000 <= it <= 2_100_000_000
 pub type Extent = Int where 0 <= it <= 100_000_000
 
-// Braking bends the real path away from the straight line, by at most a * t^2 / 8. At the hardest
-// braking that's allowed, that's 250 micrometers, so the zone is this much longer at each end.
-pub const skin = 500
+// The zone is this much longer at each end, since the real gap may be this far from the line.
+// Braking bends a body's path by at most a * t^2 / 8, and a body that finishes braking partway
+// through a tick falls short by at most as much. At the hardest braking that's allowed, that's 250
+// micrometers for each body. The last one is for rounding.
+pub const skin = 501
 
 // `gap` runs from the car's front to the target's rear, and `offset` from center line to center
 // line.

@@ -448,28 +448,19 @@ inline fn Lanes.closing_after(self, k: Lane16, n: i32, pace: Pace) -> (i32, i32)
 
   fall = pace.braking[k] -% pace.target_loss[k]
   ramp = pace.ramp[k]
-  lost = fall *% n +% ramp *% triangle(n)
+  last_speed = @closing_speed(k) -% (fall *% n +% ramp *% triangle(n))
   sum_of_speeds = @closing_speed(k) *% n -% triangle(n) *% (fall +% ramp *% third *% (n +% 2))
-
-  // Each tick closes its last speed and half its fall, which is rounded up.
-  odd_falls = if (ramp & 1) != 0 {
-    (n +% 1 -% (fall & 1)) >> 1
-  } else if (fall & 1) != 0 {
-    n
-  } else {
-    0
-  }
-
   prove if closing.fits_after(n) {
-    lost == closing.speed - closing.speed_after(n)
+    last_speed == closing.speed_after(n)
       and is_wrapped(sum_of_speeds, closing.sum_of_speeds(n))
-      and (lost +% odd_falls) >> 1 == closing.distance_in(n) - closing.sum_of_speeds(n)
+      and (@closing_speed(k) >> 1) - (last_speed >> 1)
+        == closing.distance_in(n) - closing.sum_of_speeds(n)
   } by {
     sums_are_exact(@closing_speed(k), fall, ramp, n)
-    prove odd_falls == closing.odd_falls(n)
   }
 
-  (@closing_speed(k) -% lost, sum_of_speeds +% ((lost +% odd_falls) >> 1))
+  // That's the sum of the speeds as each tick ends. The first speed and the last each count half.
+  (last_speed, sum_of_speeds +% ((@closing_speed(k) >> 1) -% (last_speed >> 1)))
 }
 
 // 1 + 2 + … + n

@@ -251,12 +251,12 @@ inline fn Lanes.move(edit self) {
   for k in 0..width {
     car_speed = max(@now.car_speed[k] -% @braking[k], 0)
     target_speed = max(@now.target_speed[k] -% @target_loss(k), @courses.final_speed[k])
-    twice_opened = (target_speed -% car_speed) -% @closing_speed(k)
+    closed = (@closing_speed(k) >> 1) +% ((car_speed -% target_speed +% 1) >> 1)
     drift = @sideways_move(k)
     @gap_before[k] = @now.gap[k]
     @car_speed_before[k] = @now.car_speed[k]
     @closing_speed_before[k] = @closing_speed(k)
-    @now.gap[k] = @now.gap[k] +% (twice_opened >> 1)
+    @now.gap[k] = @now.gap[k] -% closed
     @now.offset[k] = @now.offset[k] +% drift
     @now.car_speed[k] = car_speed
     @now.target_speed[k] = target_speed

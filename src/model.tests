@@ -38,8 +38,17 @@ pub fn timeline(setup: Setup, encounter: Encounter) -> Timeline {
   }
 }
 
-// The world as a tick begins. A reading is a copy of it.
-data State { tick: Int, gap: Int, offset: Int, car_speed: Int, target_speed: Int, drift: Int }
+// The world as a tick begins. A reading is a copy of it. `gap` is half of `twice_gap`, which is
+// exact, rounded down.
+data State {
+  tick: Int,
+  gap: Int,
+  twice_gap: Int,
+  offset: Int,
+  car_speed: Int,
+  target_speed: Int,
+  drift: Int,
+}
 
 fn State.closing_speed(self) -> Int { @car_speed - @target_speed }
 fn State.place(self) -> Place { Place { gap: @gap, offset: @offset } }
@@ -73,6 +82,7 @@ fn Model.new(setup: Setup, encounter: Encounter) -> Model {
   now = State {
     tick: 0,
     gap: micrometers(encounter.gap),
+    twice_gap: 2 * micrometers(encounter.gap),
     offset: micrometers(encounter.offset),
     car_speed: micrometers_per_tick(encounter.car_speed),
     target_speed: micrometers_per_tick(encounter.target_speed),
@@ -165,9 +175,10 @@ fn State.after(self, encounter: Encounter, braking: Int) -> State {
   slowing = encounter.slowing
   loss = if @tick >= ticks(slowing.start) { loss_per_tick(slowing.deceleration) } else { 0 }
   target_speed = max(@target_speed - loss, micrometers_per_tick(encounter.final_speed()))
-  gap = @gap - (@closing_speed() + car_speed - target_speed).ceil_div(2)
+  twice_gap = @twice_gap - (@closing_speed() + car_speed - target_speed)
+  gap = twice_gap.floor_div(2)
   drift = sideways_move(encounter, @offset, @tick)
-  State { tick: @tick + 1, gap, offset: @offset + drift, car_speed, target_speed, drift }
+  State { tick: @tick + 1, gap, twice_gap, offset: @offset + drift, car_speed, target_speed, drift }
 }
 
 fn Model.advance(edit self, setup: Setup) -> Outcome? {

@@ -14,7 +14,7 @@ import ./sensor { Reading, Scanner }
 import ./setup { Setup }
 import ./units { Deceleration, Loss, MeasuredLength, MeasuredSpeed, Move, Tick, Time, Wait }
 import ./units { loss_per_tick, micrometers, never_tick, ticks }
-import ./world { Course, World }
+import ./world { Course, World, closed_between }
 
 pub fn simulate(setup: Setup, encounter: Encounter) -> Run {
   // A pass has no touch at any instant, and none is to come.
@@ -306,12 +306,10 @@ inline fn Simulation.cruise_at(edit self, setup: Setup, drift: Move) {
   start = @tick
   var last: Tick = start + @steady_ticks(is_quiet)
 
-  // Each tick closes its last closing speed, and half of what that fell by, rounded up.
   loss = @course.loss(target_speed, start)
   fall = @braking - loss
-  half_fall = (fall + 1) >> 1
   var tick: Tick = start, gap: Coordinate = place.gap, least_gap = gap
-  var closed = car_speed - target_speed + half_fall
+  var closing_speed = car_speed - target_speed
   spec begun = @state()
   spec longest = last - start
   spec peak = max(@peak_loss, @braking)
@@ -322,29 +320,21 @@ inline fn Simulation.cruise_at(edit self, setup: Setup, drift: Move) {
   proof scenes.safe_under_higher_peak(@scene, @brakings, @peak_loss, peak)
   while tick < last {
     invariant start <= tick <= start + longest and last <= start + longest
-    invariant closed == cruise.state(tick - start, gap).closing_speed() + half_fall
+    invariant closing_speed == cruise.state(tick - start, gap).closing_speed()
     invariant @scene.state_after(@brakings) == cruise.state(tick - start, gap)
     invariant tick > start or @brakings == old @brakings
 
-    next_gap = gap - (closed - fall)
+    next_gap = gap - closed_between(closing_speed, closing_speed - fall)
     if next_gap < low or next_gap > high { break }
     proof cruise_tick(@scene, cruise, tick - start, gap, next_gap)
     proof scenes.one_more_tick(@scene, @brakings, @braking, peak)
     @brakings = proof_only(@brakings + [Int(@braking)])
-    (tick, gap, closed) = (tick + 1, next_gap, closed - fall)
+    (tick, gap, closing_speed) = (tick + 1, next_gap, closing_speed - fall)
     least_gap = min(least_gap, gap)
     if tick < @scanner.due_at { continue }
 
     offset = place.offset + drift * (tick - start)
-    reading = Reading {
-      taken_at: tick,
-      gap,
-      closing_speed: closed - half_fall,
-      offset,
-      drift,
-      zone,
-    }
-
+    reading = Reading { taken_at: tick, gap, closing_speed, offset, drift, zone }
     @consult_rule(setup, if @scanner.sees(gap, tick) { reading } else { none })
     last = min(last, @next_change)
   }

@@ -73,6 +73,10 @@ pub spec fn Scene.sideways_move(self, state: State) -> Int {
   if state.tick < @shift_start { 0 } else { toward(@final_offset - state.offset, @side_speed) }
 }
 
+// The gap that a tick closes, at the mean of its first and last closing speeds. A half that's
+// rounded up as one tick ends is rounded down as the next begins.
+pub spec fn closed_between(first: Int, last: Int) -> Int { first.floor_div(2) + last.ceil_div(2) }
+
 // The state a tick later.
 pub spec fn Scene.next(self, state: State, braking: Int) -> State {
   loss = if state.tick < @slowing_start { 0 } else { @slowing }
@@ -81,7 +85,7 @@ pub spec fn Scene.next(self, state: State, braking: Int) -> State {
   drift = @sideways_move(state)
   State {
     tick: state.tick + 1,
-    gap: state.gap - (state.closing_speed() + car_speed - target_speed).ceil_div(2),
+    gap: state.gap - closed_between(state.closing_speed(), car_speed - target_speed),
     offset: state.offset + drift,
     car_speed,
     target_speed,
@@ -111,6 +115,8 @@ pub spec fn Scene.twice_closed_by(self, brakings: [Int]) -> Int {
 pub proof fn rounding_never_adds_up(scene: Scene, brakings: [Int]) {
   spec closed = scene.start.gap - scene.state_after(brakings).gap
   claim (2 * closed - scene.twice_closed_by(brakings)).abs() <= 1
+
+  only_the_ends_are_rounded(scene, brakings)
 }
 
 // Whether the bodies overlap when `part / whole` of a tick has gone by.
@@ -128,8 +134,9 @@ pub spec fn Scene.touches(self, from: State, to: State) -> Bool {
   any part: Int, whole: Int { @overlaps_at(from, to, part, whole) }
 }
 
-// `skin` is enough. If the speeds change smoothly through a tick, the gap follows a curve, and
-// wherever the bare bodies meet on that curve, the tick counts as a touch.
+// `skin` is enough. If the speeds change smoothly through a tick, the gap follows a curve. Wherever
+// the bare bodies come within 251 micrometers on that curve, which leaves room for the rest of what
+// the skin covers, the tick counts as a touch.
 pub proof fn curve_hides_no_touch(scene: Scene, from: State, braking: Int, part: Int, whole: Int) {
   require scene.is_valid(), scene.is_possible(from), 0 <= braking <= 2000
   require 0 <= part <= whole <= Int.max_value(), whole > 0
@@ -140,7 +147,9 @@ pub proof fn curve_hides_no_touch(scene: Scene, from: State, braking: Int, part:
   spec offset = from.offset * whole + (to.offset - from.offset) * part
 
   // The gap on the curve is (line * whole - bend / 2) / whole^2.
-  require -2 * scene.length * whole * whole <= 2 * line * whole - bend <= 0
+  require -2 * (scene.length + 251) * whole * whole
+    <= 2 * line * whole - bend
+    <= 2 * 251 * whole * whole
   require -scene.reach * whole <= offset <= scene.reach * whole
 
   claim scene.touches(from, to)

@@ -24,7 +24,7 @@ pub type Delay = Amount where 0 <= it <= 5
 pub type Period = Amount where 0.01 <= it <= 5
 pub type Horizon = Amount where 0 <= it <= 10
 
-// What a run measures, in meters and in meters per second, with nothing rounded off.
+// What a run measures, in meters and in meters per second, just as it holds them.
 pub type MeasuredLength = Decimal(6)
 pub type MeasuredSpeed = Decimal(4)
 

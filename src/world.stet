@@ -55,13 +55,16 @@ pub inline fn World.after(self, course: Course, tick: Int, braking: Loss) -> Wor
   car_speed = max(@car_speed - braking, 0)
   target_speed = max(@target_speed - course.loss(@target_speed, tick), course.final_speed)
 
-  // The mean of the first and last speeds is exact for steady braking. A half is rounded to the
-  // side of less room.
-  opened = (target_speed - car_speed - @closing_speed()) >> 1
+  closed = closed_between(@closing_speed(), car_speed - target_speed)
   drift = course.sideways_move(@place.offset, tick)
-  place = Place { gap: @place.gap + opened, offset: @place.offset + drift }
+  place = Place { gap: @place.gap - closed, offset: @place.offset + drift }
   World { place, car_speed, target_speed, drift }
 }
+
+// The gap that a tick closes, given its first and last closing speeds. Their mean is exact for
+// steady braking. A half that's rounded up as one tick ends is rounded down as the next begins, so
+// the errors never add up.
+pub inline fn closed_between(first: Int, last: Int) -> Int { (first >> 1) + ((last + 1) >> 1) }
 
 // Whether the target will stay ahead, behind or over `margin` to one side for good, as long as the
 // car keeps its speed.

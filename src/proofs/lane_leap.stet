@@ -109,7 +109,8 @@ proof fn closing_bounds(closing: Closing, least: Int, most: Int, t: Int) {
   require t >= 0, least <= closing.fall <= most, least <= closing.fall + closing.ramp * t <= most
 
   claim closing.speed - most * t <= closing.speed_after(t) <= closing.speed - least * t
-  claim 2 * closing.distance_in(t) >= (2 * closing.speed - most * t) * t
+  claim 2 * closing.distance_in(t) >= (2 * closing.speed - rounding - most * t) * t
+  claim if closing.speed >= 0 and closing.speed >= most * t { closing.distance_in(t) >= 0 }
   claim 2 * closing.distance_in(t) <= (2 * closing.speed + rounding - least * t) * t
   claim if closing.speed <= 0 and closing.speed <= least * t { closing.distance_in(t) <= 0 }
 

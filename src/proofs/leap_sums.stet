@@ -28,7 +28,7 @@ spec fn Closing.distance_in(self, n: Int) -> Int {
   decreases n
 
   if n <= 0 { return 0 }
-  @distance_in(n - 1) + (@speed_after(n - 1) + @speed_after(n)).ceil_div(2)
+  @distance_in(n - 1) + scenes.closed_between(@speed_after(n - 1), @speed_after(n))
 }
 
 // Whether the results after `n` ticks are in range, though the terms that make them up may not be.
@@ -64,11 +64,6 @@ spec fn sum_of_sums_to(n: Int) -> Int {
   if n <= 0 { 0 } else { sum_of_sums_to(n - 1) + sum_to(n) }
 }
 
-// In how many of the first `n` ticks the speed falls by an odd number.
-spec fn Closing.odd_falls(self, n: Int) -> Int {
-  if @ramp.floor_mod(2) == 1 { (n + 1 - @fall.floor_mod(2)) / 2 } else { n * @fall.floor_mod(2) }
-}
-
 spec fn Closing.sum_of_speeds(self, n: Int) -> Int {
   @speed * n - @fall * sum_to(n) - @ramp * sum_of_sums_to(n)
 }
@@ -81,22 +76,15 @@ proof fn speed_formula(closing: Closing, n: Int) {
   if n > 0 { speed_formula(closing, n - 1) }
 }
 
-proof fn one_more_fall(closing: Closing, n: Int) {
-  require n > 0
-  claim closing.odd_falls(n)
-    == closing.odd_falls(n - 1) + (closing.fall + closing.ramp * n).floor_mod(2)
-}
-
 proof fn distance_formula(closing: Closing, n: Int) {
   require n >= 0
-  claim 2 * closing.distance_in(n)
-    == 2 * closing.sum_of_speeds(n) + closing.speed - closing.speed_after(n) + closing.odd_falls(n)
+  claim closing.distance_in(n)
+    == closing.sum_of_speeds(n) + closing.speed.floor_div(2) - closing.speed_after(n).floor_div(2)
   decreases n
 
   if n > 0 {
     distance_formula(closing, n - 1)
     speed_formula(closing, n)
-    one_more_fall(closing, n)
   }
 }
 
@@ -122,7 +110,8 @@ proof fn sums_are_exact(speed: i32, fall: i32, ramp: i32, n: i32) {
     speed *% n -% triangle(n) *% (fall +% ramp *% third *% (n +% 2)),
     closing.sum_of_speeds(n),
   )
-  claim lost + closing.odd_falls(n) == 2 * (closing.distance_in(n) - closing.sum_of_speeds(n))
+  claim closing.distance_in(n) - closing.sum_of_speeds(n)
+    == speed.floor_div(2) - closing.speed_after(n).floor_div(2)
 
   speed_formula(closing, n)
   wrapped_product(ramp, triangle(n), ramp, sum_to(n))

@@ -106,7 +106,7 @@ proof fn cruise_tick(scene: Scene, cruise: Cruise, count: Int, gap: Int, next_ga
   require is_steady(scene, cruise), 0 <= count < cruise.longest, scene.is_possible(from)
   require gap == cruise.begun.gap or cruise.low <= gap <= cruise.high
   require cruise.low <= next_gap <= cruise.high
-  require next_gap == gap - to.closing_speed() - (cruise.braking - cruise.loss).ceil_div(2)
+  require next_gap == gap - scenes.closed_between(from.closing_speed(), to.closing_speed())
 
   claim to == scene.next(from, cruise.braking) and scene.is_possible(to)
   claim not scene.touches(from, to)

@@ -73,6 +73,16 @@ pub proof fn one_more_tick(scene: Scene, brakings: [Int], braking: Int, peak: In
       and not scene.touches(state, scene.next(state, braking)))
 }
 
+proof fn only_the_ends_are_rounded(scene: Scene, brakings: [Int]) {
+  spec end = scene.state_after(brakings)
+  claim 2 * (scene.start.gap - end.gap) - scene.twice_closed_by(brakings)
+    == end.closing_speed().floor_mod(2) - scene.start.closing_speed().floor_mod(2)
+
+  if not brakings.is_empty() {
+    only_the_ends_are_rounded(scene, brakings[..brakings.size - 1])
+  }
+}
+
 pub proof fn safe_under_higher_peak(scene: Scene, brakings: [Int], peak: Int, higher: Int) {
   require scene.is_safe(brakings, peak), peak <= higher
   claim scene.is_safe(brakings, higher)
