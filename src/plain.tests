@@ -151,6 +151,27 @@ test "the gap is never further from the textbook's than the skin covers" (seed: 
   }
 }
 
+// The skin and the error that it covers may add up, so a miss of a millimeter may count as contact.
+test "every real touch is contact, and only a very near miss is too" (seed: u32) {
+  var rng = random.new(seed)
+  for round in 0..100 {
+    (setup, encounter) = if round < 3 {
+      (any_setup(edit rng), any_close_call(edit rng))
+    } else {
+      (any_tiny_setup(edit rng), any_tiny_encounter(edit rng))
+    }
+
+    Timeline { run, frames } = timeline(setup, encounter)
+    miss = Motion.new(encounter, frames).nearest_miss(setup.car) else F64.infinity()
+    if run.impact() is some(impact) {
+      expect miss < 0.0011
+      expect impact.side_speed == 0 or F64(impact.side_speed.abs()) == F64(encounter.shift.speed)
+    } else {
+      expect miss > 0.0
+    }
+  }
+}
+
 test "every run and every frame is the direct model's" (seed: u32) {
   var rng = random.new(seed)
   for _ in 0..10 {

@@ -119,10 +119,16 @@ pub proof fn rounding_never_adds_up(scene: Scene, brakings: [Int]) {
   only_the_ends_are_rounded(scene, brakings)
 }
 
+// The offset when `part / whole` of a tick has gone by, times `whole`. The target moves sideways at
+// its full speed until it's there, which may be before the tick ends.
+pub spec fn Scene.offset_during(self, from: State, to: State, part: Int, whole: Int) -> Int {
+  from.offset * whole + toward((to.offset - from.offset) * whole, @side_speed * part)
+}
+
 // Whether the bodies overlap when `part / whole` of a tick has gone by.
 pub spec fn Scene.overlaps_at(self, from: State, to: State, part: Int, whole: Int) -> Bool {
   gap = from.gap * whole + (to.gap - from.gap) * part
-  offset = from.offset * whole + (to.offset - from.offset) * part
+  offset = @offset_during(from, to, part, whole)
   0 <= part <= whole
     and whole > 0
     and (-@length - skin) * whole <= gap <= skin * whole
@@ -144,7 +150,7 @@ pub proof fn curve_hides_no_touch(scene: Scene, from: State, braking: Int, part:
   spec to = scene.next(from, braking)
   spec line = from.gap * whole + (to.gap - from.gap) * part
   spec bend = (from.closing_speed() - to.closing_speed()) * (part * (whole - part))
-  spec offset = from.offset * whole + (to.offset - from.offset) * part
+  spec offset = scene.offset_during(from, to, part, whole)
 
   // The gap on the curve is (line * whole - bend / 2) / whole^2.
   require -2 * (scene.length + 251) * whole * whole

@@ -6,27 +6,11 @@ import ./rule { Stage }
 import ./samples { any_encounter, any_setup }
 import ./sensor { Sensor }
 import ./setup { Brakes }
+import ./smooth { Motion }
 import ./units { Window }
 
-// Looks for an overlap at 20 instants of each tick, with each body braking smoothly. It uses only
-// the frames and floats, so it shares nothing with the contact test.
 fn ever_overlaps(setup: Setup, encounter: Encounter) -> Bool {
-  length = F64(setup.car.length) + F64(encounter.target.length)
-  reach = (F64(setup.car.width) + F64(encounter.target.width)) / 2.0
-  frames = plain.timeline(setup, encounter).frames
-  for tick in 1..frames.size {
-    (from, to) = (frames[tick - 1], frames[tick])
-    first_speed = F64(from.car_speed - from.target_speed)
-    last_speed = F64(to.car_speed - to.target_speed)
-    for instant in 0..=20 {
-      part = F64(instant) / 20.0
-      gap = F64(from.gap) - 0.01 * part * (first_speed + (last_speed - first_speed) * part / 2.0)
-      offset = F64(from.offset) + F64(to.offset - from.offset) * part
-      if -length <= gap <= 0.0 and offset.abs() <= reach { return true }
-    }
-  }
-
-  false
+  Motion.new(encounter, plain.timeline(setup, encounter).frames).nearest_miss(setup.car) == 0.0
 }
 
 test "a search of random traffic keeps every rule" (seed: u32) {
