@@ -14,7 +14,7 @@ import masks { Lane16 }
 import cpu/simd
 import cpu/simd512
 
-import ./contact { Place, Zone, skin }
+import ./contact { Place, Zone, skin, starting_drift }
 import ./encounter { Encounter }
 import ./outcome { Impact, Outcome, Run, blank_run, max_gap }
 import ./plan { Plan, warning_level }
@@ -349,11 +349,12 @@ inline fn Lanes.outcome(self, k: Lane16, side: i32, plan: Plan) -> Outcome? {
   before = Place { gap: @gap_before[k], offset: @now.offset[k] - @now.drift[k] }
   after = Place { gap: @now.gap[k], offset: @now.offset[k] }
   proof last_tick(self, k, zone, before, after)
-  if zone.is_touched(before, after) {
+  side_speed = @courses.side_speed[k]
+  if zone.is_touched(before, after, side_speed) {
     return :contact(Impact {
       car_speed: MeasuredSpeed.units(@car_speed_before[k]),
       closing_speed: MeasuredSpeed.units(@closing_speed_before[k]),
-      side_speed: MeasuredSpeed.units(side * @now.drift[k]),
+      side_speed: MeasuredSpeed.units(starting_drift(side * @now.drift[k], side_speed)),
     })
   }
 

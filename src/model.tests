@@ -189,11 +189,12 @@ fn Model.advance(edit self, setup: Setup) -> Outcome? {
   @peak_loss = max(@peak_loss, before.car_speed - @now.car_speed)
   @measure_gap()
 
-  if @encounter.zone(setup.car).is_touched(before.place(), @now.place()) {
+  side_speed = micrometers_per_tick(@encounter.shift.speed)
+  if @encounter.zone(setup.car).is_touched(before.place(), @now.place(), side_speed) {
     return :contact(Impact {
       car_speed: MeasuredSpeed.units(before.car_speed),
       closing_speed: MeasuredSpeed.units(before.closing_speed()),
-      side_speed: MeasuredSpeed.units(@now.drift),
+      side_speed: MeasuredSpeed.units(@now.drift.sign() * side_speed),
     })
   }
 

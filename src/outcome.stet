@@ -3,7 +3,7 @@
 import ./units { Deceleration, MeasuredLength, MeasuredSpeed, Time }
 
 // The speeds as the tick of contact begins. `closing_speed` is along the road, and is negative if
-// the target is the faster. `side_speed` is the target's in that tick, to the left.
+// the target is the faster. `side_speed` is the target's, to the left.
 pub data Impact {
   car_speed: MeasuredSpeed,
   closing_speed: MeasuredSpeed,

@@ -5,7 +5,7 @@
 
 part proofs/plain
 
-import ./contact { Coordinate, Extent, Place, Zone, is_inside_at, skin }
+import ./contact { Coordinate, Extent, Place, Zone, is_inside_at, skin, starting_drift }
 import ./encounter { Body, Encounter }
 import ./outcome { Impact, Outcome, Run, max_gap }
 import ./rule { Command, Controller }
@@ -408,7 +408,7 @@ inline fn Simulation.advance(edit self) -> Outcome? {
   claim every part: Int, whole: Int {
     if 0 <= part <= whole
         and whole > 0
-        and is_inside_at(@zone, old @world.place, @world.place, part, whole) {
+        and is_inside_at(@zone, old @world.place, @world.place, @course.side_speed, part, whole) {
       result is some(:contact(_))
     }
   }
@@ -427,7 +427,10 @@ inline fn Simulation.advance(edit self) -> Outcome? {
   proof scenes.safe_under_higher_peak(@scene, @brakings, old @peak_loss, @peak_loss)
   @brakings = proof_only(@brakings + [lost])
 
-  if @zone.is_touched(before.place, @world.place) { return :contact(impact(before, @world)) }
+  if @zone.is_touched(before.place, @world.place, @course.side_speed) {
+    return :contact(impact(before, @world, @course))
+  }
+
   if @world.car_speed == 0 and @world.is_harmless(@course, @zone, 0) { return :stopped }
 
   // A reading that's still on its way can start a hard stop, so the run waits for those.
@@ -437,11 +440,11 @@ inline fn Simulation.advance(edit self) -> Outcome? {
   if @tick >= @time_limit or @world.place.gap.abs() > max_gap { :undecided } else { none }
 }
 
-inline fn impact(before: World, after: World) -> Impact {
+inline fn impact(before: World, after: World, course: Course) -> Impact {
   Impact {
     car_speed: MeasuredSpeed.units(before.car_speed),
     closing_speed: MeasuredSpeed.units(before.closing_speed()),
-    side_speed: MeasuredSpeed.units(after.drift),
+    side_speed: MeasuredSpeed.units(starting_drift(after.drift, course.side_speed)),
   }
 }
 

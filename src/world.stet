@@ -82,7 +82,7 @@ pub proof fn harmless_for_good(world: World, next: World, course: Course, zone: 
   require world.target_speed >= course.final_speed >= 0
   require world.is_harmless(course, zone, 0), next == world.after(course, tick, 0)
 
-  claim not zone.is_touched(world.place, next.place)
+  claim not zone.is_touched(world.place, next.place, course.side_speed)
   claim next.is_harmless(course, zone, 0)
 }
 

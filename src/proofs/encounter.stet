@@ -54,7 +54,7 @@ proof fn hit_from(scene: Scene, first: Int, state: State, count: Int) {
 }
 
 proof fn crossing_touches(scene: Scene, from: State, to: State) {
-  require scene.length >= 0, -10_000_000 <= to.gap <= 0, 0 < from.gap <= 10_000_000
+  require scene.is_valid(), -10_000_000 <= to.gap <= 0, 0 < from.gap <= 10_000_000
   require -scene.reach <= from.offset <= scene.reach, -scene.reach <= to.offset <= scene.reach
   claim scene.touches(from, to)
 

@@ -93,7 +93,8 @@ proof fn last_tick(lanes: Lanes, k: Lane16, zone: Zone, from: Place, to: Place) 
   spec scene = lanes.histories[k].scene
   spec brakings = lanes.histories[k].brakings
 
-  claim zone.is_touched(from, to) or scene.is_safe(brakings, lanes.peak_loss[k])
+  claim zone.is_touched(from, to, lanes.courses.side_speed[k])
+    or scene.is_safe(brakings, lanes.peak_loss[k])
   claim if lanes.is_clear(k) or lanes.is_stopped(k) { scene.is_never_hit(lanes.state(k)) }
 
   scenes.touch_is_found(

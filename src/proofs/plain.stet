@@ -40,7 +40,10 @@ proof fn full_tick(
   require after == before.after(course, tick, braking)
 
   claim to == scene.next(from, before.car_speed - after.car_speed) and scene.is_possible(to)
-  claim if not zone.is_touched(before.place, after.place) { not scene.touches(from, to) }
+  claim if not zone.is_touched(before.place, after.place, course.side_speed) {
+    not scene.touches(from, to)
+  }
+
   claim if scene.is_out_of_reach(to) { scene.is_never_hit(to) }
 
   if scene.is_out_of_reach(to) { scenes.out_of_reach_for_good(scene, to) }

@@ -97,7 +97,7 @@ pub spec fn Scene.is_wholly_outside(self, from: State, to: State) -> Bool {
 }
 
 pub proof fn outside_is_untouched(scene: Scene, from: State, to: State) {
-  require scene.is_wholly_outside(from, to)
+  require scene.side_speed >= 0, scene.is_wholly_outside(from, to)
   claim not scene.touches(from, to)
 }
 
@@ -117,12 +117,12 @@ pub proof fn touch_is_found(
   first: Place,
   last: Place,
 ) {
-  require zone.length == scene.length, zone.reach == scene.reach
+  require scene.is_valid(), zone.length == scene.length, zone.reach == scene.reach
   require first.gap == from.gap,
     first.offset == from.offset,
     last.gap == to.gap,
     last.offset == to.offset
-  claim if not zone.is_touched(first, last) { not scene.touches(from, to) }
+  claim if not zone.is_touched(first, last, scene.side_speed) { not scene.touches(from, to) }
 }
 
 // Whether the target will stay ahead, behind or to one side, as long as the car keeps its speed.
