@@ -1,18 +1,44 @@
 #!/bin/sh
-# Adds the package to a new program, as a user would, and releases README.md's example.
+# Adds the package to a new program, as a user would, and releases README.md's example along with
+# the calls that it doesn't make.
 #
 # That release proves some of the package's claims again, and doesn't get proofs/found/. So a proof
 # that only just passes here may stop every user from shipping.
 set -eu
 
 package=$PWD
-program=$(mktemp -d)
-trap 'rm -rf "$program"' EXIT
-cd "$program"
+scratch=$(mktemp -d)
+trap 'rm -rf "$scratch"' EXIT
+mkdir "$scratch/program" "$scratch/cache"
+cd "$scratch/program"
+
+# A user has none of the proofs that this machine has found.
+export STET_CACHE="$scratch/cache"
 
 stet new . tool empty
 rm -f src/* test/*
-sed -n '/^```stet$/,/^```$/p' "$package/README.md" | grep -v '^```' > src/main.stet
+sed -n '/^```stet$/,/^```$/p' "$package/README.md" | grep -v '^```' |
+  sed 's/^fn main()/fn example()/' > src/main.stet
+cat >> src/main.stet <<'END'
+
+type TooFast {}
+
+fn main() {
+  example()
+
+  setup = Setup { rule: Rule { stages: [Stage { time_to_contact: 1.5, action: :brake(8) }] } }
+  axis = Axis { from: 5, to: 20, step: 5 }
+  report = braking.find_boundaries(setup, [axis; 4], ([speed, gap, lead_speed, deceleration]) => {
+    braking.lead_car(braking.Speed.of(speed) else fail TooFast {}, gap, lead_speed, deceleration)
+  })
+
+  encounters = report.contacts().map(case => case.encounter)
+  runs = encounters.map(encounter => braking.simulate(setup, encounter))
+  if runs != braking.simulate_all(setup, encounters) { panic("the two versions disagree") }
+}
+END
+
 stet add "$package" acme/braking
 stet release
-out/main | grep 'km/h passes'
+out/main > printed
+grep 'km/h passes' printed
