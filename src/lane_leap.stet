@@ -239,7 +239,7 @@ inline fn Lanes.ticks_of_steady_motion(self, k: Lane16, pace: Pace, plan: Plan) 
 
   (least_fall, most_fall) = (pace.least_fall[k], pace.most_fall[k])
   to_ramp = most_fall -% least_fall
-  ramping = if to_ramp > 0 { (F32(to_ramp) - 0.5) * plan.ticks_per_braking } else { F32(forever) }
+  ramping = time_within(to_ramp, if to_ramp > 0 { plan.jerk } else { 0 })
   moving = time_within(@now.car_speed[k] -% 1, most_fall +% pace.target_loss[k])
 
   // The gap closes fastest if the closing speed falls least, and opens fastest if it falls most.
@@ -263,10 +263,7 @@ inline fn Lanes.ticks_of_steady_motion(self, k: Lane16, pace: Pace, plan: Plan) 
     prove 0 <= to_ramp <= 2047
     prove not ramping.is_nan()
     prove t <= whole_ticks(ramping) and t <= whole_ticks(moving) and t <= whole_ticks(same_sign)
-    if to_ramp > 0 {
-      ramp_is_short_enough(to_ramp, plan.jerk, plan.ticks_per_braking, t)
-    }
-
+    prove to_ramp == 0 or plan.jerk * t <= to_ramp
     prove (most_fall + pace.target_loss[k]) * t <= @now.car_speed[k]
     prove if is_closing { most_fall * t <= closing_speed } else { closing_speed <= least_fall * t }
     prove if is_closing {
@@ -513,6 +510,8 @@ inline fn Lanes.advance(edit self, length: Row, findings: Findings, pace: Pace, 
   }
 
   for k in 0..width {
+    invariant every j in 0..width { @clear_in[j] >= (old @clear_in)[j] }
+
     n = length[k]
     last = @tick[k] +% n -% 1
     @note_activity(k, last, findings.is_calm[k] != 0, @is_commanding(k, plan), plan)

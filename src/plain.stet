@@ -298,6 +298,7 @@ inline fn Simulation.cruise_at(edit self, setup: Setup, drift: Move) {
 
   // No tick of a cruise holds a touch, and it ends where those ticks lead.
   claim @is_on_track() and @is_untouched()
+  claim @world.car_speed == old @world.car_speed - @braking * (@tick - old @tick)
 
   World { place, car_speed, target_speed, .. } = @world
   zone = @zone

@@ -35,10 +35,9 @@ pub data Plan {
   last_age: i32,
   lag: i32,
   jerk: i32 where 1 <= it <= 2000,
-  ticks_per_braking: F32 where 0.0004 < it <= 1.0,
   settling_ticks: i32 where 1 <= it <= 1501,
   time_limit: i32 where 1 <= it <= 360_000,
-} where ticks_per_braking <= 1.0 / F32(jerk)
+}
 
 pub fn Plan.new(setup: Setup) -> Plan {
   claim result.car == setup.car
@@ -76,7 +75,6 @@ pub fn Plan.new(setup: Setup) -> Plan {
     last_age: if setup.rule.extrapolates { delay + period - 1 } else { 0 },
     lag: i32(ticks(setup.brakes.lag)),
     jerk: i32(setup.brakes.jerk),
-    ticks_per_braking: 1.0 / F32(setup.brakes.jerk),
     settling_ticks: i32(setup.settling_ticks()),
     time_limit: i32(ticks(setup.time_limit)),
   }

@@ -21,7 +21,7 @@ sed -n '/^```stet$/,/^```$/p' "$package/README.md" | grep -v '^```' |
   sed 's/^fn main()/fn example()/' > src/main.stet
 cat >> src/main.stet <<'END'
 
-type TooFast {}
+data TooFast {}
 
 fn main() {
   example()

@@ -38,10 +38,8 @@ spec fn Lanes.is_on_schedule_at(self, k: Lane16, t: Int, plan: Plan) -> Bool {
     and (@now.offset[k] >= -scene.reach or offset < -scene.reach)
 }
 
-// Whether `t` ticks end by `end`, unless that's already past.
-spec fn Lanes.ends_by(self, k: Lane16, t: Int, end: Int) -> Bool {
-  end < @tick[k] or @tick[k] + t <= end
-}
+// Whether `t` ticks from `tick` end by `end`, unless that's already past.
+spec fn ends_by(tick: Int, t: Int, end: Int) -> Bool { end < tick or tick + t <= end }
 
 proof fn keeps_schedule(lanes: Lanes, k: Lane16, t: Int, plan: Plan) {
   require lanes.is_running(k, plan), t > 0, lanes.tick[k] + t < plan.time_limit
@@ -51,23 +49,63 @@ proof fn keeps_schedule(lanes: Lanes, k: Lane16, t: Int, plan: Plan) {
   spec courses = lanes.courses
 
   require scene.final_speed == scene.start.target_speed
-    or (lanes.ends_by(k, t, courses.slowing_start[k])
-      and lanes.ends_by(k, t, courses.slowing_end[k]))
+    or (ends_by(state.tick, t, courses.slowing_start[k])
+      and ends_by(state.tick, t, courses.slowing_end[k]))
   require state.drift == scene.sideways_move(state)
-  require scene.final_offset == scene.start.offset or lanes.ends_by(k, t, courses.shift_start[k])
-  require state.drift == 0 or lanes.ends_by(k, t, courses.shift_end[k])
+  require scene.final_offset == scene.start.offset or ends_by(state.tick, t, courses.shift_start[k])
+  require state.drift == 0 or ends_by(state.tick, t, courses.shift_end[k])
   require state.drift == 0
     or state.offset >= -scene.reach
-    or lanes.ends_by(k, t, courses.reach_entry[k])
+    or ends_by(state.tick, t, courses.reach_entry[k])
 
   claim lanes.is_on_schedule_at(k, t, plan)
 
   prove state.offset == scene.offset_at(state.tick)
     and state.target_speed == scene.target_speed_at(state.tick)
-  prove scene.target_speed_at(state.tick + t) == state.target_speed - lanes.target_loss(k) * t
-  prove state.drift == 0 or state.tick <= courses.shift_end[k]
-  prove state.drift == 0 or state.drift == scene.side_speed
-  prove scene.offset_at(state.tick + t) == state.offset + state.drift * t
+  keeps_loss(scene, state.tick, lanes.target_loss(k), t)
+  keeps_drift(scene, state.tick, state.drift, t)
+}
+
+// The next three leave the lanes out, so that they're quick to prove in an importer's release too.
+proof fn keeps_loss(scene: Scene, tick: Int, loss: Int, t: Int) {
+  spec speed = scene.target_speed_at(tick)
+  spec to_lose = scene.start.target_speed - scene.final_speed
+  spec begun = tick - scene.slowing_start
+
+  require scene.is_valid(), t > 0
+  require loss == if begun >= 0 and speed > scene.final_speed { scene.slowing } else { 0 }
+  require to_lose == 0 or (ends_by(begun, t, 0) and ends_by(begun, t, to_lose / scene.slowing))
+
+  claim scene.target_speed_at(tick + t) == speed - loss * t
+
+  if to_lose > 0 and begun >= 0 { lasts_or_is_gone(to_lose, scene.slowing, begun, t) }
+}
+
+proof fn keeps_drift(scene: Scene, tick: Int, drift: Int, t: Int) {
+  spec offset = scene.offset_at(tick)
+  spec to_go = scene.final_offset - scene.start.offset
+  spec to_reach = -scene.reach - 1 - scene.start.offset
+  spec begun = tick - scene.shift_start
+
+  require scene.is_valid(), t > 0, to_go >= 0
+  require drift == if begun >= 0 { min(scene.final_offset - offset, scene.side_speed) } else { 0 }
+  require to_go == 0 or ends_by(begun, t, 0)
+  require drift == 0 or ends_by(begun, t, to_go / scene.side_speed)
+  require drift == 0 or offset >= -scene.reach or ends_by(begun, t, to_reach / scene.side_speed)
+
+  claim scene.offset_at(tick + t) == offset + drift * t
+  claim offset >= -scene.reach or offset + drift * t < -scene.reach
+
+  if drift != 0 {
+    lasts_or_is_gone(to_go, scene.side_speed, begun, t)
+    if offset < -scene.reach { lasts_or_is_gone(to_reach, scene.side_speed, begun, t) }
+  }
+}
+
+proof fn lasts_or_is_gone(amount: Int, rate: Int, begun: Int, t: Int) {
+  require amount >= 0, rate > 0, t > 0, ends_by(begun, t, amount / rate)
+  claim amount < rate * begun or rate * begun + rate * t <= amount
+  claim rate * t >= rate
 }
 
 // Whether a gap is in bounds, and is ahead of the zone or behind it if the lane's is.
@@ -91,15 +129,6 @@ spec fn Lanes.is_steady_at(self, k: Lane16, t: Int, pace: Pace) -> Bool {
 
 spec fn Pace.twice_rounding(self, k: Lane16) -> Int {
   if @least_fall[k] == 0 and @most_fall[k] == 0 { 0 } else { 1 }
-}
-
-proof fn ramp_is_short_enough(to_ramp: i32, jerk: i32, ticks_per_braking: F32, t: Int) {
-  require 0 < to_ramp <= 2047, 1 <= jerk <= 2000
-  require 0.0004 < ticks_per_braking <= 1.0, ticks_per_braking <= 1.0 / F32(jerk)
-  require 0 < t <= whole_ticks((F32(to_ramp) - 0.5) * ticks_per_braking)
-  claim t * jerk <= to_ramp
-
-  prove t <= forever and F64(t) <= F64((F32(to_ramp) - 0.5) * ticks_per_braking)
 }
 
 // How far a closing speed can take the gap, if each tick's fall is from `least` to `most`.
