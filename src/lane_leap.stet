@@ -261,11 +261,14 @@ inline fn Lanes.ticks_of_steady_motion(self, k: Lane16, pace: Pace, plan: Plan) 
     prove is_curve(room, twice_rate, rate, if is_closing { least_fall } else { 0 -% most_fall })
     prove 0 <= t <= whole_ticks(same_side) and not same_side.is_nan()
     prove 0 <= to_ramp <= 2047
-    prove not ramping.is_nan()
     prove t <= whole_ticks(ramping) and t <= whole_ticks(moving) and t <= whole_ticks(same_sign)
+
+    // The brakes stay short of their demand, the car keeps moving, and the gap moves only one way.
     prove to_ramp == 0 or plan.jerk * t <= to_ramp
     prove (most_fall + pace.target_loss[k]) * t <= @now.car_speed[k]
     prove if is_closing { most_fall * t <= closing_speed } else { closing_speed <= least_fall * t }
+
+    // The gap stays within its room.
     prove if is_closing {
       (twice_rate - least_fall * t) * t <= 2 * room + 1
     } else {

@@ -328,7 +328,6 @@ inline fn Simulation.cruise_at(edit self, setup: Setup, drift: Move) {
     next_gap = gap - closed_between(closing_speed, closing_speed - fall)
     if next_gap < low or next_gap > high { break }
     proof cruise_tick(@scene, cruise, tick - start, gap, next_gap)
-    proof scenes.one_more_tick(@scene, @brakings, @braking, peak)
     @brakings = proof_only(@brakings + [Int(@braking)])
     (tick, gap, closing_speed) = (tick + 1, next_gap, closing_speed - fall)
     least_gap = min(least_gap, gap)

@@ -161,7 +161,6 @@ pub proof fn curve_hides_no_touch(scene: Scene, from: State, braking: Int, part:
   claim scene.touches(from, to)
 
   bend_is_small(from.closing_speed() - to.closing_speed(), part, whole)
-  prove scene.overlaps_at(from, to, part, whole)
 }
 
 // Whether no tick of a drive holds a touch, or brakes by more than `peak`.

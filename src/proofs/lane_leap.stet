@@ -60,13 +60,11 @@ proof fn keeps_schedule(lanes: Lanes, k: Lane16, t: Int, plan: Plan) {
 
   claim lanes.is_on_schedule_at(k, t, plan)
 
-  prove state.offset == scene.offset_at(state.tick)
-    and state.target_speed == scene.target_speed_at(state.tick)
   keeps_loss(scene, state.tick, lanes.target_loss(k), t)
   keeps_drift(scene, state.tick, state.drift, t)
 }
 
-// The next three leave the lanes out, so that they're quick to prove in an importer's release too.
+// The next two leave the lanes out, so that they're quick to prove in an importer's release too.
 proof fn keeps_loss(scene: Scene, tick: Int, loss: Int, t: Int) {
   spec speed = scene.target_speed_at(tick)
   spec to_lose = scene.start.target_speed - scene.final_speed
@@ -77,8 +75,6 @@ proof fn keeps_loss(scene: Scene, tick: Int, loss: Int, t: Int) {
   require to_lose == 0 or (ends_by(begun, t, 0) and ends_by(begun, t, to_lose / scene.slowing))
 
   claim scene.target_speed_at(tick + t) == speed - loss * t
-
-  if to_lose > 0 and begun >= 0 { lasts_or_is_gone(to_lose, scene.slowing, begun, t) }
 }
 
 proof fn keeps_drift(scene: Scene, tick: Int, drift: Int, t: Int) {
@@ -95,17 +91,6 @@ proof fn keeps_drift(scene: Scene, tick: Int, drift: Int, t: Int) {
 
   claim scene.offset_at(tick + t) == offset + drift * t
   claim offset >= -scene.reach or offset + drift * t < -scene.reach
-
-  if drift != 0 {
-    lasts_or_is_gone(to_go, scene.side_speed, begun, t)
-    if offset < -scene.reach { lasts_or_is_gone(to_reach, scene.side_speed, begun, t) }
-  }
-}
-
-proof fn lasts_or_is_gone(amount: Int, rate: Int, begun: Int, t: Int) {
-  require amount >= 0, rate > 0, t > 0, ends_by(begun, t, amount / rate)
-  claim amount < rate * begun or rate * begun + rate * t <= amount
-  claim rate * t >= rate
 }
 
 // Whether a gap is in bounds, and is ahead of the zone or behind it if the lane's is.

@@ -105,6 +105,7 @@ proof fn bend_is_small(fall: Int, part: Int, whole: Int) {
   require -2000 <= fall <= 2000, 0 <= part <= whole
   claim -500 * whole * whole <= fall * (part * (whole - part)) <= 500 * whole * whole
 
+  // The bend is greatest halfway through the tick.
   prove (whole - 2 * part) * (whole - 2 * part) >= 0
 }
 
