@@ -103,6 +103,25 @@ test "a leap stops where a prediction that's cut short enters the path" {
   }))
 }
 
+// After the dropout, the second reading confirms the target. For one offset, that's the very last
+// reading whose prediction is in the path, and it renews the hold.
+test "a leap stops for the last reading that a prediction that's cut short makes a threat" {
+  setup = Setup {
+    rule: Rule {
+      stages: [Stage { time_to_contact: 10, action: :brake(1) }],
+      confirmations: 2,
+      memory: 0,
+      hold: 1,
+    },
+    sensor: Sensor { dropouts: [Window { start: 1.5, duration: 0.5 }] },
+  }
+
+  expect_plain_runs(setup, List.filled_by(20, k => {
+    shift = Shift { speed: 1, to: 50 }
+    Encounter { car_speed: 10, gap: 100, offset: Position.units(-1010 - k), shift }
+  }))
+}
+
 test "a leap stops for a reading that's carried to the very edge of the path" {
   sliver = Body { length: 0.04, width: 0 }
   setup = Setup {
