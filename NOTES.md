@@ -6,6 +6,11 @@
   want near misses excused.
 - **Does a driver react to a warning?** Here nobody does. A warning is recorded, and changes nothing.
 - **Does every touch count?** Here it does, even if the target runs into the car's side or rear.
+- **Should brakes build up smoothly?** Here they rise in steps, and each step acts from the start of
+  its tick. That's half a tick ahead of a smooth rise, so a stop from 20 m/s with a jerk of 40 is 10 cm
+  shorter than the textbook's. Using each tick's mean instead would move such boundaries that far.
+- **Should a search have a largest size?** Here it has none. A grid that doesn't fit in memory stops
+  the program, and only one that's too large to count is refused.
 - **How long is a tick?** Here it's always 0.01 s. A slower sensor reports every few ticks.
 
 ## Rules that must always hold
@@ -18,11 +23,12 @@
 
 ## Other rules that a user would notice
 - Bodies that only graze are in contact, and so are those within 0.5 mm along the road. That covers
-  the curve of a braking path within a tick.
+  what braking does within a tick.
 - A run passes as `stopped` or `clear`. It's only clear once the target is out of reach for good, and
   the rule and brakes have been idle for the sensor's delay, the rule's memory and the brakes' lag.
 - A run is undecided at the time limit, 60 s by default, or once the two are over 2 km apart.
 - The sensor sees a target at any offset, but only while it's wholly ahead of the car and in range.
+- A reading's side speed is the target's mean over the tick before it.
 - A dropout loses the readings that would be taken during it. Those already on their way arrive.
 - A stage starts when the car is closing on a target that will be in its path at the time to contact.
   It stays on while the car is closing and the target is or will be in the path, and then for `hold`.
