@@ -66,8 +66,10 @@ pub fn find_boundaries<n, E>(
   setup: Setup,
   axes: [Axis; n],
   family: pure fn([Amount; n]) -> Encounter fails E,
+  max_cases: Int = 10_000_000,
 ) -> Report<n> fails GridError | E {
   require n > 0
+  claim if succeeds { result.cases.size <= max_cases }
   claim if succeeds {
     every boundary in result.boundaries { search.is_boundary(setup, axes, family, boundary) }
   }
@@ -76,7 +78,7 @@ pub fn find_boundaries<n, E>(
     every case in result.cases { search.is_judged_fairly(setup.car, setup.hard_braking, case) }
   }
 
-  search.search(setup, axes, family)
+  search.search(setup, axes, family, max_cases)
 }
 
 // Runs many encounters in SIMD lanes, on all cores.

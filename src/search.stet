@@ -85,8 +85,10 @@ pub fn search<n, E>(
   setup: Setup,
   axes: [Axis; n],
   family: pure fn([Amount; n]) -> Encounter fails E,
+  max_cases: Int,
 ) -> Report<n> fails GridError | E {
   require n > 0
+  claim if succeeds { result.cases.size <= max_cases }
   claim if succeeds {
     every boundary in result.boundaries { is_boundary(setup, axes, family, boundary) }
   }
@@ -95,7 +97,7 @@ pub fn search<n, E>(
     every case in result.cases { is_judged_fairly(setup.car, setup.hard_braking, case) }
   }
 
-  report = explore(setup, axes, family)
+  report = explore(setup, axes, family, max_cases)
   confirm_all(setup, axes, family, report.boundaries)
   report
 }
@@ -105,7 +107,13 @@ fn explore<n, E>(
   setup: Setup,
   axes: [Axis; n],
   family: pure fn([Amount; n]) -> Encounter fails E,
+  max_cases: Int,
 ) -> Report<n> fails GridError | E {
+  claim if succeeds { result.cases.size <= max_cases }
+
+  // A search that's too large is refused before it takes the memory.
+  claim before blank_cases(count) { count <= max_cases }
+
   claim if succeeds {
     every case in result.cases { is_judged_fairly(setup.car, setup.hard_braking, case) }
   }

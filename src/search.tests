@@ -18,7 +18,8 @@ test "a search of random traffic keeps every rule" (seed: u32) {
   setup = any_setup(edit rng)
   base = any_encounter(edit rng)
   axes = [Axis { from: -10, to: 50, step: 25 }, Axis { from: -6, to: 6, step: 4, tolerance: 0.05 }]
-  report = search(setup, axes, ([gap, offset]) => Encounter { ..base, gap, offset })
+  report =
+    braking.find_boundaries(setup, axes, ([gap, offset]) => Encounter { ..base, gap, offset })
 
   for Boundary { axis, passing, failing } in report.boundaries {
     expect 0 < (passing.point[axis] - failing.point[axis]).abs() <= axes[axis].tolerance
@@ -81,7 +82,7 @@ test "a coarse sensor study has the direct model's runs" {
 
   family = each(0..3)
   axes = [Axis { from: 5, to: 35, step: 10, tolerance: 1 }, Axis { from: 0, to: 8, step: 2 }]
-  report = search(setup, axes, ([speed, x]) => match family {
+  report = braking.find_boundaries(setup, axes, ([speed, x]) => match family {
     0 => braking.lead_car(speed, 2 + x * 5, speed, deceleration: 5, brakes_at: 1)
     1 => braking.cut_in(speed, 2 + x * 5, 10)
     else => braking.crossing(speed, 4, aim: x - 4, visible_for: 2)
