@@ -9,8 +9,6 @@
 - **Should brakes build up smoothly?** Here they rise in steps, and each step acts from the start of
   its tick. That's half a tick ahead of a smooth rise, so a stop from 20 m/s with a jerk of 40 is 10 cm
   shorter than the textbook's. Using each tick's mean instead would move such boundaries that far.
-- **Should a search have a largest size?** Here it has none. A grid that doesn't fit in memory stops
-  the program, and only one that's too large to count is refused.
 - **How long is a tick?** Here it's always 0.01 s. A slower sensor reports every few ticks.
 
 ## Rules that must always hold
@@ -20,6 +18,8 @@
 4. An encounter only passes once its outcome is clear. Running out of time isn't a pass.
 5. An encounter gets the same result in any SIMD lane, beside any others, as in the plain version.
 6. A hard stop is never called needless if the car would have hit the target without it.
+7. A report never holds more cases than its limit, counting those that narrow the grid down.
+8. A search that fits its limit, even exactly, gives the same report whatever that limit is.
 
 ## Other rules that a user would notice
 - Bodies that only graze are in contact, and so are those within 0.5 mm along the road. That covers
@@ -40,3 +40,6 @@
   rest. It isn't called needless if the run without braking is undecided.
 - Each axis includes both of its ends. An axis whose tolerance is as large as its step isn't refined,
   but still gives boundaries between its grid points.
+- If a grid alone is over the limit, the search fails at once, and the family is never called. So a
+  limit under 1 refuses every search.
+- A bad axis is refused for its own reason, whatever the limit.

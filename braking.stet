@@ -62,6 +62,9 @@ pub type Case<n> = report.Case<n>
 // Runs the encounter that `family` gives for each point of a grid, and narrows down each change
 // from a pass to contact between neighbors. A point has one value for each axis, in order. A patch
 // of contact that lies wholly between grid points isn't found.
+//
+// It fails with `too_large` if the report would hold more than `max_cases` cases, counting those
+// that narrow it down. If the grid alone has more, `family` is never called.
 pub fn find_boundaries<n, E>(
   setup: Setup,
   axes: [Axis; n],

@@ -6,7 +6,8 @@ import ./units { Amount }
 // narrowed until its cases are at most `tolerance` apart.
 pub data Axis { from: Amount, to: Amount, step: Amount, tolerance: Amount = 0.01 }
 
-// `axis` is a position in the list of axes.
+// `axis` is a position in the list of axes. A search is `too_large` if it has more cases than its
+// limit, or than can be counted.
 pub type GridError =
   | reversed(Int)
   | step_not_positive(Int)
@@ -19,7 +20,8 @@ pub GridError is Shown {
       :reversed(axis) => "axis {axis} ends before it begins"
       :step_not_positive(axis) => "the step of axis {axis} has to be more than 0"
       :tolerance_not_positive(axis) => "the tolerance of axis {axis} has to be more than 0"
-      :too_large => "the grid is too large to count"
+      :too_large =>
+        "the search has too many cases, so take larger steps or raise the limit, max_cases"
     }
   }
 }

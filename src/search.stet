@@ -111,18 +111,20 @@ fn explore<n, E>(
 ) -> Report<n> fails GridError | E {
   claim if succeeds { result.cases.size <= max_cases }
 
-  // A search that's too large is refused before it takes the memory.
-  claim before blank_cases(count) { count <= max_cases }
+  // A search that's too large is refused before it takes the memory. A family may have
+  // searches of its own, with other limits.
+  claim before blank_cases(count) { count <= max_cases } except [family]
 
   claim if succeeds {
     every case in result.cases { is_judged_fairly(setup.car, setup.hard_braking, case) }
   }
 
   grid = Grid<n>.new(axes)
+  if grid.size > max_cases { fail GridError.too_large }
   runner = Runner.new(setup)
 
   // Spare room costs only address space until it's used. The list grows if it isn't enough.
-  spare = min(grid.size, 1_000_000)
+  spare = min(min(grid.size, 1_000_000), max_cases - grid.size)
   var results = Results<n> { cases: blank_cases<n>(grid.size + spare), verdicts: [] }
   runner.add_cases(edit results, grid.size, family, (first, edit job) => {
     var point = grid.point(first)
@@ -135,9 +137,12 @@ fn explore<n, E>(
   // Each round halves every bracket at once, so that the lanes stay full.
   var brackets = first_brackets(grid, axes, results.verdicts)
   loop {
+    invariant results.verdicts.size <= max_cases
+
     middles = brackets.filter_map(bracket => bracket.middle(axes))
     if middles.is_empty() { break }
     first_middle = results.verdicts.size
+    if first_middle + middles.size > max_cases { fail GridError.too_large }
     runner.add_cases(edit results, middles.size, family, (first, edit job) => {
       for at, edit case in job { case.point = middles[first + at] }
     })
@@ -192,6 +197,7 @@ fn Runner.add_cases<n, E>(
 ) fails E {
   proved require @has_judged(results)
   claim if succeeds { @has_judged(results) }
+  claim results.verdicts.size == old results.verdicts.size + count
 
   first = results.verdicts.size
   results.cases.append(blank_cases<n>(max(first + count - results.cases.size, 0)))

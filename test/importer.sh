@@ -35,6 +35,10 @@ fn main() {
   encounters = report.contacts().map(case => case.encounter)
   runs = encounters.map(encounter => braking.simulate(setup, encounter))
   if runs != braking.simulate_all(setup, encounters) { panic("the two versions disagree") }
+
+  _ = braking.find_boundaries(setup, [axis], _ => braking.lead_car(10, 9), max_cases: 3) catch e {
+    Console.print("{e}")
+  }
 }
 END
 
@@ -42,3 +46,4 @@ stet add "$package" acme/braking
 stet release
 out/main > printed
 grep 'km/h passes' printed
+grep 'take larger steps or raise the limit' printed

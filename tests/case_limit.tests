@@ -1,4 +1,4 @@
-import braking { Amount, Axis, Encounter, Rule, Setup, Stage, find_boundaries, lead_car }
+import braking { Amount, Axis, Encounter, GridError, Rule, Setup, Stage, find_boundaries, lead_car }
 import random { Rng }
 
 const setup = Setup { rule: Rule { stages: [Stage { time_to_contact: 2, action: :brake(8) }] } }
@@ -15,7 +15,49 @@ test "a grid of 16 billion points is refused, and the program goes on" {
   }) fails :too_large
 }
 
+test "the failure says what to do" {
+  expect "{GridError.too_large}"
+    == "the search has too many cases, so take larger steps or raise the limit, max_cases"
+}
+
+const gaps = Axis { from: 1, to: 11, step: 1 }
+
+test "the limit counts the grid's cases and those that narrow it down" {
+  report = find_boundaries(setup, [gaps], ([gap]) => lead_car(10, gap), max_cases: 17)
+  expect report.grid_size == 11 and report.cases.size == 17
+  expect report.boundaries.map(found => (found.passing.point, found.failing.point))
+    == [([6.26], [6.25])]
+  expect report == find_boundaries(setup, [gaps], ([gap]) => lead_car(10, gap))
+
+  limit = each(16, 11, 10, 0, -1)
+  expect find_boundaries(setup, [gaps], ([gap]) => lead_car(10, gap), limit) fails :too_large
+}
+
 type Refused {}
+
+test "the family isn't called for a grid that's over the limit" {
+  expect find_boundaries(setup, [gaps], _ => fail Refused {}, each(10, 0, -1)) fails :too_large
+}
+
+fn parked_car(point: [Amount; 2]) -> Encounter { lead_car(point[0], point[1]) }
+
+test "a bad axis is refused for its own reason, whatever the limit" {
+  limit = each(-1, 0, 10, Int.max_value())
+  flat = Axis { ..gaps, step: 0 }
+  expect find_boundaries(setup, [flat], _ => lead_car(10, 1), limit) fails :step_not_positive(0)
+
+  // The good axis is over the smaller limits by itself.
+  backward = Axis { ..gaps, to: 0 }
+  exact = Axis { ..gaps, tolerance: 0 }
+  expect find_boundaries(setup, [backward, gaps], parked_car, limit) fails :reversed(0)
+  expect find_boundaries(setup, [gaps, exact], parked_car, limit) fails :tolerance_not_positive(1)
+}
+
+// test/most_cases.stet tries the searches that fit, since they take over 2 GB.
+test "a grid of 10,000,001 points is refused if no limit is given" {
+  axis = Axis { from: 0, to: 100_000, step: 0.01 }
+  expect find_boundaries(setup, [axis], _ => fail Refused {}) fails :too_large
+}
 
 fn any_axis(edit rng: Rng) -> Axis {
   Axis {
@@ -25,8 +67,6 @@ fn any_axis(edit rng: Rng) -> Axis {
     tolerance: Amount.units(1 + rng.below(300)),
   }
 }
-
-fn parked_car(point: [Amount; 2]) -> Encounter { lead_car(point[0], point[1]) }
 
 test "any search fits a limit of just its own size, and no smaller one" (seed: u32) {
   var rng = random.new(seed)
