@@ -1,4 +1,4 @@
-import braking { Axis, Rule, Setup, Speed, Stage, crossing, find_boundaries, lead_car }
+import braking { Axis, Encounter, Rule, Setup, Speed, Stage, crossing, find_boundaries, lead_car }
 
 const setup = Setup { rule: Rule { stages: [Stage { time_to_contact: 1.5, action: :brake(8) }] } }
 const unbraked = Setup { rule: Rule { stages: [] } }
@@ -53,6 +53,58 @@ test "a boundary beyond an undecided middle is still found" {
   })
 
   expect report.boundaries.map(boundary => boundary.failing.point) == [[30]]
+}
+
+const brief = Setup {
+  rule: Rule { stages: [Stage { time_to_contact: 2, action: :brake(8) }] },
+  time_limit: 5,
+}
+
+test "a boundary is found below an undecided grid point" {
+  report =
+    find_boundaries(brief, [Axis { from: 1, to: 101, step: 100 }], ([gap]) => lead_car(10, gap))
+  expect report.grid_size == 2
+  expect report.cases[0].run.outcome is :contact(_) and report.cases[1].run.outcome == :undecided
+  expect report.boundaries.map(found => (found.passing.point, found.failing.point))
+    == [([6.26], [6.25])]
+}
+
+test "a boundary is found above an undecided grid point" {
+  report =
+    find_boundaries(brief, [Axis { from: 1, to: 41, step: 40 }], ([speed]) => lead_car(speed, 30))
+  expect report.grid_size == 2
+  expect report.cases[0].run.outcome == :undecided and report.cases[1].run.outcome is :contact(_)
+  expect report.boundaries.map(found => (found.passing.point, found.failing.point))
+    == [([21.9], [21.91])]
+}
+
+type Ending = pass | contact | undecided
+
+fn ending_in(ending: Ending) -> Encounter {
+  match ending {
+    :pass => lead_car(1, 1)
+    :contact => lead_car(10, 1)
+    :undecided => lead_car(1, 100)
+  }
+}
+
+// The lower point of each boundary that halving finds between two points, in order.
+fn bisect(endings: [Ending], low: Int, high: Int) -> List<Int> {
+  if endings[low] == endings[high] { return [] }
+  if high == low + 1 {
+    return if endings[low..=high].has(:undecided) { [] } else { [low] }
+  }
+
+  middle = (low + high) / 2
+  bisect(endings, low, middle) + bisect(endings, middle, high)
+}
+
+test "neighbors that end differently are bisected, for any endings of five points" {
+  endings = List.filled_by(5, _ => each(Ending.all))
+  axis = Axis { from: 0, to: 0.04, step: 0.04 }
+  report = find_boundaries(brief, [axis], ([x]) => ending_in(endings[x.units]))
+  lows = report.boundaries.map(found => min(found.passing.point[0], found.failing.point[0]).units)
+  expect lows == bisect(endings, 0, 4)
 }
 
 type TooFast {}
