@@ -1,4 +1,5 @@
-import braking { Amount, Axis, Encounter, Rule, Sensor, Setup, Stage, find_boundaries, lead_car }
+import braking { Amount, Axis, Encounter, Rule, Sensor, Setup, Shift, Stage }
+import braking { find_boundaries, lead_car }
 
 const wary = Setup {
   rule: Rule { stages: [Stage { time_to_contact: 1.5, action: :brake(8) }], margin: 0.5 },
@@ -47,4 +48,36 @@ test "a stop isn't called needless if the run without it is undecided" {
   report =
     find_boundaries(eager, [Axis { from: 50, to: 50, step: 1 }], ([gap]) => lead_car(10, gap))
   expect report.cases[0].run.outcome == :stopped and report.needless_stops().is_empty()
+}
+
+const one_point = Axis { from: 0, to: 0, step: 1 }
+
+test "a needless stop is found after the first minute, if the time limit allows" {
+  patient = Setup {
+    rule: Rule { stages: [Stage { time_to_contact: 2, action: :brake(8) }], margin: 0.3 },
+    time_limit: 120,
+  }
+
+  encounter = Encounter { car_speed: 5, gap: 400, shift: Shift { start: 70, speed: 1, to: 2 } }
+  [case] = find_boundaries(patient, [one_point], _ => encounter).needless_stops()
+    else panic("there's one needless stop")
+  expect case.run.braked_at == 78 and case.run.outcome == :stopped and case.run.duration == 78.63
+}
+
+type Second = Int where 6 <= it < 3600
+
+test "the run without braking has the setup's time limit, however long" (leaves_at: Second) {
+  // The car stops 5 s before the target leaves its path, and would have got there 5 s after.
+  rule = Rule { stages: [Stage { time_to_contact: 10, action: :brake(8) }] }
+  encounter = Encounter {
+    car_speed: 0.1,
+    gap: Amount(0.1) * (leaves_at + 5),
+    shift: Shift { start: Amount(leaves_at), speed: 50, to: 2 },
+  }
+
+  time_limit = leaves_at + each(-1, 1)
+  setup = Setup { rule, time_limit: Amount(time_limit) }
+  report = find_boundaries(setup, [one_point], _ => encounter)
+  expect report.cases[0].run.peak_deceleration == 8
+  expect report.cases[0].is_needless_stop == (time_limit > leaves_at)
 }
