@@ -1,15 +1,7 @@
 # Notes
 
 ## Open questions about the spec
-- **What is a needless hard stop?** Here it's hard braking in an encounter that has no contact when
-  the rule is switched off. Braking for a miss of one centimeter is therefore needless. The owner may
-  want near misses excused.
-- **Does a driver react to a warning?** Here nobody does. A warning is recorded, and changes nothing.
-- **Does every touch count?** Here it does, even if the target runs into the car's side or rear.
-- **Should brakes build up smoothly?** Here they rise in steps, and each step acts from the start of
-  its tick. That's half a tick ahead of a smooth rise, so a stop from 20 m/s with a jerk of 40 is 10 cm
-  shorter than the textbook's. Using each tick's mean instead would move such boundaries that far.
-- **How long is a tick?** Here it's always 0.01 s. A slower sensor reports every few ticks.
+None.
 
 ## Rules that must always hold
 1. The braking rule sees only readings that have already arrived, counted in whole ticks.
@@ -20,8 +12,16 @@
 6. A hard stop is never called needless if the car would have hit the target without it.
 7. A report never holds more cases than its limit, counting those that narrow the grid down.
 8. A search that fits its limit, even exactly, gives the same report whatever that limit is.
+9. A boundary is found even beside an undecided grid point.
+10. Every needless stop is found, within the setup's own time limit.
 
 ## Other rules that a user would notice
+- A tick is always 0.01 s. A slower sensor reports every few ticks.
+- No driver reacts to a warning. It's recorded, and changes nothing.
+- Every touch is a contact, even if the target runs into the car's side or rear.
+- A hard stop is needless if the encounter passes with the rule switched off, however near the miss.
+- Brakes rise in steps, and each step acts from the start of its tick.
+- A setup, a case and a boundary have no printed form.
 - Bodies that only graze are in contact, and so are those within 0.5 mm along the road. That covers
   what braking does within a tick.
 - A run passes as `stopped` or `clear`. It's only clear once the target is out of reach for good, and
