@@ -256,7 +256,6 @@ inline fn Lanes.ticks_of_steady_motion(self, k: Lane16, pace: Pace, plan: Plan) 
     if @is_running(k, plan) and @has_pace(k, pace, plan) { @is_steady_at(k, t, pace) }
   } by {
     spec twice_rate = 2 * speed + pace.twice_rounding(k)
-    prove 0 <= speed <= 1_000_000 and speed == @closing(k, pace).speed.abs()
     half_a_tick_more(speed, pace.rounding(k), pace.twice_rounding(k))
     prove is_curve(room, twice_rate, rate, if is_closing { least_fall } else { 0 -% most_fall })
     prove 0 <= t <= whole_ticks(same_side) and not same_side.is_nan()
