@@ -137,6 +137,9 @@ fn explore<n, E>(
   // Each round halves every bracket at once, so that the lanes stay full.
   var brackets = first_brackets(grid, axes, results.verdicts)
   loop {
+    // The grid fits, and a round is only run if it does too.
+    invariant results.verdicts.size <= max_cases
+
     middles = brackets.filter_map(bracket => bracket.middle(axes))
     if middles.is_empty() { break }
     first_middle = results.verdicts.size
