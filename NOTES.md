@@ -6,14 +6,17 @@ None.
 ## Rules that must always hold
 1. The braking rule sees only readings that have already arrived, counted in whole ticks.
 2. Contact between two steps is never scored as a pass.
-3. Each reported boundary has a passing and a failing case, both confirmed by the plain version.
+3. Each reported boundary has a passing and a failing case, both confirmed by the plain version. In a
+   search of timings, it confirms the failing case at its timing, and the passing one at every timing.
 4. An encounter only passes once its outcome is clear. Running out of time isn't a pass.
 5. An encounter gets the same result in any SIMD lane, beside any others, as in the plain version.
 6. A hard stop is never called needless if the car would have hit the target without it.
 7. A report never holds more cases than its limit, counting those that narrow the grid down.
 8. A search that fits its limit, even exactly, gives the same report whatever that limit is.
 9. A boundary is found even beside an undecided grid point.
-10. Every needless stop is found, within the setup's own time limit.
+10. Every needless stop is found, within the setup's own time limit, at any timing that was asked for.
+11. A case passes only if it passes at every timing that was asked for.
+12. A search that asks for no timings pays nothing for them, in time or in memory.
 
 ## Other rules that a user would notice
 - A tick is always 0.01 s. A slower sensor reports every few ticks.
@@ -29,7 +32,10 @@ None.
 - A run is undecided at the time limit, 60 s by default, or once the two are over 2 km apart.
 - The sensor sees a target at any offset, but only while it's wholly ahead of the car and in range.
 - A reading's side speed is the target's mean over the tick before it.
-- A dropout loses the readings that would be taken during it. Those already on their way arrive.
+- From time 0 on, a reading is due at each tick that's a whole number of periods before or after the
+  sensor's phase. So phases a period apart act alike.
+- A dropout loses the readings that would be taken during it. Those already on their way arrive, and
+  later ones aren't shifted.
 - A stage starts when the car is closing on a target that will be in its path at the time to contact.
   It stays on while the car is closing and the target is or will be in the path, and then for `hold`.
 - A rule whose `memory` is shorter than the pause between readings forgets the target each time, so
@@ -43,3 +49,11 @@ None.
 - If a grid alone is over the limit, the search fails at once, and the family is never called. So a
   limit under 1 refuses every search.
 - A bad axis is refused for its own reason, whatever the limit.
+- A search of timings tries every phase from 0 to one tick short of the period, or else keeps the
+  sensor's own phase, and reports it as it was given.
+- The extra dropout may start at any tick from 0 on, or not happen. It adds to the setup's dropouts
+  and the encounter's hidden time, and may overlap them. A length of 0 means none.
+- Timings are ordered: those without the extra dropout first, then by lower phase, then by earlier
+  start. Of equally bad runs, a case holds the first.
+- A needless stop gives the first timing at which it's one, which needn't be that of its worst run.
+- The limit on cases counts points, however many timings each has.
