@@ -84,7 +84,7 @@ type Lanes {
   gap_before: Row = zeros,
   car_speed_before: Row = zeros,
   closing_speed_before: Row = zeros,
-  // The next tick that's a whole number of the sensor's periods.
+  // The next tick in which a reading is due.
   next_reading: Row = zeros,
   track: Tracks = Tracks {},
   level: Row = zeros,
@@ -324,7 +324,7 @@ fn Lanes.load(edit self, k: Lane16, encounter: Encounter, plan: Plan) {
   @now.target_speed[k] = i32(micrometers_per_tick(encounter.target_speed))
   @now.drift[k] = @sideways_move(k)
 
-  @next_reading[k] = 0
+  @next_reading[k] = plan.first_reading
   @track.reading_count[k] = 0
   @track.remembered_until[k] = -1
   @level[k] = 0

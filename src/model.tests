@@ -108,7 +108,7 @@ fn covers(window: Window, tick: Int) -> Bool {
 
 fn Model.control(edit self, setup: Setup) -> State? {
   tick = @now.tick
-  is_seen = tick % ticks(setup.sensor.period) == 0
+  is_seen = (tick - ticks(setup.sensor.phase)) % ticks(setup.sensor.period) == 0
     and not setup.sensor.dropouts.any(dropout => covers(dropout, tick))
     and not covers(@encounter.hidden, tick)
     and 0 <= @now.gap <= micrometers(setup.sensor.range)

@@ -15,6 +15,7 @@ pub data Trigger { time_to_contact: i32, level: i32 }
 pub data Plan {
   car: Body,
   period: i32,
+  first_reading: i32,
   readings_per_tick: F32,
   // For each tick up to the time limit, when the next dropout starts, or minus when the one that
   // it's in ends. It's empty if there are no dropouts.
@@ -60,6 +61,7 @@ pub fn Plan.new(setup: Setup) -> Plan {
   Plan {
     car: setup.car,
     period,
+    first_reading: i32(setup.sensor.schedule().next_due(0)),
     readings_per_tick: 1.0 / F32(period),
     dropout_edges: dropout_edges(setup),
     delay,
@@ -106,12 +108,12 @@ fn dropout_edges(setup: Setup) -> List<i32> {
 // The spans in which every reading is lost, in order. Each starts and ends as a reading is due, and
 // is as long as it can be, since a lane has to stop at both of its ends.
 fn lost_spans(sensor: Sensor) -> List<Span> {
-  period = ticks(sensor.period)
+  schedule = sensor.schedule()
   var spans = List<Span>()
   for dropout in sensor.dropouts.sorted_by(dropout => dropout.start) {
     span = Span {
-      start: dropout.span().start.round_up(period),
-      end: dropout.span().end.round_up(period),
+      start: schedule.next_due(dropout.span().start),
+      end: schedule.next_due(dropout.span().end),
     }
 
     if edit spans.last() is some(last) and span.start <= last.end {

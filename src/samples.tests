@@ -60,6 +60,7 @@ pub fn any_setup(edit rng: Rng) -> Setup {
     },
     sensor: Sensor {
       period: max(amount(edit rng, 0.08, 5), 0.01),
+      phase: amount(edit rng, 0.1, 5),
       delay: amount(edit rng, 0.3, 5),
       range: 500 - amount(edit rng, 490, 500),
       dropouts,
@@ -173,6 +174,7 @@ pub fn any_tiny_setup(edit rng: Rng) -> Setup {
     },
     sensor: Sensor {
       period: 0.01 + few(edit rng, if rng.chance(0.5) { 1 } else { 5 }),
+      phase: few(edit rng, 7),
       delay: few(edit rng, 6),
       range: if rng.chance(0.5) { 500 } else { few(edit rng, 40) },
       dropouts: List.filled_by(rng.below(3), _ => tiny_window(edit rng)),

@@ -7,14 +7,28 @@ import ./units {
 import ./world { World }
 
 pub data Sensor {
-  // The time from one reading to the next. The first is taken at 0.
+  // The time from one reading to the next.
   period: Period = 0.01,
+  // From time 0 on, a reading is due at each whole number of periods before or after this.
+  phase: Delay = 0,
   // The time from taking a reading to its arrival.
   delay: Delay = 0,
   // The sensor sees a target whose gap is from 0 to this.
   range: Distance = 500,
   // A reading that's due in any of these is lost. They may overlap, and be in any order.
   dropouts: List<Window> = [],
+}
+
+// When readings are due, in ticks.
+pub data Schedule { period: Wait where it > 0, phase: Wait }
+
+internal fn Sensor.schedule(self) -> Schedule {
+  Schedule { period: ticks(@period), phase: ticks(@phase) }
+}
+
+// The first tick from this one on in which a reading is due.
+pub inline fn Schedule.next_due(self, tick: Int) -> Int {
+  tick + (@phase - tick).floor_mod(@period)
 }
 
 // What was true at the tick `taken_at`, in micrometers and micrometers per tick. `zone` gives the
@@ -30,11 +44,11 @@ pub data Reading {
 
 // The sensor during one run. It has to be asked in each tick in which a reading is due.
 pub type Scanner {
-  period: Wait,
+  schedule: Schedule,
   range: Coordinate,
   // The dropouts and the time when the target is hidden, from the last to start to the first.
   blind_spans: List<Span>,
-  pub readonly due_at: Int = 0,
+  pub readonly due_at: Int,
   // No blind span starts before this tick.
   watches_until: Int = 0,
 }
@@ -43,7 +57,8 @@ pub fn Scanner.new(sensor: Sensor, hidden: Window) -> Scanner {
   var blind_spans = sensor.dropouts.map(dropout => dropout.span())
   blind_spans.push(hidden.span())
   blind_spans.sort_by(span => -span.start)
-  Scanner { period: ticks(sensor.period), range: micrometers(sensor.range), blind_spans }
+  schedule = sensor.schedule()
+  Scanner { schedule, range: micrometers(sensor.range), blind_spans, due_at: schedule.next_due(0) }
 }
 
 // Returns the reading that's taken in this tick, if there's one.
@@ -69,7 +84,7 @@ pub inline fn Scanner.measure(edit self, world: World, zone: Zone, tick: Tick) -
 pub inline fn Scanner.sees(edit self, gap: Int, tick: Tick) -> Bool {
   if tick >= @watches_until and @is_blind(tick) { return false }
 
-  @due_at = tick + @period
+  @due_at = tick + @schedule.period
   0 <= gap <= @range
 }
 
@@ -78,7 +93,7 @@ fn Scanner.is_blind(edit self, tick: Tick) -> Bool {
   while @blind_spans.last() is some(span) and span.start <= tick {
     _ = @blind_spans.pop()
     if span.end > tick {
-      @due_at = span.end.round_up(@period)
+      @due_at = @schedule.next_due(span.end)
       return true
     }
   }

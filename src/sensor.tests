@@ -25,6 +25,16 @@ test "a dropout loses the readings taken in it, and not those already on their w
   expect arrivals(sensor, ahead) == [(3, 0), (4, 1), (10, 7), (11, 8)]
 }
 
+test "readings are due a whole number of periods before and after the phase" {
+  sensor = Sensor { period: 0.05, phase: each(0.03, 0.08, 4.98) }
+  expect arrivals(sensor, ahead) == [(3, 3), (8, 8)]
+}
+
+test "a dropout doesn't shift the readings after it" {
+  sensor = Sensor { period: 0.04, phase: 0.01, dropouts: [Window { start: 0.02, duration: 0.05 }] }
+  expect arrivals(sensor, ahead) == [(1, 1), (9, 9)]
+}
+
 test "a target that's hidden, too far or not ahead isn't seen" {
   sensor = Sensor { period: 0.05, range: 30 }
   expect arrivals(sensor, Encounter { ..ahead, hidden: Window { duration: 0.1 } }) == [(10, 10)]

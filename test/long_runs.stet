@@ -50,6 +50,7 @@ fn any_setup(edit rng: Rng) -> Setup {
     },
     sensor: Sensor {
       period: max(amount(edit rng, 1), 0.01),
+      phase: amount(edit rng, 5),
       delay: amount(edit rng, 5),
       range: amount(edit rng, 500),
       dropouts,
