@@ -17,6 +17,7 @@ import ./src/scene { Scene }
 import ./src/search
 import ./src/sensor
 import ./src/setup as setups
+import ./src/timing
 import ./src/units
 
 pub type Amount = units.Amount
@@ -37,6 +38,7 @@ pub type Window = units.Window
 pub type Setup = setups.Setup
 pub type Brakes = setups.Brakes
 pub type Sensor = sensor.Sensor
+pub type Timing = timing.Timing
 pub type Rule = rule.Rule
 pub type Stage = rule.Stage
 pub type Action = rule.Action

@@ -74,6 +74,15 @@ inline fn Lanes.watch(self, edit findings: Findings, plan: Plan) {
     for k in 0..width { edges[k] = plan.dropout_edges[min(u32.wrap(@tick[k]), last)] }
   }
 
+  // A lane's own dropout gives an edge of the same kind. The lower of the two is the one to heed.
+  if plan.varies_timing {
+    for k in 0..width {
+      (start, end) = (@extra_dropout_start[k], @extra_dropout_end[k])
+      edge = if @tick[k] < start { start } else if @tick[k] < end { 0 -% end } else { unset }
+      edges[k] = min(edges[k], edge)
+    }
+  }
+
   for k in 0..width {
     has_hidden = @courses.hidden_start[k] <= @tick[k]
     is_hidden = has_hidden & (@tick[k] < @courses.hidden_end[k])

@@ -20,7 +20,9 @@ import ./outcome { Impact, Outcome, Run, blank_run, max_gap }
 import ./plan { Plan, warning_level }
 import ./rule { max_lookahead }
 import ./scene as scenes { Scene, State }
-import ./units { Deceleration, MeasuredLength, MeasuredSpeed, Time }
+import ./sensor { Schedule }
+import ./timing { Timing }
+import ./units { Deceleration, MeasuredLength, MeasuredSpeed, Span, Time }
 import ./units { loss_per_tick, micrometers, micrometers_per_tick, ticks }
 
 const width = 16
@@ -86,6 +88,9 @@ type Lanes {
   closing_speed_before: Row = zeros,
   // The next tick in which a reading is due.
   next_reading: Row = zeros,
+  // The lane's own dropout, which is only read if the plan varies the timing.
+  extra_dropout_start: Row = zeros,
+  extra_dropout_end: Row = zeros,
   track: Tracks = Tracks {},
   level: Row = zeros,
   // The last tick in which the stages stay on.
@@ -171,6 +176,25 @@ fn run_job(plan: Plan, encounters: [Encounter], edit runs: [Run]) {
   }
 }
 
+// Returns an encounter's run at each timing, in order, on one core.
+pub fn simulate_timings(plan: Plan, encounter: Encounter, timings: [Timing]) -> List<Run> {
+  require plan.varies_timing
+  claim result.size == timings.size
+  claim every run in result { Scene.of(encounter, plan.car).bears_out(run) }
+
+  var runs = List.filled(timings.size, blank_run)
+  var pool = Pool.new(plan, proof_only(timings.map(_ => encounter))), next = 0
+  loop {
+    while next < timings.size and pool.has_room() {
+      pool.start(next, encounter, timings[next])
+      next += 1
+    }
+
+    (at, run) = pool.finish_one() else return runs
+    runs[at] = run
+  }
+}
+
 // The lanes of one core. Each mask has a bit for each lane.
 pub type Pool {
   lanes: Lanes = Lanes {},
@@ -199,15 +223,15 @@ pub fn Pool.new(plan: Plan, encounters: ProofOnly<List<Encounter>>) -> Pool {
 
 pub inline fn Pool.has_room(self) -> Bool { @live != u16.max_value() }
 
-pub fn Pool.start(edit self, label: Int, encounter: Encounter) {
-  require @has_room()
+pub fn Pool.start(edit self, label: Int, encounter: Encounter, timing: Timing? = none) {
+  require @has_room() and (timing is not none) == @plan.varies_timing
   proved require @encounters.get(label) == encounter
 
   k: Lane16 = masks.first_set_bit(~@live)
   @live |= u16(1) << k
   @labels[k] = label
   @sides[k] = i32(handedness(encounter))
-  @lanes.load(k, encounter, @plan)
+  @lanes.load(k, encounter, timing, @plan)
   prove every j in 0..width {
     if has_bit(old @live, j) { @is_sound(j) }
   }
@@ -312,7 +336,7 @@ fn Courses.tick_beyond(self, k: Lane16, distance: i32) -> i32 {
   if distance < 0 { past } else { @shift_start[k] + distance / @side_speed[k] }
 }
 
-fn Lanes.load(edit self, k: Lane16, encounter: Encounter, plan: Plan) {
+fn Lanes.load(edit self, k: Lane16, encounter: Encounter, timing: Timing?, plan: Plan) {
   claim @holds(k, Scene.of(encounter, plan.car), false, plan)
   claim every other in 0..width { other == k or is_same_lane(old self, self, other) }
 
@@ -325,6 +349,7 @@ fn Lanes.load(edit self, k: Lane16, encounter: Encounter, plan: Plan) {
   @now.drift[k] = @sideways_move(k)
 
   @next_reading[k] = plan.first_reading
+  if timing is some(own) { @load_timing(k, own, plan) }
   @track.reading_count[k] = 0
   @track.remembered_until[k] = -1
   @level[k] = 0
@@ -339,6 +364,12 @@ fn Lanes.load(edit self, k: Lane16, encounter: Encounter, plan: Plan) {
   @least_gap[k] = @gap_in_path(k)
   @histories = proof_only(@histories_with(k, facing_left(Scene.of(encounter, plan.car))))
   proof lane_starts(self, k, Scene.of(encounter, plan.car), plan)
+}
+
+inline fn Lanes.load_timing(edit self, k: Lane16, timing: Timing, plan: Plan) {
+  @next_reading[k] = i32(Schedule { period: plan.period, phase: ticks(timing.phase) }.next_due(0))
+  lost = timing.extra_dropout?.span() else Span { start: past, end: past }
+  (@extra_dropout_start[k], @extra_dropout_end[k]) = (i32(lost.start), i32(lost.end))
 }
 
 inline fn Lanes.outcome(self, k: Lane16, side: i32, plan: Plan) -> Outcome? {

@@ -4,7 +4,7 @@ import ./encounter { Body, Shift, Slowing }
 import ./plain
 import ./rule { Rule, Stage }
 import ./samples { any_close_call, any_encounter, any_restless_setup, any_setup }
-import ./samples { any_tiny_encounter, any_tiny_setup }
+import ./samples { any_timing, any_tiny_encounter, any_tiny_setup, any_tiny_timing }
 import ./sensor { Sensor }
 import ./setup { Brakes, Setup }
 import ./units { Position, Window }
@@ -32,6 +32,27 @@ test "no leap passes an edge that a tick lands exactly on" (seed: u32) {
   for _ in 0..4 {
     setup = any_tiny_setup(edit rng)
     expect_plain_runs(setup, List.filled_by(8 * width, _ => any_tiny_encounter(edit rng)))
+  }
+}
+
+fn expect_plain_timings(setup: Setup, encounter: Encounter, timings: [Timing]) {
+  expect simulate_timings(Plan.new(setup, varies_timing: true), encounter, timings)
+    == timings.map(timing => plain.simulate(setup.with_timing(timing), encounter))
+}
+
+test "a lane with its own timing gives the plain version's run at that timing" (seed: u32) {
+  var rng = random.new(seed)
+  setup = if rng.chance(0.5) { any_setup(edit rng) } else { any_restless_setup(edit rng) }
+  encounter = if rng.chance(0.5) { any_encounter(edit rng) } else { any_close_call(edit rng) }
+  timings = List.filled_by(rng.below(4 * width), _ => any_timing(edit rng))
+  expect_plain_timings(setup, encounter, timings)
+}
+
+test "no leap passes an end of a lane's own dropout" (seed: u32) {
+  var rng = random.new(seed)
+  for _ in 0..16 {
+    timings = List.filled_by(2 * width, _ => any_tiny_timing(edit rng))
+    expect_plain_timings(any_tiny_setup(edit rng), any_tiny_encounter(edit rng), timings)
   }
 }
 

@@ -1,7 +1,7 @@
 // A Setup, worked out once into the numbers and tables that the vector code reads in every step.
 
 import ./encounter { Body }
-import ./sensor { Sensor }
+import ./sensor { Schedule, Sensor }
 import ./setup { Setup }
 import ./units { Span, loss_per_tick, micrometers, ticks }
 
@@ -20,6 +20,8 @@ pub data Plan {
   // For each tick up to the time limit, when the next dropout starts, or minus when the one that
   // it's in ends. It's empty if there are no dropouts.
   dropout_edges: List<i32>,
+  // Whether a lane may have a timing of its own.
+  varies_timing: Bool,
   delay: i32 where 0 <= it <= 500,
   range: i32 where 0 <= it <= 500_000_000,
   // From the highest level down, without those that a higher one would always start before.
@@ -40,8 +42,8 @@ pub data Plan {
   time_limit: i32 where 1 <= it <= 360_000,
 }
 
-pub fn Plan.new(setup: Setup) -> Plan {
-  claim result.car == setup.car
+pub fn Plan.new(setup: Setup, varies_timing: Bool = false) -> Plan {
+  claim result.car == setup.car and result.varies_timing == varies_timing
   claim if setup.rule.stages.is_empty() { result.triggers.is_empty() }
 
   var triggers = List<Trigger>(), warning_time: i32 = -1
@@ -56,6 +58,9 @@ pub fn Plan.new(setup: Setup) -> Plan {
     if stage.action is :warn { warning_time = max(warning_time, time_to_contact) }
   }
 
+  // If lanes differ in their phase, a reading may be due in any tick.
+  schedule = if varies_timing { Schedule { period: 1, phase: 0 } } else { setup.sensor.schedule() }
+
   period = i32(ticks(setup.sensor.period))
   delay = i32(ticks(setup.sensor.delay))
   Plan {
@@ -63,7 +68,8 @@ pub fn Plan.new(setup: Setup) -> Plan {
     period,
     first_reading: i32(setup.sensor.schedule().next_due(0)),
     readings_per_tick: 1.0 / F32(period),
-    dropout_edges: dropout_edges(setup),
+    dropout_edges: dropout_edges(setup, schedule),
+    varies_timing,
     delay,
     range: i32(micrometers(setup.sensor.range)),
     triggers: without_outranked(triggers),
@@ -92,11 +98,11 @@ fn without_outranked(triggers: [Trigger]) -> List<Trigger> {
   kept
 }
 
-fn dropout_edges(setup: Setup) -> List<i32> {
+fn dropout_edges(setup: Setup, schedule: Schedule) -> List<i32> {
   if setup.sensor.dropouts.is_empty() { return [] }
   limit = ticks(setup.time_limit)
   var edges = List<i32>()
-  for dropout in lost_spans(setup.sensor) {
+  for dropout in lost_spans(setup.sensor, schedule) {
     edges.grow_to(min(dropout.start, limit), i32(dropout.start))
     edges.grow_to(min(dropout.end, limit), i32(-dropout.end))
   }
@@ -107,8 +113,7 @@ fn dropout_edges(setup: Setup) -> List<i32> {
 
 // The spans in which every reading is lost, in order. Each starts and ends as a reading is due, and
 // is as long as it can be, since a lane has to stop at both of its ends.
-fn lost_spans(sensor: Sensor) -> List<Span> {
-  schedule = sensor.schedule()
+fn lost_spans(sensor: Sensor, schedule: Schedule) -> List<Span> {
   var spans = List<Span>()
   for dropout in sensor.dropouts.sorted_by(dropout => dropout.start) {
     span = Span {

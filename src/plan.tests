@@ -11,7 +11,8 @@ test "the schedule has the sensor's dropouts" {
 
 test "dropouts that lose no reading are left out, and those that lose readings in a row are joined" {
   dropouts = [Amount(0.11), 0.2, 0.25].map(start => Window { start, duration: 0.02 })
-  expect lost_spans(Sensor { period: 0.05, dropouts }) == [Span { start: 20, end: 30 }]
+  sensor = Sensor { period: 0.05, dropouts }
+  expect lost_spans(sensor, sensor.schedule()) == [Span { start: 20, end: 30 }]
 }
 
 test "the gentlest braking outranks a warning, and the earliest warning counts" {

@@ -7,6 +7,7 @@ import ./encounter { Body, Encounter, Shift, Slowing }
 import ./rule { Action, Rule, Stage }
 import ./sensor { Sensor }
 import ./setup { Brakes, Setup }
+import ./timing { Timing }
 import ./units { Amount, Window }
 
 fn between(edit rng: Rng, low: Amount, high: Amount) -> Amount {
@@ -140,7 +141,14 @@ pub fn any_restless_setup(edit rng: Rng) -> Setup {
   setup
 }
 
-// The next two give a world of a few centimeters and ticks. Its speeds are whole centimeters per
+pub fn any_timing(edit rng: Rng) -> Timing {
+  Timing {
+    phase: amount(edit rng, 0.1, 5),
+    extra_dropout: if rng.chance(0.2) { none } else { any_window(edit rng) },
+  }
+}
+
+// The next three give a world of a few centimeters and ticks. Its speeds are whole centimeters per
 // tick, so things often land exactly on an edge, or happen in the same tick.
 
 fn few(edit rng: Rng, most: Int) -> Amount { Amount.units(rng.below(most + 1)) }
@@ -207,5 +215,12 @@ pub fn any_tiny_encounter(edit rng: Rng) -> Encounter {
     },
     hidden: tiny_window(edit rng),
     grip: if rng.chance(0.8) { 20 } else { 0 },
+  }
+}
+
+pub fn any_tiny_timing(edit rng: Rng) -> Timing {
+  Timing {
+    phase: few(edit rng, 7),
+    extra_dropout: if rng.chance(0.2) { none } else { tiny_window(edit rng) },
   }
 }

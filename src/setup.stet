@@ -3,6 +3,7 @@
 import ./encounter { Body, passenger_car }
 import ./rule { Rule }
 import ./sensor { Sensor }
+import ./timing { Timing }
 import ./units { Deceleration, Delay, Time, ticks }
 
 pub data Brakes {
@@ -21,6 +22,14 @@ pub data Setup {
   hard_braking: Deceleration where it > 0 = 4,
   // A run that has no clear outcome by this time is undecided.
   time_limit: Time where it > 0 = 60,
+}
+
+// The setup whose sensor has this timing. It replays a run that a search found at that timing.
+pub fn Setup.with_timing(self, timing: Timing) -> Setup {
+  var timed = copy self
+  timed.sensor.phase = timing.phase
+  if timing.extra_dropout is some(dropout) { timed.sensor.dropouts.push(dropout) }
+  timed
 }
 
 // After this many ticks, no older reading or command can still have an effect.
