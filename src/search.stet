@@ -7,6 +7,7 @@ import ./case_lists { blank_cases, map_pages }
 import ./encounter { Body, Encounter }
 import ./grid { Axis, Grid, GridError }
 import ./lanes { Pool }
+import ./narrowing { Narrowing, Verdict, verdict }
 import ./outcome { Run, blank_run }
 import ./plain
 import ./plan { Plan }
@@ -15,20 +16,6 @@ import ./rule { Rule }
 import ./scene as scenes { Scene }
 import ./setup { Setup }
 import ./units { Amount, Deceleration }
-
-type Verdict = pass | contact | undecided
-
-fn verdict(run: Run) -> Verdict {
-  match run.outcome {
-    :stopped | :clear => :pass
-    :contact(_) => :contact
-    :undecided => :undecided
-  }
-}
-
-// Two cases, by index, that have different verdicts. `low` is at `point`, and `high` is `span`
-// further along `axis`.
-data Bracket<n> { axis: Int, low: Int, high: Int, point: [Amount; n], span: Amount }
 
 pub spec fn is_confirmed<n>(setup: Setup, boundary: Boundary<n>) -> Bool {
   boundary.passing.run == plain.simulate(setup, boundary.passing.encounter)
@@ -134,27 +121,22 @@ fn explore<n, E>(
     }
   })
 
-  // Each round halves every bracket at once, so that the lanes stay full.
-  var brackets = first_brackets(grid, axes, results.verdicts)
-  loop {
+  var narrowing = Narrowing<n>.new(grid, axes, results.verdicts)
+  while narrowing.next_round(results.verdicts, max_cases) is some(middles) {
     // The grid fits, and a round is only run if it does too.
     invariant results.verdicts.size <= max_cases
 
-    middles = brackets.filter_map(bracket => bracket.middle(axes))
-    if middles.is_empty() { break }
-    first_middle = results.verdicts.size
-    if first_middle + middles.size > max_cases { fail GridError.too_large }
     runner.add_cases(edit results, middles.size, family, (first, edit job) => {
       for at, edit case in job { case.point = middles[first + at] }
     })
-
-    brackets = halves(brackets, axes, first_middle, results.verdicts)
   }
 
-  brackets.retain(bracket => bracket.is_decided(results.verdicts))
   results.cases.truncate(results.verdicts.size)
   cases = take results.cases
-  boundaries = brackets.map(bracket => bracket.boundary(cases))
+  boundaries = narrowing.boundaries(results.verdicts, (axis, passing, failing) => {
+    Boundary { axis, passing: cases[passing], failing: cases[failing] }
+  })
+
   Report { cases, grid_size: grid.size, boundaries }
 }
 
@@ -308,68 +290,6 @@ fn Runner.judge_stops<n>(self, edit cases: [Case<n>], suspects: [Int]) {
 
     case.is_needless_stop = run.is_pass()
   }
-}
-
-fn first_brackets<n>(grid: Grid<n>, axes: [Axis; n], verdicts: [Verdict]) -> List<Bracket<n>> {
-  var brackets = List<Bracket<n>>()
-  for axis in 0..n {
-    grid.each_pair(axis, (low, high) => {
-      if verdicts[low] == verdicts[high] { return }
-      point = grid.point(low)
-      span = min(axes[axis].step, axes[axis].to - point[axis])
-      brackets.push(Bracket { axis, low, high, point, span })
-    })
-  }
-
-  brackets
-}
-
-// The point halfway between the two cases, unless they're already within the axis's tolerance.
-inline fn Bracket.middle(self, axes: [Axis; n]) -> [Amount; n]? {
-  if @span <= axes[@axis].tolerance { return none }
-  var point = @point
-  point[@axis] += @span.div(2, :down)
-  point
-}
-
-// Cuts each bracket that has a middle in two. The cases at their middles start at `first_middle`.
-fn halves<n>(
-  brackets: [Bracket<n>],
-  axes: [Axis; n],
-  first_middle: Int,
-  verdicts: [Verdict],
-) -> List<Bracket<n>> {
-  var kept = List<Bracket<n>>(), middle = first_middle
-  kept.reserve(brackets.size)
-  for bracket in brackets {
-    point = bracket.middle(axes) else {
-      kept.push(bracket)
-      continue
-    }
-
-    // Both halves are kept if the middle has the third verdict.
-    span = bracket.span.div(2, :down)
-    if verdicts[bracket.low] != verdicts[middle] {
-      kept.push(Bracket { ..bracket, high: middle, span })
-    }
-
-    if verdicts[middle] != verdicts[bracket.high] {
-      kept.push(Bracket { ..bracket, low: middle, point, span: bracket.span - span })
-    }
-
-    middle += 1
-  }
-
-  kept
-}
-
-fn Bracket.is_decided(self, verdicts: [Verdict]) -> Bool {
-  verdicts[@low] != :undecided and verdicts[@high] != :undecided
-}
-
-fn Bracket.boundary(self, cases: [Case<n>]) -> Boundary<n> {
-  (passing, failing) = if cases[@low].run.is_pass() { (@low, @high) } else { (@high, @low) }
-  Boundary { axis: @axis, passing: cases[passing], failing: cases[failing] }
 }
 
 fn confirm_all<n, E>(
