@@ -17,6 +17,8 @@ import ./src/scene { Scene }
 import ./src/search
 import ./src/sensor
 import ./src/setup as setups
+import ./src/timed_report
+import ./src/timed_search
 import ./src/timing
 import ./src/units
 
@@ -38,7 +40,6 @@ pub type Window = units.Window
 pub type Setup = setups.Setup
 pub type Brakes = setups.Brakes
 pub type Sensor = sensor.Sensor
-pub type Timing = timing.Timing
 pub type Rule = rule.Rule
 pub type Stage = rule.Stage
 pub type Action = rule.Action
@@ -61,6 +62,14 @@ pub type Report<n> = report.Report<n>
 pub type Boundary<n> = report.Boundary<n>
 pub type Case<n> = report.Case<n>
 
+pub type Timing = timing.Timing
+pub type Timings = timing.Timings
+pub type TimedReport<n> = timed_report.TimedReport<n>
+pub type TimedBoundary<n> = timed_report.TimedBoundary<n>
+pub type TimedCase<n> = timed_report.TimedCase<n>
+
+const default_max_cases = 10_000_000
+
 // Runs the encounter that `family` gives for each point of a grid, and narrows down each change
 // from a pass to contact between neighbors. A point has one value for each axis, in order. A patch
 // of contact that lies wholly between grid points isn't found.
@@ -71,7 +80,7 @@ pub fn find_boundaries<n, E>(
   setup: Setup,
   axes: [Axis; n],
   family: pure fn([Amount; n]) -> Encounter fails E,
-  max_cases: Int = 10_000_000,
+  max_cases: Int = default_max_cases,
 ) -> Report<n> fails GridError | E {
   require n > 0
   claim if succeeds { result.cases.size <= max_cases }
@@ -84,6 +93,23 @@ pub fn find_boundaries<n, E>(
   }
 
   search.search(setup, axes, family, max_cases)
+}
+
+// Searches as `find_boundaries` does, but judges each point by its worst run over the sensor's
+// `timings`. That's the contact with the highest closing speed of either sign, or else an undecided
+// run, or else the pass with the smallest least gap. `setup.with_timing(case.timing)` replays it.
+//
+// `max_cases` counts points, however many timings each has.
+pub fn find_worst_boundaries<n, E>(
+  setup: Setup,
+  axes: [Axis; n],
+  family: pure fn([Amount; n]) -> Encounter fails E,
+  timings: Timings,
+  max_cases: Int = default_max_cases,
+) -> TimedReport<n> fails GridError | E {
+  require n > 0
+
+  timed_search.search(setup, axes, family, timings, max_cases)
 }
 
 // Runs many encounters in SIMD lanes, on all cores.

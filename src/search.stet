@@ -309,7 +309,7 @@ fn confirm_all<n, E>(
 }
 
 // Panics unless the cases are neighbors, and the family gives their encounters again.
-fn confirm_points<n, E>(
+pub fn confirm_points<n, E>(
   axes: [Axis; n],
   family: pure fn([Amount; n]) -> Encounter fails E,
   boundary: Boundary<n>,

@@ -1,0 +1,32 @@
+// What a search against the worst timing finds. It has its own types, so that the cases of any
+// other search, which are nearly all of its memory, have no timings to hold.
+
+import ./encounter { Encounter }
+import ./outcome { Run }
+import ./timing { Timing }
+import ./units { Amount }
+
+// The encounter that the family gave for a point, its worst run, and that run's timing.
+pub data TimedCase<n> { point: [Amount; n], encounter: Encounter, run: Run, timing: Timing }
+
+// Two cases that differ only along `axis`, by at most its tolerance. One passes at every timing,
+// and the other ends in contact at its own.
+pub data TimedBoundary<n> { axis: Int, passing: TimedCase<n>, failing: TimedCase<n> }
+
+pub data TimedReport<n> {
+  // A case for each point. The first `grid_size` are the grid's, and the rest narrowed it down.
+  cases: List<TimedCase<n>>,
+  grid_size: Size,
+  // By axis, and then in the grid's order.
+  boundaries: List<TimedBoundary<n>>,
+}
+
+// The cases that end in contact at some timing.
+pub fn TimedReport.contacts(self) -> List<TimedCase<n>> {
+  @cases.filter(case => case.run.outcome is :contact(_))
+}
+
+// The cases that end in contact at no timing, and are undecided at some.
+pub fn TimedReport.undecided(self) -> List<TimedCase<n>> {
+  @cases.filter(case => case.run.outcome is :undecided)
+}
