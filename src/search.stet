@@ -158,6 +158,17 @@ spec fn Runner.has_judged<n>(self, results: Results<n>) -> Bool {
 }
 
 fn Runner.new(setup: Setup) -> Runner {
+  Runner {
+    braked: Plan.new(setup),
+    unbraked: unbraked_plan(setup),
+    hard_braking: setup.hard_braking,
+  }
+}
+
+// The plan for a run with the rule switched off, which no timing of the sensor can change.
+pub fn unbraked_plan(setup: Setup) -> Plan {
+  claim result.car == setup.car and result.triggers.is_empty()
+
   // The system's margin and delays are left out, since waiting for them could use up the time
   // limit.
   bare = Setup {
@@ -166,7 +177,7 @@ fn Runner.new(setup: Setup) -> Runner {
     time_limit: setup.time_limit,
   }
 
-  Runner { braked: Plan.new(setup), unbraked: Plan.new(bare), hard_braking: setup.hard_braking }
+  Plan.new(bare)
 }
 
 // Adds `count` cases. `place` gives a job's cases their points, when told how many new cases come

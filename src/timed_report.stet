@@ -7,7 +7,15 @@ import ./timing { Timing }
 import ./units { Amount }
 
 // The encounter that the family gave for a point, its worst run, and that run's timing.
-pub data TimedCase<n> { point: [Amount; n], encounter: Encounter, run: Run, timing: Timing }
+pub data TimedCase<n> {
+  point: [Amount; n],
+  encounter: Encounter,
+  run: Run,
+  timing: Timing,
+  // If the car would have passed without braking at all, the first timing at which it braked hard.
+  // That needn't be the worst.
+  needless_stop: Timing?,
+}
 
 // Two cases that differ only along `axis`, by at most its tolerance. One passes at every timing,
 // and the other ends in contact at its own.
@@ -24,6 +32,11 @@ pub data TimedReport<n> {
 // The cases that end in contact at some timing.
 pub fn TimedReport.contacts(self) -> List<TimedCase<n>> {
   @cases.filter(case => case.run.outcome is :contact(_))
+}
+
+// The cases that are a needless stop at some timing.
+pub fn TimedReport.needless_stops(self) -> List<TimedCase<n>> {
+  @cases.filter(case => case.needless_stop is not none)
 }
 
 // The cases that end in contact at no timing, and are undecided at some.

@@ -5,13 +5,13 @@ import parallel
 
 import ./encounter { Encounter }
 import ./grid { Axis, Grid, GridError }
-import ./lanes
+import ./lanes { Pool }
 import ./narrowing { Narrowing, Verdict, verdict }
 import ./outcome { blank_run }
 import ./plain
 import ./plan { Plan }
 import ./report { Boundary, Case }
-import ./search { confirm_points }
+import ./search { confirm_points, unbraked_plan }
 import ./setup { Setup }
 import ./timed_report { TimedBoundary, TimedCase, TimedReport }
 import ./timing { Timing, Timings }
@@ -46,7 +46,7 @@ fn explore<n, E>(
 ) -> TimedReport<n> fails GridError | E {
   grid = Grid<n>.new(axes)
   if grid.size > max_cases { fail GridError.too_large }
-  runner = Runner { setup, timings, braked: Plan.new(setup, varies_timing: true) }
+  runner = Runner.new(setup, timings)
 
   var cases = List<TimedCase<n>>(), verdicts = List<Verdict>()
   runner.add_cases(
@@ -68,7 +68,13 @@ fn explore<n, E>(
   TimedReport { cases, grid_size: grid.size, boundaries }
 }
 
-type Runner { setup: read Setup, timings: Timings, braked: Plan }
+// Runs cases. `unbraked` shows what would have happened without a hard stop.
+type Runner { setup: read Setup, timings: Timings, braked: Plan, unbraked: Plan }
+
+fn Runner.new(setup: Setup, timings: Timings) -> Runner {
+  braked = Plan.new(setup, varies_timing: true)
+  Runner { setup, timings, braked, unbraked: unbraked_plan(setup) }
+}
 
 // Adds a case and a verdict for each point.
 fn Runner.add_cases<n, E>(
@@ -86,6 +92,7 @@ fn Runner.add_cases<n, E>(
       encounter: family(point),
       run: blank_run,
       timing: Timing { phase: 0 },
+      needless_stop: none,
     })
   }
 
@@ -93,6 +100,7 @@ fn Runner.add_cases<n, E>(
   verdicts.append(cases[first..].map(case => verdict(case.run)))
 }
 
+// Gives the case its worst run, and finds whether it has a needless stop.
 fn Runner.judge<n>(self, edit case: TimedCase<n>) {
   encounter = case.encounter
   trials = Trials.new(@setup.sensor, @timings, some_timings => {
@@ -100,6 +108,16 @@ fn Runner.judge<n>(self, edit case: TimedCase<n>) {
   })
 
   (case.run, case.timing) = trials.worst()
+  hard_stop = trials.first_hard_stop(@setup.hard_braking) else return
+  if @passes_unbraked(encounter) { case.needless_stop = hard_stop }
+}
+
+fn Runner.passes_unbraked(self, encounter: Encounter) -> Bool {
+  if encounter.is_collision_course(@setup.car) { return false }
+  var pool = Pool.new(@unbraked, proof_only([encounter]))
+  pool.start(0, encounter)
+  (_, run) = pool.finish_one() else panic("an encounter was just started")
+  run.is_pass()
 }
 
 // The boundary without its timings, which its points have nothing to do with.
@@ -109,7 +127,12 @@ fn untimed<n>(boundary: TimedBoundary<n>) -> Boundary<n> {
 }
 
 fn untimed_case<n>(case: TimedCase<n>) -> Case<n> {
-  Case { point: case.point, encounter: case.encounter, run: case.run, is_needless_stop: false }
+  Case {
+    point: case.point,
+    encounter: case.encounter,
+    run: case.run,
+    is_needless_stop: case.needless_stop is not none,
+  }
 }
 
 // Runs the failing case at its timing in the plain version, and the passing case at every timing.

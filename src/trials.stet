@@ -3,6 +3,7 @@
 import ./outcome { Run }
 import ./sensor { Sensor }
 import ./timing { Timing, Timings }
+import ./units { Deceleration }
 
 // A run for each timing that was tried, in the timings' order. One that's left out would give the
 // same run as an earlier one.
@@ -33,6 +34,11 @@ pub inline fn Trials.new(
 pub fn Trials.worst(self) -> (Run, Timing) {
   at = @runs.find_max_by(run => severity(run)) else panic("there's always a run")
   (@runs[at], @timings[at])
+}
+
+// The first timing at which the car slowed by this much or more.
+pub fn Trials.first_hard_stop(self, hard_braking: Deceleration) -> Timing? {
+  @timings[try @runs.find_where(run => run.peak_deceleration >= hard_braking)]
 }
 
 // A worse run has a higher pair.

@@ -1,4 +1,6 @@
-import braking { Amount, Axis, Encounter, Rule, Sensor, Setup, Speed, Stage, TimedCase, Timing }
+import braking {
+  Amount, Axis, Encounter, Rule, Sensor, Setup, Shift, Speed, Stage, TimedCase, Timing,
+}
 import braking { Timings, Window, find_boundaries, find_worst_boundaries, lead_car }
 
 const setup = Setup {
@@ -70,6 +72,24 @@ test "a case is a contact if any timing is, though others are undecided" {
 
   report = find_worst_boundaries(brief, [one_point], _ => parked, both)
   expect report.contacts() == [worst(setup, both)] and report.undecided().is_empty()
+}
+
+test "a needless stop is found at a timing that isn't the worst" {
+  leaving = Encounter { car_speed: 10, gap: 30.3, shift: Shift { start: 2.05, speed: 5, to: 5 } }
+  expect find_boundaries(setup, [one_point], _ => leaving).needless_stops().is_empty()
+
+  [case] = find_worst_boundaries(setup, [one_point], _ => leaving, every_phase).needless_stops()
+    else panic("there's one needless stop")
+  expect case.timing == Timing { phase: 0 }
+  expect case.run.outcome == :clear and case.run.braked_at is none and case.run.least_gap == 6.2
+
+  timing = case.needless_stop else panic("it's a needless stop")
+  expect timing == Timing { phase: 0.03 }
+  expect braking.timeline(setup.with_timing(timing), leaving).run.braked_at == 2.03
+}
+
+test "a stop for a car that would have been hit isn't needless at any timing" {
+  expect find_worst_boundaries(setup, [one_point], _ => parked, both).needless_stops().is_empty()
 }
 
 test "the sensor keeps its own phase as given, unless every phase is asked for" {
