@@ -69,7 +69,6 @@ inline fn Lanes.extrapolate(edit self) {
 inline fn Lanes.watch(self, edit findings: Findings, plan: Plan) {
   var edges: Row = [unset; width]
   if not plan.dropout_edges.is_empty() {
-    // Only a lane that has finished can be past the time limit.
     last = u32(plan.dropout_edges.size - 1)
     for k in 0..width { edges[k] = plan.dropout_edges[min(u32.wrap(@tick[k]), last)] }
   }

@@ -17,8 +17,8 @@ pub data Plan {
   period: i32,
   first_reading: i32,
   readings_per_tick: F32,
-  // For each tick up to the time limit, when the next dropout starts, or minus when the one that
-  // it's in ends. It's empty if there are no dropouts.
+  // For each tick, when the next dropout starts, or minus when the one that it's in ends. The last
+  // entry also stands for all later ticks. It's empty if there are no dropouts.
   dropout_edges: List<i32>,
   // Whether a lane may have a timing of its own.
   varies_timing: Bool,
@@ -107,7 +107,7 @@ fn dropout_edges(setup: Setup, schedule: Schedule) -> List<i32> {
     edges.grow_to(min(dropout.end, limit), i32(-dropout.end))
   }
 
-  edges.grow_to(limit, i32(limit))
+  if edges.size < limit { edges.push(i32(limit)) }
   edges
 }
 

@@ -9,6 +9,12 @@ test "the schedule has the sensor's dropouts" {
   expect plan.period == 2 and plan.dropout_edges == [2, 2, -4, -4, 6, 6, -906]
 }
 
+test "the schedule ends with the last dropout, however long the time limit" {
+  sensor = Sensor { dropouts: [Window { start: 0.01, duration: 0.02 }] }
+  plan = Plan.new(Setup { rule: Rule { stages: [] }, sensor, time_limit: 3600 })
+  expect plan.dropout_edges == [1, -3, -3, 360_000]
+}
+
 test "dropouts that lose no reading are left out, and those that lose readings in a row are joined" {
   dropouts = [Amount(0.11), 0.2, 0.25].map(start => Window { start, duration: 0.02 })
   sensor = Sensor { period: 0.05, dropouts }
