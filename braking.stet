@@ -108,6 +108,14 @@ pub fn find_worst_boundaries<n, E>(
   max_cases: Int = default_max_cases,
 ) -> TimedReport<n> fails GridError | E {
   require n > 0
+  claim if succeeds { result.cases.size <= max_cases }
+  claim if succeeds {
+    every boundary in result.boundaries { timed_search.is_boundary(setup, axes, family, boundary) }
+  }
+
+  claim if succeeds {
+    every case in result.cases { timed_search.is_judged_fairly(setup.car, case) }
+  }
 
   timed_search.search(setup, axes, family, timings, max_cases)
 }

@@ -26,8 +26,13 @@ internal fn Sensor.schedule(self) -> Schedule {
   Schedule { period: ticks(@period), phase: ticks(@phase) }
 }
 
+pub spec fn Schedule.is_due(self, tick: Int) -> Bool { (tick - @phase) % @period == 0 }
+
 // The first tick from this one on in which a reading is due.
 pub inline fn Schedule.next_due(self, tick: Int) -> Int {
+  claim result >= tick and @is_due(result)
+  claim every earlier in tick..result { not @is_due(earlier) }
+
   tick + (@phase - tick).floor_mod(@period)
 }
 

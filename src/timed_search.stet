@@ -3,7 +3,7 @@
 
 import parallel
 
-import ./encounter { Encounter }
+import ./encounter { Body, Encounter }
 import ./grid { Axis, Grid, GridError }
 import ./lanes { Pool }
 import ./narrowing { Narrowing, Verdict, verdict }
@@ -11,12 +11,48 @@ import ./outcome { blank_run }
 import ./plain
 import ./plan { Plan }
 import ./report { Boundary, Case }
-import ./search { confirm_points, unbraked_plan }
+import ./scene as scenes { Scene }
+import ./search { confirm_points, is_member, is_narrowed, unbraked_plan }
 import ./setup { Setup }
 import ./timed_report { TimedBoundary, TimedCase, TimedReport }
 import ./timing { Timing, Timings }
 import ./trials { Trials }
 import ./units { Amount }
+
+// Whether a case's pass is a true one, and a stop is only called needless if the car would never
+// have touched the target had it kept its speed.
+pub spec fn is_judged_fairly<n>(car: Body, case: TimedCase<n>) -> Bool {
+  opaque
+  scene = Scene.of(case.encounter, car)
+  scene.bears_out(case.run) and (case.needless_stop is none or scene.is_never_hit(scene.start))
+}
+
+spec fn is_replayed<n>(setup: Setup, case: TimedCase<n>) -> Bool {
+  case.run == plain.simulate(setup.with_timing(case.timing), case.encounter)
+}
+
+spec fn is_confirmed<n>(setup: Setup, boundary: TimedBoundary<n>) -> Bool {
+  opaque
+  is_replayed(setup, boundary.passing)
+    and is_replayed(setup, boundary.failing)
+    and boundary.passing.run.outcome is :stopped | :clear
+    and boundary.failing.run.outcome is :contact(_)
+}
+
+// Whether the cases are neighbors in the family, and the plain version gives their runs.
+pub spec fn is_boundary<n, E>(
+  setup: Setup,
+  axes: [Axis; n],
+  family: pure fn([Amount; n]) -> Encounter fails E,
+  boundary: TimedBoundary<n>,
+) -> Bool {
+  opaque
+  points = untimed(boundary)
+  is_confirmed(setup, boundary)
+    and is_narrowed(axes, points)
+    and is_member(family, points.passing)
+    and is_member(family, points.failing)
+}
 
 pub fn search<n, E>(
   setup: Setup,
@@ -26,13 +62,17 @@ pub fn search<n, E>(
   max_cases: Int,
 ) -> TimedReport<n> fails GridError | E {
   require n > 0
+  claim if succeeds { result.cases.size <= max_cases }
+  claim if succeeds {
+    every case in result.cases { is_judged_fairly(setup.car, case) }
+  }
+
+  claim if succeeds {
+    every boundary in result.boundaries { is_boundary(setup, axes, family, boundary) }
+  }
 
   report = explore(setup, axes, family, timings, max_cases)
-  parallel.each_index(report.boundaries.size, k => {
-    confirm_points(axes, family, untimed(report.boundaries[k]))
-    confirm(setup, timings, report.boundaries[k])
-  })
-
+  confirm_all(setup, axes, family, timings, report.boundaries)
   report
 }
 
@@ -44,6 +84,11 @@ fn explore<n, E>(
   timings: Timings,
   max_cases: Int,
 ) -> TimedReport<n> fails GridError | E {
+  claim if succeeds { result.cases.size <= max_cases }
+  claim if succeeds {
+    every case in result.cases { is_judged_fairly(setup.car, case) }
+  }
+
   grid = Grid<n>.new(axes)
   if grid.size > max_cases { fail GridError.too_large }
   runner = Runner.new(setup, timings)
@@ -70,6 +115,7 @@ fn explore<n, E>(
 
 // Runs cases. `unbraked` shows what would have happened without a hard stop.
 type Runner { setup: read Setup, timings: Timings, braked: Plan, unbraked: Plan }
+  claim @braked.car == @setup.car and @unbraked.car == @setup.car and @unbraked.triggers.is_empty()
 
 fn Runner.new(setup: Setup, timings: Timings) -> Runner {
   braked = Plan.new(setup, varies_timing: true)
@@ -84,6 +130,15 @@ fn Runner.add_cases<n, E>(
   points: [[Amount; n]],
   family: pure fn([Amount; n]) -> Encounter fails E,
 ) fails E {
+  proved require every case in cases { is_judged_fairly(@setup.car, case) }
+  claim if succeeds {
+    every case in cases { is_judged_fairly(@setup.car, case) }
+  }
+
+  claim if succeeds {
+    cases.size == old cases.size + points.size and verdicts.size == old verdicts.size + points.size
+  }
+
   // The family goes first, so that its failure doesn't wait for the runs of other points.
   first = cases.size
   for point in points {
@@ -102,22 +157,46 @@ fn Runner.add_cases<n, E>(
 
 // Gives the case its worst run, and finds whether it has a needless stop.
 fn Runner.judge<n>(self, edit case: TimedCase<n>) {
+  claim is_judged_fairly(@setup.car, case)
+
   encounter = case.encounter
   trials = Trials.new(@setup.sensor, @timings, some_timings => {
     lanes.simulate_timings(@braked, encounter, some_timings)
   })
 
   (case.run, case.timing) = trials.worst()
-  hard_stop = trials.first_hard_stop(@setup.hard_braking) else return
-  if @passes_unbraked(encounter) { case.needless_stop = hard_stop }
+  hard_stop = trials.first_hard_stop(@setup.hard_braking)
+  is_needless = hard_stop is not none and @passes_unbraked(encounter)
+  case.needless_stop = if is_needless { hard_stop } else { none }
 }
 
 fn Runner.passes_unbraked(self, encounter: Encounter) -> Bool {
+  spec scene = Scene.of(encounter, @setup.car)
+  claim if result { scene.is_never_hit(scene.start) }
+
   if encounter.is_collision_course(@setup.car) { return false }
   var pool = Pool.new(@unbraked, proof_only([encounter]))
   pool.start(0, encounter)
   (_, run) = pool.finish_one() else panic("an encounter was just started")
+  proof if run.is_pass() { scenes.unbraked_pass(scene, run) }
   run.is_pass()
+}
+
+fn confirm_all<n, E>(
+  setup: Setup,
+  axes: [Axis; n],
+  family: pure fn([Amount; n]) -> Encounter fails E,
+  timings: Timings,
+  boundaries: [TimedBoundary<n>],
+) fails E {
+  claim if succeeds {
+    every boundary in boundaries { is_boundary(setup, axes, family, boundary) }
+  }
+
+  parallel.each_index(boundaries.size, k => {
+    confirm_points(axes, family, untimed(boundaries[k]))
+    confirm(setup, timings, boundaries[k])
+  })
 }
 
 // The boundary without its timings, which its points have nothing to do with.
@@ -138,6 +217,8 @@ fn untimed_case<n>(case: TimedCase<n>) -> Case<n> {
 // Runs the failing case at its timing in the plain version, and the passing case at every timing.
 // Panics unless it finds the same runs, and the same worst timing for the pass.
 fn confirm<n>(setup: Setup, timings: Timings, boundary: TimedBoundary<n>) {
+  claim is_confirmed(setup, boundary)
+
   TimedBoundary { passing, failing, .. } = boundary
   if not passing.run.is_pass() or failing.run.outcome is not :contact(_) {
     panic("a boundary needs a pass and a contact")

@@ -17,7 +17,11 @@ pub data Timings {
 
 // The timings without the extra dropout, in order.
 internal fn Timings.without_dropout(self, sensor: Sensor) -> List<Timing> {
-  claim not result.is_empty()
+  claim result.size == if @every_phase { sensor.period.units } else { 1 }
+  claim every at, timing in result {
+    timing.extra_dropout is none
+      and timing.phase.units == if @every_phase { at } else { sensor.phase.units }
+  }
 
   if not @every_phase { return [Timing { phase: sensor.phase }] }
   List.filled_by(ticks(sensor.period), phase => Timing { phase: Delay.units(phase) })
@@ -37,11 +41,36 @@ internal fn Timings.with_dropout(
   })
 }
 
+spec fn loses(schedule: Schedule, start: Int, length: Int, tick: Int) -> Bool {
+  start <= tick < start + length and schedule.is_due(tick)
+}
+
+spec fn loses_none(schedule: Schedule, start: Int, length: Int) -> Bool {
+  every tick: Int { not loses(schedule, start, length, tick) }
+}
+
+spec fn loses_same(schedule: Schedule, one: Int, other: Int, length: Int) -> Bool {
+  every tick: Int {
+    loses(schedule, one, length, tick) == loses(schedule, other, length, tick)
+  }
+}
+
+// Whether a dropout at this start loses no reading, or just those of a start that's tried no later.
+spec fn is_covered(schedule: Schedule, start: Int, length: Int, tried: [Int]) -> Bool {
+  loses_none(schedule, start, length) or any earlier in tried {
+    earlier <= start and loses_same(schedule, earlier, start, length)
+  }
+}
+
 // The ticks before `end` in which a dropout of this length can start, and lose other readings than
 // it would by starting any earlier.
-fn new_starts(schedule: Schedule, length: Int, end: Int) -> List<Int> {
+fn new_starts(schedule: Schedule, length: Size, end: Int) -> List<Int> {
+  claim every start in 0..end { is_covered(schedule, start, length, result) }
+
   var starts = List<Int>(), start = 0
   while start < end {
+    invariant every earlier in 0..start { is_covered(schedule, earlier, length, starts) }
+
     (first, first_after) = (schedule.next_due(start), schedule.next_due(start + length))
     if first < start + length { starts.push(start) }
 

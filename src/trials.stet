@@ -32,6 +32,20 @@ pub inline fn Trials.new(
 
 // The first of the worst runs, and its timing.
 pub fn Trials.worst(self) -> (Run, Timing) {
+  claim any at, run in @runs { run == result.0 and @timings[at] == result.1 }
+
+  // No pass hides a run that isn't one, and no contact is hidden by anything but a faster contact.
+  claim if result.0.is_pass() {
+    every run in @runs { run.is_pass() }
+  }
+
+  claim every run in @runs {
+    if run.outcome is :contact(impact) {
+      result.0.outcome is :contact(worst)
+        and worst.closing_speed.units.abs() >= impact.closing_speed.units.abs()
+    }
+  }
+
   at = @runs.find_max_by(run => severity(run)) else panic("there's always a run")
   (@runs[at], @timings[at])
 }
