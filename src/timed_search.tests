@@ -1,8 +1,10 @@
 import random { Rng }
+import sim
+import tasks
 
 import ./model
 import ./outcome { Run }
-import ./rule { Rule }
+import ./rule { Rule, Stage }
 import ./samples { any_close_call, any_encounter, any_restless_setup, any_setup }
 import ./samples { any_tiny_encounter, any_tiny_setup }
 import ./search as untimed_search
@@ -107,6 +109,29 @@ test "a close call's case is the plain version's, over every timing" (seed: u32)
   asked = any_timings(edit rng, 0.5)
   encounter = any_close_call(edit rng)
   expect fast_case(setup, asked, encounter) == slow_case(setup, asked, encounter, plain.simulate)
+}
+
+fn is_accepted(setup: Setup, asked: Timings, boundary: TimedBoundary<1>) -> Bool {
+  tasks.isolated(() => confirm(setup, asked, boundary)) catch _ { return false }
+  true
+}
+
+test "a boundary isn't confirmed if its pass fails at another timing, or its contact doesn't replay" {
+  sim.allow_panics(2)
+  setup = Setup {
+    rule: Rule { stages: [Stage { time_to_contact: 1, action: :brake(8) }] },
+    sensor: Sensor { period: 0.1 },
+  }
+
+  (phases, both) =
+    (Timings { every_phase: true }, Timings { every_phase: true, extra_dropout: 0.3 })
+  passing = fast_case(setup, phases, Encounter { car_speed: 10, gap: 30 })
+  failing = fast_case(setup, both, passing.encounter)
+  boundary = TimedBoundary { axis: 0, passing, failing }
+  expect is_accepted(setup, phases, boundary)
+  expect not is_accepted(setup, both, boundary)
+  mistimed = TimedCase { ..failing, timing: passing.timing }
+  expect not is_accepted(setup, phases, TimedBoundary { ..boundary, failing: mistimed })
 }
 
 test "with no timings to try, the report is an ordinary search's" (seed: u32) {
