@@ -44,19 +44,12 @@ pub fn Narrowing.next_round(edit self, verdicts: [Verdict], max_cases: Int) -> L
   middles
 }
 
-// After the last round, calls `boundary` with the axis, the passing case and the failing case of
-// each.
-pub inline fn Narrowing.boundaries<n, B>(
-  take self,
-  verdicts: [Verdict],
-  boundary: fn(Int, Int, Int) -> B,
-) -> List<B> {
-  var brackets = take @brackets
-  brackets.retain(bracket => bracket.is_decided(verdicts))
-  brackets.map(bracket => {
-    Bracket { axis, low, high, .. } = bracket
-    if verdicts[low] == :pass { boundary(axis, low, high) } else { boundary(axis, high, low) }
-  })
+// A boundary, with its cases by index.
+pub data Pair { axis: Int, passing: Int, failing: Int }
+
+// The boundaries that are left after the last round.
+pub fn Narrowing.finish(take self, verdicts: [Verdict]) -> List<Pair> {
+  @brackets.filter_map(bracket => bracket.pair(verdicts))
 }
 
 fn first_brackets<n>(grid: Grid<n>, axes: [Axis; n], verdicts: [Verdict]) -> List<Bracket<n>> {
@@ -112,6 +105,10 @@ fn halves<n>(
   kept
 }
 
-fn Bracket.is_decided(self, verdicts: [Verdict]) -> Bool {
-  verdicts[@low] != :undecided and verdicts[@high] != :undecided
+fn Bracket.pair(self, verdicts: [Verdict]) -> Pair? {
+  match (verdicts[@low], verdicts[@high]) {
+    (:pass, :contact) => Pair { axis: @axis, passing: @low, failing: @high }
+    (:contact, :pass) => Pair { axis: @axis, passing: @high, failing: @low }
+    else => none
+  }
 }

@@ -131,10 +131,11 @@ fn explore<n, E>(
     })
   }
 
+  pairs = narrowing.finish(results.verdicts)
   results.cases.truncate(results.verdicts.size)
   cases = take results.cases
-  boundaries = narrowing.boundaries(results.verdicts, (axis, passing, failing) => {
-    Boundary { axis, passing: cases[passing], failing: cases[failing] }
+  boundaries = pairs.map(pair => {
+    Boundary { axis: pair.axis, passing: cases[pair.passing], failing: cases[pair.failing] }
   })
 
   Report { cases, grid_size: grid.size, boundaries }

@@ -106,8 +106,8 @@ fn explore<n, E>(
     runner.add_cases(edit cases, edit verdicts, middles, family)
   }
 
-  boundaries = narrowing.boundaries(verdicts, (axis, passing, failing) => {
-    TimedBoundary { axis, passing: cases[passing], failing: cases[failing] }
+  boundaries = narrowing.finish(verdicts).map(pair => {
+    TimedBoundary { axis: pair.axis, passing: cases[pair.passing], failing: cases[pair.failing] }
   })
 
   TimedReport { cases, grid_size: grid.size, boundaries }
