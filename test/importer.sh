@@ -1,6 +1,6 @@
 #!/bin/sh
-# Adds the package to a new program, as a user would, and releases README.md's example along with
-# the calls that it doesn't make.
+# Adds the package to a new program, as a user would, and releases README.md's examples along with
+# the calls that they don't make.
 #
 # That release proves some of the package's claims again, and doesn't get proofs/found/. So a proof
 # that only just passes here may stop every user from shipping.
@@ -27,6 +27,8 @@ fn main() {
   example()
 
   setup = Setup { rule: Rule { stages: [Stage { time_to_contact: 1.5, action: :brake(8) }] } }
+  print_worst(setup)
+
   axis = Axis { from: 5, to: 20, step: 5 }
   report = braking.find_boundaries(setup, [axis; 4], ([speed, gap, lead_speed, deceleration]) => {
     braking.lead_car(braking.Speed.of(speed) else fail TooFast {}, gap, lead_speed, deceleration)
@@ -45,5 +47,6 @@ END
 stet add "$package" acme/braking
 stet release
 out/main > printed
-grep 'km/h passes' printed
+grep 'km/h passes, and' printed
+grep 'km/h passes at every timing' printed
 grep 'take larger steps or raise the limit' printed
