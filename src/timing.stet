@@ -69,6 +69,7 @@ fn new_starts(schedule: Schedule, length: Size, end: Int) -> List<Int> {
 
   var starts = List<Int>(), start = 0
   while start < end {
+    // Each start that's been passed loses no reading, or just those of one in the list.
     invariant every earlier in 0..start { is_covered(schedule, earlier, length, starts) }
 
     (first, first_after) = (schedule.next_due(start), schedule.next_due(start + length))
