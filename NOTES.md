@@ -16,7 +16,7 @@ None.
 9. A boundary is found even beside an undecided grid point.
 10. Every needless stop is found, within the setup's own time limit, at any timing that was asked for.
 11. A case passes only if it passes at every timing that was asked for.
-12. A search that asks for no timings pays nothing for them, in time or in memory.
+12. Only `find_worst_boundaries` pays for timings. The other calls take no more time or memory for them.
 
 ## Other rules that a user would notice
 - A tick is always 0.01 s. A slower sensor reports every few ticks.
