@@ -48,10 +48,18 @@ test "timings are tried in order, and no dropout starts after its phase's run ha
   trials = Trials.new(Sensor { period: 0.02 }, asked, timings => {
     timings.map(timing => Run {
       ..blank_run,
-      duration: if timing.phase == 0 { 0.04 } else { 0.03 },
+      duration: if timing.phase == 0 { 0.04 } else { 0.07 },
     })
   })
 
   expect trials.timings.map(timing => (timing.phase.units, timing.extra_dropout?.start.units))
-    == [(0, none), (1, none), (0, 0), (0, 1), (0, 3), (1, 0), (1, 2)]
+    == [(0, none), (1, none), (0, 0), (0, 1), (0, 3), (1, 0), (1, 2), (1, 4), (1, 6)]
+}
+
+test "the first hard stop is the first that reaches the threshold" {
+  timings = List.filled_by(3, at => Timing { phase: Delay.units(at) })
+  runs = [Deceleration(3.99), 4, 9].map(peak_deceleration => Run { ..blank_run, peak_deceleration })
+  trials = Trials { timings, runs }
+  expect trials.first_hard_stop(4) == Timing { phase: 0.01 }
+  expect trials.first_hard_stop(9.01) is none
 }
