@@ -1,7 +1,9 @@
 # Notes
 
 ## Open questions about the spec
-None.
+- Should a safe limit go past an undecided case? The ticket for the table makes it the last case before
+  the first contact, or the far end if there's none. That could quote "passes up to" a run that only
+  ran out of time, against rule 4. So for now the limit stops short of the first undecided case too.
 
 ## Rules that must always hold
 1. The braking rule sees only readings that have already arrived, counted in whole ticks.
@@ -17,6 +19,10 @@ None.
 10. Every needless stop is found, within the setup's own time limit, at any timing that was asked for.
 11. A case passes only if it passes at every timing that was asked for.
 12. Only `find_worst_boundaries` pays for timings. The other calls take no more time or memory for them.
+13. No case on a line ends in contact between the chosen end and the safe limit. By rule 4, none is
+    undecided either, and the limit itself passes.
+14. A table of safe limits comes from the report alone, and runs nothing. No other call takes more time
+    or memory for it.
 
 ## Other rules that a user would notice
 - A tick is always 0.01 s. A slower sensor reports every few ticks.
@@ -57,3 +63,6 @@ None.
   start. Of equally bad runs, a case holds the first.
 - A needless stop gives the first timing at which it's one, which needn't be that of its worst run.
 - The limit on cases counts points, however many timings each has.
+- A case that narrowed a search down along one axis is on no line along another.
+- An undecided case is never a first contact, and doesn't hide one that's further on.
+- An axis that a report doesn't have is refused with an error of its own, which isn't a `GridError`.
