@@ -8,6 +8,7 @@ pub module
 import ./src/encounter as encounters
 import ./src/grid
 import ./src/lanes
+import ./src/limits
 import ./src/outcome
 import ./src/plain
 import ./src/plan { Plan }
@@ -61,6 +62,10 @@ pub type GridError = grid.GridError
 pub type Report<n> = report.Report<n>
 pub type Boundary<n> = report.Boundary<n>
 pub type Case<n> = report.Case<n>
+
+pub type Row<n> = limits.Row<Case<n>, n>
+pub type End = limits.End
+pub type NoSuchAxis = limits.NoSuchAxis
 
 pub type Timing = timing.Timing
 pub type Timings = timing.Timings

@@ -4,6 +4,8 @@ import parallel
 
 import ./case_lists { blank_cases, map_pages }
 import ./encounter { Encounter }
+import ./limits { End, NoSuchAxis, Row }
+import ./narrowing { verdict }
 import ./outcome { Run }
 import ./units { Amount }
 
@@ -40,6 +42,16 @@ pub fn Report.needless_stops(self) -> List<Case<n>> {
 // The cases that neither passed nor ended in contact. A boundary may be hidden among them.
 pub fn Report.undecided(self) -> List<Case<n>> {
   select(@cases, case => case.run.outcome is :undecided)
+}
+
+// The safe limit and the first contact of each line along `axis`, going `from` one of its ends. A
+// line is the cases that share a grid value on each other axis, and the rows are in the grid's
+// order. It runs nothing, so it's only as fine as the search was.
+pub fn Report.safe_limits(self, axis: Int, from: End = :low) -> List<Row<Case<n>, n>>
+    fails NoSuchAxis {
+  require n > 0
+
+  limits.rows(@cases, @grid_size, axis, from, case => case.point, case => verdict(case.run))
 }
 
 // A core looks through this many cases at a time.

@@ -1,0 +1,84 @@
+import braking { Amount, Axis, End, NoSuchAxis, Report, Row, Rule, Sensor, Setup, Stage }
+import braking { find_boundaries, lead_car }
+
+const setup = Setup {
+  rule: Rule { stages: [Stage { time_to_contact: 1, action: :brake(8) }] },
+  sensor: Sensor { period: 0.1 },
+}
+
+fn by_speed(speeds: Axis, gap: Amount = 30) -> Report<1> {
+  find_boundaries(setup, [speeds], ([speed]) => lead_car(speed, gap))
+}
+
+fn by_speed_and_gap() -> Report<2> {
+  axes = [Axis { from: 5, to: 18, step: 5 }, Axis { from: 1, to: 30, step: 10 }]
+  find_boundaries(setup, axes, ([speed, gap]) => lead_car(speed, gap))
+}
+
+// The values of each row's safe limit and first contact.
+fn figures<n>(rows: [Row<n>], axis: Int = 0) -> List<(Amount?, Amount?)> {
+  rows.map(row => {
+    (row.safe_limit.map(case => case.point[axis]), row.first_contact.map(case => case.point[axis]))
+  })
+}
+
+test "one axis gives one row, from the low end unless the high one is chosen" {
+  report = by_speed(Axis { from: 5, to: 20, step: 5 })
+  expect figures(report.safe_limits(0)) == [(15.32, 15.33)]
+  expect figures(report.safe_limits(0, from: :high)) == [(none, 20)]
+
+  [row] = report.safe_limits(0) else panic("there's one row")
+  [boundary] = report.boundaries else panic("there's one boundary")
+  expect row == Row<1> { others: [], safe_limit: boundary.passing, first_contact: boundary.failing }
+}
+
+test "a table is only as fine as its search" {
+  report = by_speed(Axis { from: 5, to: 20, step: 5, tolerance: 5 })
+  expect figures(report.safe_limits(0)) == [(15, 20)]
+}
+
+test "passes beyond the first contact don't count" {
+  report = by_speed(Axis { from: 14, to: 17, step: 0.01 })
+  expect report.boundaries.size == 5
+  expect report.cases.any(case => case.point == [15.86] and case.run.is_pass())
+  expect figures(report.safe_limits(0)) == [(14.8, 14.81)]
+}
+
+test "each grid value of the other axis has a row" {
+  report = by_speed_and_gap()
+  rows = report.safe_limits(0)
+  expect report.cases.size == 71
+  expect rows.map(row => row.others) == [[1], [11], [21], [30]]
+  expect figures(rows) == [(none, 5), (13.26, 13.27), (15.4, 15.41), (15.32, 15.33)]
+}
+
+test "rows from the high end are still in the grid's order" {
+  rows = by_speed_and_gap().safe_limits(1, from: :high)
+  expect rows.map(row => row.others) == [[5], [10], [15], [18]]
+  expect figures(rows, axis: 1) == [(1.57, 1.56), (6.26, 6.25), (14.07, 14.06), (none, 30)]
+}
+
+test "an axis that the report doesn't have is refused" {
+  axis = each(2, -1, Int.max_value(), Int.min_value())
+  expect by_speed_and_gap().safe_limits(axis, each(End.all)) fails NoSuchAxis { axis }
+  expect "{NoSuchAxis { axis: 2 }}" == "the report has no axis 2"
+}
+
+test "a line with no contact is safe to its far end" {
+  report = by_speed(Axis { from: 8, to: 12, step: 2 }, gap: 400)
+  expect figures(report.safe_limits(0)) == [(12, none)]
+  expect figures(report.safe_limits(0, from: :high)) == [(8, none)]
+}
+
+test "a run that's out of time is no safe limit, and hides no contact" {
+  // At 4 and 6 m/s, the car is still on its way after a minute.
+  report = by_speed(Axis { from: 4, to: 12, step: 2, tolerance: 2 }, gap: 400)
+  expect report.undecided().map(case => case.point) == [[4], [6]]
+  expect figures(report.safe_limits(0, from: :high)) == [(8, none)]
+  expect figures(report.safe_limits(0)) == [(none, none)]
+
+  // A car at rest passes, and so does one at 10 m/s, but nothing shows that 5 m/s is safe.
+  wider = by_speed(Axis { from: 0, to: 20, step: 5, tolerance: 5 }, gap: 400)
+  expect wider.undecided().map(case => case.point) == [[5]]
+  expect figures(wider.safe_limits(0)) == [(0, 20)]
+}
