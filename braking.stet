@@ -64,6 +64,7 @@ pub type Boundary<n> = report.Boundary<n>
 pub type Case<n> = report.Case<n>
 
 pub type Row<n> = limits.Row<Case<n>, n>
+pub type TimedRow<n> = limits.Row<TimedCase<n>, n>
 pub type End = limits.End
 pub type NoSuchAxis = limits.NoSuchAxis
 

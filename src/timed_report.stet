@@ -2,6 +2,8 @@
 // other search, which are nearly all of its memory, have no timings to hold.
 
 import ./encounter { Encounter }
+import ./limits { End, NoSuchAxis, Row }
+import ./narrowing { verdict }
 import ./outcome { Run }
 import ./timing { Timing }
 import ./units { Amount }
@@ -42,4 +44,12 @@ pub fn TimedReport.needless_stops(self) -> List<TimedCase<n>> {
 // The cases that end in contact at no timing, and are undecided at some.
 pub fn TimedReport.undecided(self) -> List<TimedCase<n>> {
   @cases.filter(case => case.run.outcome is :undecided)
+}
+
+// The table that `Report.safe_limits` gives, with each case judged by its worst run.
+pub fn TimedReport.safe_limits(self, axis: Int, from: End = :low) -> List<Row<TimedCase<n>, n>>
+    fails NoSuchAxis {
+  require n > 0
+
+  limits.rows(@cases, @grid_size, axis, from, case => case.point, case => verdict(case.run))
 }

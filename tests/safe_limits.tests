@@ -1,5 +1,5 @@
 import braking { Amount, Axis, End, NoSuchAxis, Report, Row, Rule, Sensor, Setup, Stage }
-import braking { find_boundaries, lead_car }
+import braking { Timing, Timings, Window, find_boundaries, find_worst_boundaries, lead_car }
 
 const setup = Setup {
   rule: Rule { stages: [Stage { time_to_contact: 1, action: :brake(8) }] },
@@ -81,4 +81,23 @@ test "a run that's out of time is no safe limit, and hides no contact" {
   wider = by_speed(Axis { from: 0, to: 20, step: 5, tolerance: 5 }, gap: 400)
   expect wider.undecided().map(case => case.point) == [[5]]
   expect figures(wider.safe_limits(0)) == [(0, 20)]
+}
+
+test "in a search of timings, a case goes by its worst run and keeps its timing" {
+  speeds = Axis { from: 8, to: 12, step: 2 }
+  timings = Timings { extra_dropout: 0.3 }
+  report = find_worst_boundaries(setup, [speeds], ([speed]) => lead_car(speed, 400), timings)
+  [row] = report.safe_limits(0) else panic("there's one row")
+  limit = row.safe_limit else panic("8 m/s passes")
+  contact = row.first_contact else panic("12 m/s doesn't")
+  expect limit.point == [10.62] and contact.point == [10.63]
+
+  timing = Timing { phase: 0, extra_dropout: Window { start: 36.61, duration: 0.3 } }
+  expect limit.timing == timing and contact.timing == timing
+  replay = braking.timeline(setup.with_timing(contact.timing), contact.encounter).run
+  expect replay.duration == 38.03 and replay.impact()?.closing_speed == 2.47
+
+  [from_high] = report.safe_limits(0, from: :high) else panic("there's one row")
+  expect from_high.safe_limit is none and from_high.first_contact?.point == [12]
+  expect report.safe_limits(1) fails NoSuchAxis { axis: 1 }
 }
