@@ -35,6 +35,7 @@ fn fill_the_default() {
   axes = [Axis { from: 0.01, to: 25, step: 0.01 }, Axis { from: 0.01, to: 40, step: 0.01 }]
   report = find_boundaries(setup, axes, ([speed, gap]) => lead_car(speed, gap))
   if report.cases.size != 10_000_000 { panic("the report doesn't hold every case") }
+  if report.safe_limits(0).size != 4000 { panic("the table doesn't have a row for each gap") }
 }
 
 fn raise_the_limit() {
