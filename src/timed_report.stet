@@ -3,7 +3,6 @@
 
 import ./encounter { Encounter }
 import ./limits { End, NoSuchAxis, Row }
-import ./narrowing { verdict }
 import ./outcome { Run }
 import ./timing { Timing }
 import ./units { Amount }
@@ -50,6 +49,25 @@ pub fn TimedReport.undecided(self) -> List<TimedCase<n>> {
 pub fn TimedReport.safe_limits(self, axis: Int, from: End = :low) -> List<Row<TimedCase<n>, n>>
     fails NoSuchAxis {
   require n > 0
+  claim succeeds == (0 <= axis < n)
+  claim if succeeds {
+    every row in result {
+      limits.has_safe_limit(row, @cases, axis, from, case => case.point, case => case.run)
+        and limits.has_first_contact(row, @cases, axis, from, case => case.point, case => case.run)
+    }
+  }
 
-  limits.rows(@cases, @grid_size, axis, from, case => case.point, case => verdict(case.run))
+  // Nothing that a limit vouches for ended in contact, or ran out of time.
+  claim if succeeds {
+    every row in result {
+      every case in @cases {
+        if row.safe_limit is some(limit)
+            and limits.is_covered(case.point, limit.point, axis, from) {
+          case.run.outcome is :stopped | :clear
+        }
+      }
+    }
+  }
+
+  limits.rows(@cases, @grid_size, axis, from, case => case.point, case => case.run)
 }
