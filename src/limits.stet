@@ -184,9 +184,12 @@ fn row_for<C: Plain, n>(
   run_of: pure fn(C) -> Run,
 ) -> Row<C, n> {
   require 0 <= axis < n
-  proved require is_line(line, others, cases, axis, point_of)
-  claim has_safe_limit(result, cases, axis, from, point_of, run_of)
-  claim has_first_contact(result, cases, axis, from, point_of, run_of)
+
+  // This isn't a `proved require`, since an importer's release can't prove one in `rows`'s closure.
+  claim if is_line(line, others, cases, axis, point_of) {
+    has_safe_limit(result, cases, axis, from, point_of, run_of)
+      and has_first_contact(result, cases, axis, from, point_of, run_of)
+  }
 
   marks = line.map(at => Mark {
     at,
