@@ -28,6 +28,7 @@ fn main() {
 
   setup = Setup { rule: Rule { stages: [Stage { time_to_contact: 1.5, action: :brake(8) }] } }
   print_worst(setup)
+  print_limits(setup)
 
   axis = Axis { from: 5, to: 20, step: 5 }
   report = braking.find_boundaries(setup, [axis; 4], ([speed, gap, lead_speed, deceleration]) => {
@@ -41,6 +42,9 @@ fn main() {
   _ = braking.find_boundaries(setup, [axis], _ => braking.lead_car(10, 9), max_cases: 3) catch e {
     Console.print("{e}")
   }
+
+  timed = braking.find_worst_boundaries(setup, [axis], _ => braking.lead_car(10, 9), braking.Timings {})
+  _ = timed.safe_limits(1, from: :high) catch braking.NoSuchAxis(e) { Console.print("{e}") }
 }
 END
 
@@ -49,4 +53,6 @@ stet release
 out/main > printed
 grep 'km/h passes, and' printed
 grep 'km/h passes at every timing' printed
+grep 'm passes up to' printed
 grep 'take larger steps or raise the limit' printed
+grep 'the report has no axis 1' printed
