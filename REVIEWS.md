@@ -83,3 +83,54 @@ In a scratch copy, `stet prove` still passed with three slips together: both `sa
 an empty table, a search of timings kept each point's first run in place of its worst, and the plain
 version ignored the brakes' lag. The committed code has none of them. README.md now says which part
 of each of those rules is only tested.
+
+## 2027-01-08, a second look, at 89f15f7
+
+I found no new bug. The code hasn't changed since the review above, so its two bugs and six points
+stand. The setup is the same as there, unless it says otherwise.
+
+### For the owner to decide
+
+These also follow from what README.md or NOTES.md says.
+
+1. **A near miss can have no least gap, and then the worst timing isn't the closest one.** A run ends
+   once it's sure to pass, which can be before the target enters the car's path.
+   - `cut_in(20, 0.01, 20)` cuts in 1 cm ahead. It's `clear` at 0.32 s, and its `least_gap` is none.
+     With a `memory` of 2 s the motion is the same, and its `least_gap` is 0.01.
+   - For `crossing(4, 4, -1.5)`, with every phase and an extra dropout of 0.3 s, the worst timing is
+     given as phase 0 with no dropout. That stops 3.00 m short of the cyclist's path. Phase 0.09 with a
+     dropout at 4.00 s stops 1.44 m short, but neither run has a least gap, so the first wins.
+2. **A slippery road hides needless stops.** With a `margin` of 0.5, search
+   `Encounter { car_speed: speed, gap: 30, offset: 2.1, grip }` from 5 to 25 by 1. The rule asks for
+   8 m/s² each time, for a parked car that it would have missed. With a grip of 4, all 21 cases are
+   needless stops, and with 3.99 none is. So a study that varies the grip shows no false braking on
+   snow, unless `hard_braking` is lowered too.
+3. **A longer time limit can make a search of timings take minutes, if dropouts go on through it.**
+   README.md advises a longer limit for undecided cases, and only says of boundaries that the cost
+   grows with the square. Here it does for any point. Take a dropout of 0.01 s every 0.2 s for an hour,
+   in order, and `lead_car(speed, 40, 10)` from 5 to 30 by 0.01, with every phase and an extra dropout
+   of 0.25 s. That takes 1.4 s at the default limit, and **178 s** at an hour, mostly on one core, for
+   the same safe limit and first contact. The point 10.01 alone takes 7 s at 900 s, 29 s at 1,800 s
+   and 110 s at an hour, with no boundary to confirm. Without the dropouts, the search takes 0.2 s.
+
+### What held
+
+- **Whole reports.** In 8,000 random searches on three axes, all 1,040,869 cases were the family's,
+  matched the plain version and appeared once. The 88,247 boundaries were just the neighboring passes
+  and contacts on each line, and the 43,941 needless stops matched a run with the rule off. A search
+  with `Timings {}` gave the same cases.
+- **Changes that shouldn't matter,** on 4 million random encounters: mirroring the road, shuffling
+  stages and dropouts, splitting and repeating dropouts, and a longer limit for a decided run. Removing
+  the warnings changed no contact or braking, but can let a run be clear a little sooner.
+- **Other builds.** 955,000 runs were identical with AVX-512, with AVX2, on one core, with `--dev` or
+  `--min`, and in Wasm, and so were 48,000 in JavaScript. I couldn't build for ARM here.
+- **Importers.** A program with searches on 1, 5, 8, 17 and 40 axes was released, and slow/importer.sh
+  passed. An importer's proofs could use the claims on the case limit, boundaries, needless stops and
+  safe limits. Wrapped for Python, it gave the same answers on eight threads, and after a panic.
+- **Odd calls.** Up to 1,000 axes, axes at both ends of `Amount`, searches inside a family or a parallel
+  loop, a timeline and an extra dropout of an hour, and `crossing` at the ends of its ranges.
+- **A shorter dropout.** Of a million points in the usual families, none passed at the worst dropout of
+  0.5 s and hit at one of 0.2 s.
+- **Time and memory.** Of 5,000 searches of timings under random setups with no dropouts of their own,
+  the slowest took 0.3 s, or 9 s with a limit of an hour. A report of 9.4 million cases on three axes
+  took 2.2 GB, or 2.7 GB with timings.
