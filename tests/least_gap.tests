@@ -1,0 +1,70 @@
+import braking { Amount, Axis, Encounter, MeasuredLength, Rule, Run, Sensor, Setup, Shift, Slowing }
+import braking { Stage, Timing, Timings, Window, crossing, cut_in }
+
+const setup = Setup {
+  rule: Rule { stages: [Stage { time_to_contact: 1, action: :brake(8) }] },
+  sensor: Sensor { period: 0.1 },
+}
+
+const one_point = Axis { from: 0, to: 0, step: 1 }
+
+// The run that every call agrees on.
+fn run_of(system: Setup, encounter: Encounter) -> Run {
+  run = braking.simulate(system, encounter)
+  expect braking.simulate_all(system, [encounter]) == [run]
+  expect braking.timeline(system, encounter).run == run
+  expect braking.find_boundaries(system, [one_point], _ => encounter).cases[0].run == run
+  timed = braking.find_worst_boundaries(system, [one_point], _ => encounter, Timings {})
+  expect timed.cases[0].run == run
+  run
+}
+
+fn expect_clear(system: Setup, encounter: Encounter, duration: Amount, least_gap: MeasuredLength?) {
+  run = run_of(system, encounter)
+  expect run.outcome == :clear and run.duration == duration
+  expect run.least_gap == least_gap
+}
+
+test "a car that cuts in after the run is clear has a least gap, if that's within the time limit" {
+  near_miss = cut_in(20, 0.01, 20)
+  expect_clear(setup, near_miss, 0.32, 0.01)
+  expect_clear(Setup { ..setup, time_limit: 1.14 }, near_miss, 0.32, 0.01)
+  expect_clear(Setup { ..setup, time_limit: 1.13 }, near_miss, 0.32, none)
+  expect braking.timeline(setup, near_miss).frames.size == 33
+}
+
+test "the rule's memory changes how soon a run is clear, and not its least gap" {
+  faster = cut_in(20, 1, 22)
+  expect_clear(setup, faster, 0.32, 3.28)
+  expect_clear(Setup { ..setup, rule: Rule { ..setup.rule, memory: 2 } }, faster, 2.02, 3.28)
+}
+
+test "the least gap follows a target that slows after the run is clear" {
+  slowing = Slowing { start: 0.5, deceleration: 5, final_speed: 22 }
+  expect_clear(setup, Encounter { ..cut_in(20, 1, 24), slowing }, 0.32, 4.68)
+}
+
+test "a target that's never ahead and in the path has no least gap" {
+  beside = Encounter { ..cut_in(20, 1, 22), shift: Shift { speed: 1.5, to: 1.81 } }
+  expect_clear(setup, each(beside, cut_in(20, -10, 20)), 0.32, none)
+}
+
+test "the least gap is measured up to the tick that takes the two over 2 km apart" {
+  // The gap is 2 km at 20 s. The target is in the path 1.14 s after it starts to move over.
+  away = cut_in(1, 20, 100)
+  in_time = Encounter { ..away, shift: Shift { ..away.shift, start: 18.87 } }
+  too_late = Encounter { ..away, shift: Shift { ..away.shift, start: 18.88 } }
+  expect_clear(setup, in_time, 0.32, 2000.99)
+  expect_clear(setup, too_late, 0.32, none)
+}
+
+test "the worst timing of a crossing is the one that stops nearest to the cyclist" {
+  cyclist = crossing(4, 4, aim: -1.5)
+  run = run_of(setup, cyclist)
+  expect run.outcome == :stopped and run.duration == 4.5 and run.least_gap == 3
+
+  timings = Timings { every_phase: true, extra_dropout: 0.3 }
+  case = braking.find_worst_boundaries(setup, [one_point], _ => cyclist, timings).cases[0]
+  expect case.timing == Timing { phase: 0.09, extra_dropout: Window { start: 4, duration: 0.3 } }
+  expect case.run.outcome == :stopped and case.run.duration == 4.89 and case.run.least_gap == 1.44
+}
