@@ -23,6 +23,7 @@
     undecided either, and the limit itself passes.
 14. A table of safe limits comes from the report alone, and runs nothing. No other call takes more time
     or memory for it.
+15. A pass's least gap doesn't depend on how soon the run was called a pass.
 
 ## Other rules that a user would notice
 - A tick is always 0.01 s. A slower sensor reports every few ticks.
@@ -36,6 +37,8 @@
 - A run passes as `stopped` or `clear`. It's only clear once the target is out of reach for good, and
   the rule and brakes have been idle for the sensor's delay, the rule's memory and the brakes' lag.
 - A run is undecided at the time limit, 60 s by default, or once the two are over 2 km apart.
+- A pass's least gap is the one that it would have if the run went on, with the car at its last speed,
+  to the time limit or through the tick that takes the two over 2 km apart. Any other run's ends with it.
 - The sensor sees a target at any offset, but only while it's wholly ahead of the car and in range.
 - A reading's side speed is the target's mean over the tick before it.
 - From time 0 on, a reading is due at each tick that's a whole number of periods before or after the

@@ -3,7 +3,7 @@ import random
 import ./encounter { Body, Shift, Slowing }
 import ./plain
 import ./rule { Rule, Stage }
-import ./samples { any_close_call, any_encounter, any_restless_setup, any_setup }
+import ./samples { any_close_call, any_encounter, any_late_cut_in, any_restless_setup, any_setup }
 import ./samples { any_timing, any_tiny_encounter, any_tiny_setup, any_tiny_timing }
 import ./sensor { Sensor }
 import ./setup { Brakes, Setup }
@@ -33,6 +33,12 @@ test "no leap passes an edge that a tick lands exactly on" (seed: u32) {
     setup = any_tiny_setup(edit rng)
     expect_plain_runs(setup, List.filled_by(8 * width, _ => any_tiny_encounter(edit rng)))
   }
+}
+
+test "a lane has the plain version's least gap, however late the target cuts in" (seed: u32) {
+  var rng = random.new(seed)
+  setup = Setup { ..any_setup(edit rng), time_limit: Time.units(1 + rng.below(5000)) }
+  expect_plain_runs(setup, List.filled_by(4 * width, _ => any_late_cut_in(edit rng)))
 }
 
 fn expect_plain_timings(setup: Setup, encounter: Encounter, timings: [Timing]) {

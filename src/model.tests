@@ -14,7 +14,7 @@ pub fn simulate(setup: Setup, encounter: Encounter) -> Run {
   var model = Model.new(setup, encounter)
   loop {
     _ = model.control(setup)
-    if model.advance(setup) is some(outcome) { return model.run(outcome) }
+    if model.advance(setup) is some(outcome) { return model.run(setup, outcome) }
   }
 }
 
@@ -34,7 +34,7 @@ pub fn timeline(setup: Setup, encounter: Encounter) -> Timeline {
     })
 
     if ending is some(run) { return Timeline { run, frames } }
-    ending = model.advance(setup).map(outcome => model.run(outcome))
+    ending = model.advance(setup).map(outcome => model.run(setup, outcome))
   }
 }
 
@@ -203,7 +203,11 @@ fn Model.advance(edit self, setup: Setup) -> Outcome? {
     @command == Command {} and @braking == 0 and @is_harmless(micrometers(setup.rule.margin))
   @quiet_ticks = if is_quiet { @quiet_ticks + 1 } else { 0 }
   if @quiet_ticks > setup.settling_ticks() { return :clear }
-  if @now.tick >= ticks(setup.time_limit) or @now.gap.abs() > max_gap { :undecided } else { none }
+  if @is_out_of_bounds(setup) { :undecided } else { none }
+}
+
+fn Model.is_out_of_bounds(self, setup: Setup) -> Bool {
+  @now.tick >= ticks(setup.time_limit) or @now.gap.abs() > max_gap
 }
 
 fn Model.is_harmless(self, margin: Int) -> Bool {
@@ -221,13 +225,25 @@ fn Model.measure_gap(edit self) {
   }
 }
 
-fn Model.run(self, outcome: Outcome) -> Run {
+// The least gap if the run went on for as long as it may, with the car keeping its speed.
+fn Model.least_gap_in_full(self, setup: Setup) -> Int? {
+  var model = copy self
+  while not model.is_out_of_bounds(setup) {
+    model.now = model.now.after(@encounter, 0)
+    model.measure_gap()
+  }
+
+  model.least_gap
+}
+
+fn Model.run(self, setup: Setup, outcome: Outcome) -> Run {
+  least_gap = if outcome is :stopped | :clear { @least_gap_in_full(setup) } else { @least_gap }
   Run {
     outcome,
     duration: Time.units(@now.tick),
     warned_at: @warned_at,
     braked_at: @braked_at,
     peak_deceleration: Deceleration.units(@peak_loss),
-    least_gap: @least_gap.map(gap => MeasuredLength.units(gap)),
+    least_gap: least_gap.map(gap => MeasuredLength.units(gap)),
   }
 }

@@ -4,7 +4,7 @@ import ./encounter { Body, Shift, Slowing }
 import ./model
 import ./rule { Rule, Stage }
 import ./samples { any_close_call, any_encounter, any_restless_setup, any_setup }
-import ./samples { any_tiny_encounter, any_tiny_setup }
+import ./samples { any_late_cut_in, any_tiny_encounter, any_tiny_setup }
 import ./sensor { Sensor }
 import ./setup { Brakes }
 import ./smooth { Motion }
@@ -188,5 +188,25 @@ test "runs that land exactly on edges are the direct model's too" (seed: u32) {
     (setup, encounter) = (any_tiny_setup(edit rng), any_tiny_encounter(edit rng))
     expect simulate(setup, encounter) == model.simulate(setup, encounter)
     expect timeline(setup, encounter) == model.timeline(setup, encounter)
+  }
+}
+
+test "a pass's least gap is the direct model's, however late the target cuts in" (seed: u32) {
+  var rng = random.new(seed)
+  for _ in 0..20 {
+    setup = Setup { ..any_setup(edit rng), time_limit: Time.units(1 + rng.below(5000)) }
+    encounter = any_late_cut_in(edit rng)
+    expect simulate(setup, encounter) == model.simulate(setup, encounter)
+  }
+}
+
+// With no stages, the rule's memory and margin only put off the tick in which a run is clear.
+test "a pass's least gap doesn't depend on how soon it's called a pass" (seed: u32) {
+  var rng = random.new(seed)
+  for _ in 0..20 {
+    encounter = if rng.chance(0.5) { any_late_cut_in(edit rng) } else { any_close_call(edit rng) }
+    hasty = simulate(Setup { rule: Rule { stages: [], memory: 0 } }, encounter)
+    patient = simulate(Setup { rule: Rule { ..any_setup(edit rng).rule, stages: [] } }, encounter)
+    if hasty.is_pass() and patient.is_pass() { expect hasty.least_gap == patient.least_gap }
   }
 }

@@ -122,6 +122,25 @@ pub fn any_close_call(edit rng: Rng) -> Encounter {
   }
 }
 
+// An encounter in which the target is no slower than the car, and may enter its path long after
+// the run is clear. It may be slowing by then, or 2 km away.
+pub fn any_late_cut_in(edit rng: Rng) -> Encounter {
+  base = any_encounter(edit rng)
+  side_gap = amount(edit rng, 8, 500)
+  final_speed = min(base.car_speed + amount(edit rng, 3, 100), 100)
+  Encounter {
+    ..base,
+    target_speed: if rng.chance(0.3) { 100 } else { between(edit rng, final_speed, 100) },
+    slowing: Slowing { ..base.slowing, start: amount(edit rng, 25, 3600), final_speed },
+    offset: signed(edit rng, side_gap, 0.5),
+    shift: Shift {
+      start: amount(edit rng, 25, 3600),
+      speed: amount(edit rng, 5, 50),
+      to: between(edit rng, -3, 3),
+    },
+  }
+}
+
 // A setup whose rule often changes its mind, with many changes on their way to the brakes.
 pub fn any_restless_setup(edit rng: Rng) -> Setup {
   var setup = any_setup(edit rng)
