@@ -24,6 +24,7 @@ import ./sensor { Schedule }
 import ./timing { Timing }
 import ./units { Deceleration, MeasuredLength, MeasuredSpeed, Span, Time }
 import ./units { loss_per_tick, micrometers, micrometers_per_tick, ticks }
+import ./world { Course, World }
 
 const width = 16
 
@@ -259,7 +260,7 @@ pub inline fn Pool.finish_one(edit self) -> (Int, Run)? {
     prove every j in 0..width { has_bit(@flagged, j) == (j != k and has_bit(flagged, j)) }
     outcome = @lanes.outcome(k, @sides[k], @plan) else continue
     @live &= ~(u16(1) << k)
-    run = @lanes.run(k, outcome)
+    run = @lanes.run(k, outcome, @plan)
     proof run_is_borne_out(@lanes, k, scene, run)
     return (@labels[k], run)
   }
@@ -394,7 +395,16 @@ inline fn Lanes.outcome(self, k: Lane16, side: i32, plan: Plan) -> Outcome? {
   if @is_out_of_bounds(k, plan) { :undecided } else { none }
 }
 
-inline fn Lanes.run(self, k: Lane16, outcome: Outcome) -> Run {
+inline fn Lanes.run(self, k: Lane16, outcome: Outcome, plan: Plan) -> Run {
+  // If the target has been ahead and in the path already, a pass has had its least gap.
+  least_gap: Int? = if @least_gap[k] != unset {
+    @least_gap[k]
+  } else if outcome is :stopped | :clear {
+    @gap_on_entry(k, plan)
+  } else {
+    none
+  }
+
   // The rule runs ahead, so what it decided last may be dated after the run's end.
   duration = @tick[k]
   Run {
@@ -403,6 +413,27 @@ inline fn Lanes.run(self, k: Lane16, outcome: Outcome) -> Run {
     warned_at: if @warned_at[k] < duration { Time.units(@warned_at[k]) } else { none },
     braked_at: if @braked_at[k] < duration { Time.units(@braked_at[k]) } else { none },
     peak_deceleration: Deceleration.units(@peak_loss[k]),
-    least_gap: if @least_gap[k] == unset { none } else { MeasuredLength.units(@least_gap[k]) },
+    least_gap: least_gap.map(gap => MeasuredLength.units(gap)),
   }
+}
+
+inline fn Lanes.gap_on_entry(self, k: Lane16, plan: Plan) -> Int? {
+  course = Course {
+    slowing_start: max(@courses.slowing_start[k], 0),
+    slowing: @courses.slowing[k],
+    final_speed: @courses.final_speed[k],
+    shift_start: max(@courses.shift_start[k], 0),
+    side_speed: @courses.side_speed[k],
+    final_offset: @courses.final_offset[k],
+  }
+
+  world = World {
+    place: Place { gap: @now.gap[k], offset: @now.offset[k] },
+    car_speed: @now.car_speed[k],
+    target_speed: @now.target_speed[k],
+    drift: @now.drift[k],
+  }
+
+  zone = Zone { length: @courses.length[k], reach: @courses.reach[k] }
+  world.gap_on_entry(course, zone, @tick[k], plan.time_limit)
 }

@@ -27,6 +27,8 @@ pub data Run {
   // The hardest that the car really slowed.
   peak_deceleration: Deceleration,
   // The least gap at the start or end of a tick, while the target was ahead and in the car's path.
+  // A pass counts the ticks after its end too, with the car at its last speed, until the time limit
+  // or until the two are more than `max_gap` apart.
   least_gap: MeasuredLength?,
 }
 

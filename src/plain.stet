@@ -462,13 +462,22 @@ inline fn Simulation.run(self, outcome: Outcome) -> Run {
   proved require outcome is not :stopped or @world.car_speed == 0
   claim @scene.bears_out(result)
 
+  // If the target has been ahead and in the path already, a pass has had its least gap.
+  least_gap: Int? = if @least_gap != no_gap {
+    @least_gap
+  } else if outcome is :stopped | :clear {
+    @world.gap_on_entry(@course, @zone, @tick, @time_limit)
+  } else {
+    none
+  }
+
   Run {
     outcome,
     duration: Time.units(@tick),
     warned_at: if @warned_at == never_tick { none } else { Time.units(@warned_at) },
     braked_at: if @braked_at == never_tick { none } else { Time.units(@braked_at) },
     peak_deceleration: Deceleration.units(@peak_loss),
-    least_gap: if @least_gap == no_gap { none } else { MeasuredLength.units(@least_gap) },
+    least_gap: least_gap.map(gap => MeasuredLength.units(gap)),
   }
 }
 

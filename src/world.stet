@@ -2,6 +2,7 @@
 
 import ./contact { Coordinate, Extent, Place, Zone, skin }
 import ./encounter { Encounter }
+import ./outcome { max_gap }
 import ./units {
   Loss, Move, Tick, loss_per_tick, micrometers, micrometers_per_tick, never_tick, ticks,
 }
@@ -84,6 +85,48 @@ pub proof fn harmless_for_good(world: World, next: World, course: Course, zone: 
 
   claim not zone.is_touched(world.place, next.place, course.side_speed)
   claim next.is_harmless(course, zone, 0)
+}
+
+// The gap at which a harmless target will enter the car's path, if the car keeps its speed and the
+// run would last that long. One that's ahead never gets nearer, so no later gap is less.
+pub inline fn World.gap_on_entry(
+  self,
+  course: Course,
+  zone: Zone,
+  tick: Int,
+  time_limit: Int,
+) -> Int? {
+  if @place.gap < 0 { return none }
+  count = try course.ticks_to_enter(zone, @place.offset, tick)
+  if tick + count > time_limit or @gap_after(course, tick, count - 1) > max_gap { return none }
+  @gap_after(course, tick, count)
+}
+
+// The gap after `count` ticks of `after`, with no braking.
+fn World.gap_after(self, course: Course, tick: Int, count: Int) -> Int {
+  to_lose = @target_speed - course.final_speed
+  if to_lose == 0 { return @place.gap - @closing_speed() * count }
+
+  slowed_ticks = max(count - max(course.slowing_start - tick, 0), 0)
+  full_ticks = min(slowed_ticks, to_lose / course.slowing)
+  last_speed = @closing_speed() + min(course.slowing * slowed_ticks, to_lose)
+  sum_of_speeds = @closing_speed() * count
+    + course.slowing * full_ticks * (full_ticks + 1) / 2
+    + to_lose * (slowed_ticks - full_ticks)
+
+  // That's the sum of the closing speeds as each tick ends. The first and the last each count half.
+  @place.gap - (sum_of_speeds + (@closing_speed() >> 1) - (last_speed >> 1))
+}
+
+// In how many ticks a target that's beside the car's path will first end one in it.
+inline fn Course.ticks_to_enter(self, zone: Zone, offset: Coordinate, tick: Int) -> Int? {
+  side = (@final_offset - offset).sign()
+  (from, to) = (side * offset, side * @final_offset)
+  if from >= -zone.reach or to < -zone.reach { return none }
+
+  moves = (-zone.reach - from).ceil_div(@side_speed)
+  is_skipped = min(from + @side_speed * moves, to) > zone.reach
+  if is_skipped { none } else { max(@shift_start - tick, 0) + moves }
 }
 
 // The speed that the target loses in this tick, unless that's more than it has to lose.
