@@ -49,6 +49,15 @@ test "a target that's never ahead and in the path has no least gap" {
   expect_clear(setup, each(beside, cut_in(20, -10, 20)), 0.32, none)
 }
 
+test "a target that moves further in a tick than the path is wide only counts if it stops there" {
+  sliver = braking.Body { length: 4.5, width: 0.1 }
+  narrow = Setup { ..setup, car: sliver }
+  darting = Encounter { car_speed: 20, gap: 1, offset: 0.25, target: sliver, target_speed: 21 }
+  shift = Shift { start: 1, speed: 50, to: 0 }
+  expect_clear(narrow, Encounter { ..darting, shift }, 0.32, 2.01)
+  expect_clear(narrow, Encounter { ..darting, shift: Shift { ..shift, to: -1 } }, 0.32, none)
+}
+
 test "the least gap is measured up to the tick that takes the two over 2 km apart" {
   // The gap is 2 km at 20 s. The target is in the path 1.14 s after it starts to move over.
   away = cut_in(1, 20, 100)
