@@ -1,4 +1,5 @@
 import braking { Amount, Axis, Encounter, GridError, Rule, Setup, Stage, find_boundaries, lead_car }
+import braking { Timings, find_worst_boundaries }
 import random { Rng }
 
 const setup = Setup { rule: Rule { stages: [Stage { time_to_contact: 2, action: :brake(8) }] } }
@@ -51,6 +52,25 @@ test "a bad axis is refused for its own reason, whatever the limit" {
   exact = Axis { ..gaps, tolerance: 0 }
   expect find_boundaries(setup, [backward, gaps], parked_car, limit) fails :reversed(0)
   expect find_boundaries(setup, [gaps, exact], parked_car, limit) fails :tolerance_not_positive(1)
+}
+
+const fine = Axis { from: 0, to: 1, step: 0.01 }
+
+// Ten of these have more points than can be counted.
+fn expect_refusal(first: Axis, last: Axis, error: GridError) {
+  var axes = [fine; 11]
+  (axes[0], axes[10]) = (first, last)
+  expect find_boundaries(setup, axes, _ => lead_car(10, 1)) fails error
+  expect find_worst_boundaries(setup, axes, _ => lead_car(10, 1), Timings {}) fails error
+}
+
+test "a bad axis is refused for its own reason, however large the others are" {
+  (flat, backward) = (Axis { ..fine, step: 0 }, Axis { ..fine, from: 1, to: 0 })
+  expect_refusal(flat, fine, :step_not_positive(0))
+  expect_refusal(backward, fine, :reversed(0))
+  expect_refusal(Axis { ..fine, tolerance: 0 }, fine, :tolerance_not_positive(0))
+  expect_refusal(fine, fine, :too_large)
+  expect_refusal(backward, flat, :step_not_positive(10))
 }
 
 // test/most_cases.stet tries the searches that fit, since they take over 2 GB.
