@@ -57,7 +57,8 @@
   but still gives boundaries between its grid points.
 - If a grid alone is over the limit, the search fails at once, and the family is never called. So a
   limit under 1 refuses every search.
-- A bad axis is refused for its own reason, whatever the limit.
+- A bad axis is refused for its own reason, whatever the limit and however large any other axis is. Of
+  several bad axes, the last is named.
 - A search of timings tries every phase from 0 to one tick short of the period, or else keeps the
   sensor's own phase, and reports it as it was given.
 - The extra dropout may start at any tick from 0 on, or not happen. It adds to the setup's dropouts

@@ -29,7 +29,21 @@ pub GridError is Shown {
 // Points are numbered so that the last axis changes fastest.
 pub type Grid<n> { axes: [Axis; n], counts: [Int; n], strides: [Int; n], pub readonly size: Size }
 
+spec fn is_good(axis: Axis) -> Bool {
+  axis.from <= axis.to and axis.step > 0 and axis.tolerance > 0
+}
+
 pub fn Grid.new(axes: [Axis; n]) -> Grid<n> fails GridError {
+  // The last bad axis is refused for its own reason, whatever the others are.
+  claim every at, axis in axes {
+    if every later in at + 1..n { is_good(axes[later]) } {
+      (fails :reversed(at)) == (axis.to < axis.from)
+        and (fails :step_not_positive(at)) == (axis.from <= axis.to and axis.step <= 0)
+        and (fails :tolerance_not_positive(at))
+          == (axis.from <= axis.to and axis.step > 0 and axis.tolerance <= 0)
+    }
+  }
+
   var counts = [0; n], strides = [0; n], size: Size = 1
   for at, axis in reverse axes {
     if axis.to < axis.from { fail :reversed(at) }
