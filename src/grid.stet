@@ -44,12 +44,14 @@ pub fn Grid.new(axes: [Axis; n]) -> Grid<n> fails GridError {
     }
   }
 
-  var counts = [0; n], strides = [0; n], size: Size = 1
   for at, axis in reverse axes {
     if axis.to < axis.from { fail :reversed(at) }
     if axis.step <= 0 { fail :step_not_positive(at) }
     if axis.tolerance <= 0 { fail :tolerance_not_positive(at) }
+  }
 
+  var counts = [0; n], strides = [0; n], size: Size = 1
+  for at, axis in reverse axes {
     span = axis.to.units.checked_sub(axis.from.units) else fail :too_large
     counts[at] = span.ceil_div(axis.step.units).checked_add(1) else fail :too_large
     strides[at] = size
