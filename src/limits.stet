@@ -14,6 +14,8 @@ pub data Row<C, n> {
   // Going from the chosen end, the last case before any that ends in contact or is undecided.
   safe_limit: C?,
   first_contact: C?,
+  // The first case that doesn't pass, if it's undecided. That's what ended the safe stretch.
+  undecided: C? = none,
 }
 
 // A table was asked for along `axis`, which isn't a position in the report's list of axes.

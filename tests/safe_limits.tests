@@ -1,4 +1,4 @@
-import braking { Amount, Axis, End, NoSuchAxis, Report, Row, Rule, Sensor, Setup, Stage }
+import braking { Amount, Axis, Encounter, End, NoSuchAxis, Report, Row, Rule, Sensor, Setup, Stage }
 import braking { Timing, Timings, Window, find_boundaries, find_worst_boundaries, lead_car }
 
 const setup = Setup {
@@ -81,6 +81,44 @@ test "a run that's out of time is no safe limit, and hides no contact" {
   wider = by_speed(Axis { from: 0, to: 20, step: 5, tolerance: 5 }, gap: 400)
   expect wider.undecided().map(case => case.point) == [[5]]
   expect figures(wider.safe_limits(0)) == [(0, 20)]
+}
+
+// The values of a one-axis report's safe limit, undecided case and first contact.
+fn stretch(report: Report<1>, from: End = :low) -> (Amount?, Amount?, Amount?) {
+  [row] = report.safe_limits(0, from) else panic("there's one row")
+  (
+    row.safe_limit.map(case => case.point[0]),
+    row.undecided.map(case => case.point[0]),
+    row.first_contact.map(case => case.point[0]),
+  )
+}
+
+fn behind_a_slower_car(point: [Amount; 1]) -> Encounter { lead_car(point[0], 40, 10) }
+
+test "a row gives the undecided case that cut its limit short" {
+  speeds = Axis { from: 5, to: 30, step: 0.1 }
+  expect stretch(find_boundaries(setup, [speeds], behind_a_slower_car)) == (10, 10.01, 24.71)
+  expect stretch(find_boundaries(setup, [Axis { ..speeds, step: 1 }], behind_a_slower_car))
+    == (25.55, none, 25.56)
+
+  timed = find_worst_boundaries(setup, [speeds], behind_a_slower_car, Timings { every_phase: true })
+  [row] = timed.safe_limits(0) else panic("there's one row")
+  expect row.safe_limit?.point == [10] and row.undecided?.point == [10.01]
+  expect row.undecided?.timing == Timing { phase: 0 }
+}
+
+test "a line with no contact says where it's undecided, from either end" {
+  speeds = Axis { from: 9, to: 10, step: 0.01 }
+  report = find_boundaries(setup, [speeds], ([speed]) => lead_car(speed, 12, speed, 2, 1))
+  expect stretch(report) == (9.6, 9.61, none)
+  expect stretch(report, :high) == (9.67, 9.66, none)
+}
+
+test "an undecided case is given even with no safe limit, but not from beyond the first contact" {
+  gaps = Axis { from: 0, to: 100, step: 10, tolerance: 10 }
+  report = find_boundaries(setup, [gaps], ([gap]) => lead_car(11, gap, 10))
+  expect stretch(report, :high) == (none, 100, 0)
+  expect stretch(report) == (none, none, 0)
 }
 
 test "in a search of timings, a case goes by its worst run and keeps its timing" {
