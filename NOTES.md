@@ -1,10 +1,5 @@
 # Notes
 
-## Open questions about the spec
-- Should a safe limit go past an undecided case? The ticket for the table makes it the last case before
-  the first contact, or the far end if there's none. That could quote "passes up to" a run that only
-  ran out of time, against rule 4. So for now the limit stops short of the first undecided case too.
-
 ## Rules that must always hold
 1. The braking rule sees only readings that have already arrived, counted in whole ticks.
 2. Contact between two steps is never scored as a pass.
@@ -24,6 +19,7 @@
 14. A table of safe limits comes from the report alone, and runs nothing. No other call takes more time
     or memory for it.
 15. A pass's least gap doesn't depend on how soon the run was called a pass.
+16. A row with no first contact and no undecided case is safe to its far end.
 
 ## Other rules that a user would notice
 - A tick is always 0.01 s. A slower sensor reports every few ticks.
@@ -69,4 +65,6 @@
 - The limit on cases counts points, however many timings each has.
 - A case that narrowed a search down along one axis is on no line along another.
 - An undecided case is never a first contact, and doesn't hide one that's further on.
+- A row's undecided case is the first from the chosen end that doesn't pass, if that one is undecided.
+  So it's never one beyond the first contact.
 - An axis that a report doesn't have is refused with an error of its own, which isn't a `GridError`.

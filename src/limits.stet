@@ -85,6 +85,56 @@ pub spec fn has_first_contact<C: Plain, n>(
     }
 }
 
+// Whether the row's undecided case is one on its line, and the line passes all the way to it. If
+// there's none, any undecided case on the line is at or beyond the first contact.
+pub spec fn has_undecided<C: Plain, n>(
+  row: Row<C, n>,
+  cases: [C],
+  axis: Int,
+  from: End,
+  point_of: pure fn(C) -> [Amount; n],
+  run_of: pure fn(C) -> Run,
+) -> Bool {
+  require 0 <= axis < n
+
+  (row.undecided is not some(stop)
+      or (without<n>(point_of(stop), axis) == row.others
+        and run_of(stop).outcome is :undecided
+        and any case in cases { identical(case, stop) }))
+    and every case in cases {
+      if without<n>(point_of(case), axis) == row.others {
+        here = progress(point_of(case)[axis], from)
+        if row.undecided is some(stop) {
+          run_of(case).outcome is :stopped | :clear or progress(point_of(stop)[axis], from) <= here
+        } else if run_of(case).outcome is :undecided {
+          row.first_contact is some(contact) and progress(point_of(contact)[axis], from) <= here
+        } else {
+          true
+        }
+      }
+    }
+}
+
+// Whether the row's whole line passes, and its safe limit is at the far end.
+pub spec fn is_safe_to_far_end<C: Plain, n>(
+  row: Row<C, n>,
+  cases: [C],
+  axis: Int,
+  from: End,
+  point_of: pure fn(C) -> [Amount; n],
+  run_of: pure fn(C) -> Run,
+) -> Bool {
+  require 0 <= axis < n
+
+  every case in cases {
+    if without<n>(point_of(case), axis) == row.others {
+      run_of(case).outcome is :stopped | :clear
+        and row.safe_limit is some(limit)
+        and progress(point_of(case)[axis], from) <= progress(point_of(limit)[axis], from)
+    }
+  }
+}
+
 // Whether a user who quotes `limit` would take it that `point` is safe.
 pub spec fn is_covered<n>(point: [Amount; n], limit: [Amount; n], axis: Int, from: End) -> Bool {
   every at in 0..n {
@@ -107,6 +157,7 @@ pub fn rows<C: Plain, n>(
     every row in result {
       has_safe_limit(row, cases, axis, from, point_of, run_of)
         and has_first_contact(row, cases, axis, from, point_of, run_of)
+        and has_undecided(row, cases, axis, from, point_of, run_of)
     }
   }
 
@@ -191,6 +242,7 @@ fn row_for<C: Plain, n>(
   claim if is_line(line, others, cases, axis, point_of) {
     has_safe_limit(result, cases, axis, from, point_of, run_of)
       and has_first_contact(result, cases, axis, from, point_of, run_of)
+      and has_undecided(result, cases, axis, from, point_of, run_of)
   }
 
   marks = line.map(at => Mark {

@@ -50,10 +50,12 @@ fn walk_lines(cases: [Case<3>], axes: [Axis; 3], axis: Int, from: End) -> List<b
       if from == :high { line.reverse() }
 
       pass_count = line.find_where(case => not case.run.is_pass()) else line.size
+      stop = line.get(pass_count)
       table.push(Row {
         others: [a, b],
         safe_limit: line[..pass_count].last(),
         first_contact: line.first_where(case => case.run.impact() is not none),
+        undecided: if stop?.run.outcome == :undecided { stop } else { none },
       })
     }
   }
@@ -76,8 +78,11 @@ test "either kind of report gives the table that walking its lines does" (seed: 
       expected = walk_lines(report.cases, axes, axis, from)
       expect report.safe_limits(axis, from) == expected
       expect timed.safe_limits(axis, from).map(row => {
-        (row.others, row.safe_limit?.point, row.first_contact?.point)
-      }) == expected.map(row => (row.others, row.safe_limit?.point, row.first_contact?.point))
+        (row.others, row.safe_limit?.point, row.first_contact?.point, row.undecided?.point)
+      })
+        == expected.map(
+          row => (row.others, row.safe_limit?.point, row.first_contact?.point, row.undecided?.point)
+        )
     }
   }
 }

@@ -54,6 +54,16 @@ pub fn TimedReport.safe_limits(self, axis: Int, from: End = :low) -> List<Row<Ti
     every row in result {
       limits.has_safe_limit(row, @cases, axis, from, case => case.point, case => case.run)
         and limits.has_first_contact(row, @cases, axis, from, case => case.point, case => case.run)
+        and limits.has_undecided(row, @cases, axis, from, case => case.point, case => case.run)
+    }
+  }
+
+  // A row that shows nothing wrong hides nothing.
+  claim if succeeds {
+    every row in result {
+      if row.first_contact is none and row.undecided is none {
+        limits.is_safe_to_far_end(row, @cases, axis, from, case => case.point, case => case.run)
+      }
     }
   }
 
