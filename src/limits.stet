@@ -251,19 +251,26 @@ fn row_for<C: Plain, n>(
     verdict: verdict(run_of(cases[at])),
   })
 
+  // An undecided case ends the safe stretch too, since with more time it might have ended in
+  // contact.
+  stop = first(marks, from, mark => mark.verdict != :pass)
   Row {
     others,
-    safe_limit: safe_limit(marks, from).map(mark => cases[mark.at]),
+    safe_limit: last_before(marks, from, stop).map(mark => cases[mark.at]),
     first_contact: first(marks, from, mark => mark.verdict == :contact).map(mark => cases[mark.at]),
+    undecided: if stop is some(mark) and mark.verdict == :undecided {
+      cases[mark.at]
+    } else {
+      none
+    },
   }
 }
 
 // A case on a line: its index in the report, its value on the table's axis, and how it ended.
 data Mark { at: Int, value: Amount, verdict: Verdict }
 
-// An undecided case ends the safe stretch too, since with more time it might have ended in contact.
-fn safe_limit(line: [Mark], from: End) -> Mark? {
-  stop = first(line, from, mark => mark.verdict != :pass)
+// The last mark before `stop`, or the far end if there's no stop.
+fn last_before(line: [Mark], from: End, stop: Mark?) -> Mark? {
   first(
     line,
     from.opposite(),

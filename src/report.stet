@@ -43,9 +43,10 @@ pub fn Report.undecided(self) -> List<Case<n>> {
   select(@cases, case => case.run.outcome is :undecided)
 }
 
-// The safe limit and the first contact of each line along `axis`, going `from` one of its ends. A
-// line is the cases that share a grid value on each other axis, and the rows are in the grid's
-// order. It runs nothing, so it's only as fine as the search was.
+// The safe limit and the first contact of each line along `axis`, going `from` one of its ends, and
+// any undecided case that cut the limit short. A line is the cases that share a grid value on each
+// other axis, and the rows are in the grid's order. It runs nothing, so it's only as fine as the
+// search was.
 pub fn Report.safe_limits(self, axis: Int, from: End = :low) -> List<Row<Case<n>, n>>
     fails NoSuchAxis {
   require n > 0
