@@ -1,0 +1,64 @@
+// Times searches under a long log of dropouts, nearly all of which come after every run has ended.
+
+import braking { Amount, Axis, Encounter, Rule, Sensor, Setup, Stage, Timings, Window }
+import braking { GridError, find_worst_boundaries, lead_car }
+
+const rule = Rule { stages: [Stage { time_to_contact: 1, action: :brake(8) }] }
+
+// No run on these axes lasts 10 s.
+const speeds = Axis { from: 5, to: 25, step: 1 }
+const gaps = Axis { from: 10, to: 40, step: 0.1 }
+
+fn parked_car(point: [Amount; 2]) -> Encounter { lead_car(point[0], point[1]) }
+
+fn check(holds: Bool, what: Str) {
+  if not holds { panic("it isn't true that {what}") }
+}
+
+fn main() { search_an_hours_log() }
+
+fn search_an_hours_log() {
+  log = List.filled_by(18_000, k => {
+    Window { start: Amount.units(7919 * k % 18_000 * 20), duration: 0.01 }
+  })
+
+  timings = Timings { every_phase: true, extra_dropout: 0.25 }
+  for time_limit in [Amount(60), 3600] {
+    setup = Setup {
+      rule: copy rule,
+      sensor: Sensor { period: 0.1, dropouts: copy log },
+      time_limit,
+    }
+
+    report = compare("an hour's log, with a time limit of {time_limit} s", setup, each_setup => {
+      find_worst_boundaries(each_setup, [speeds, gaps], parked_car, timings)
+    })
+
+    check(
+      (report.cases.size, report.boundaries.size, report.contacts().size) == (9418, 523, 6866),
+      "the report has all of its cases, boundaries and contacts",
+    )
+  }
+}
+
+// Returns what the search finds, which has to be what it does with only the first minute's
+// dropouts, in order, and take at most twice as long. Other scripts run meanwhile, so it gets
+// several tries.
+fn compare<R: Equal + Owned>(name: Str, setup: Setup, search: fn(Setup) -> R fails GridError) -> R {
+  var early = copy setup
+  early.sensor.dropouts.retain(dropout => dropout.start < 60)
+  early.sensor.dropouts.sort_by(dropout => dropout.start)
+  deadline = Clock.monotonic() + 20s
+  while Clock.monotonic() < deadline {
+    start = Clock.monotonic()
+    expected = search(early)
+    middle = Clock.monotonic()
+    found = search(setup)
+    (early_time, time) = (middle - start, Clock.monotonic() - middle)
+    Log.line("{name}: {time}, and {early_time} for its first minute")
+    check(found == expected, "late dropouts change no report")
+    if time <= early_time * 2 { return found }
+  }
+
+  panic("late dropouts slow a search down: {name}")
+}
