@@ -210,3 +210,18 @@ test "a pass's least gap doesn't depend on how soon it's called a pass" (seed: u
     if hasty.is_pass() and patient.is_pass() { expect hasty.least_gap == patient.least_gap }
   }
 }
+
+test "dropouts in any order, before or after the time limit, act as in the direct model" (
+  seed: u32,
+) {
+  var rng = random.new(seed)
+  for _ in 0..100 {
+    var setup = Setup { ..any_tiny_setup(edit rng), time_limit: Time.units(1 + rng.below(30)) }
+    for _ in 0..rng.below(4) {
+      setup.sensor.dropouts.append(any_tiny_setup(edit rng).sensor.dropouts)
+    }
+
+    encounter = any_tiny_encounter(edit rng)
+    expect timeline(setup, encounter) == model.timeline(setup, encounter)
+  }
+}

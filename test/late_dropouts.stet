@@ -1,7 +1,9 @@
 // Times searches under a long log of dropouts, nearly all of which come after every run has ended.
 
+import random
+
 import braking { Amount, Axis, Encounter, Rule, Sensor, Setup, Stage, Timings, Window }
-import braking { GridError, find_worst_boundaries, lead_car }
+import braking { GridError, find_boundaries, find_worst_boundaries, lead_car }
 
 const rule = Rule { stages: [Stage { time_to_contact: 1, action: :brake(8) }] }
 
@@ -15,7 +17,10 @@ fn check(holds: Bool, what: Str) {
   if not holds { panic("it isn't true that {what}") }
 }
 
-fn main() { search_an_hours_log() }
+fn main() {
+  search_an_hours_log()
+  search_any_log()
+}
 
 fn search_an_hours_log() {
   log = List.filled_by(18_000, k => {
@@ -38,6 +43,37 @@ fn search_an_hours_log() {
       (report.cases.size, report.boundaries.size, report.contacts().size) == (9418, 523, 6866),
       "the report has all of its cases, boundaries and contacts",
     )
+  }
+}
+
+// Every kind of search, under logs in every kind of order, and with short and long time limits.
+fn search_any_log() {
+  var rng = random.new(1)
+  shuffled = List.filled_by(18_000, _ => {
+    Window { start: Amount.units(rng.below(360_001)), duration: Amount.units(rng.below(6)) }
+  })
+
+  sorted = shuffled.sorted_by(dropout => dropout.start)
+  fine = [Axis { ..speeds, step: 0.1 }, Axis { ..gaps, step: 0.05 }]
+  for (order, log) in [
+    ("shuffled", shuffled),
+    ("sorted", sorted),
+    ("reversed", sorted.reversed()),
+  ] {
+    for time_limit in [Amount(60), 600, 3600] {
+      sensor = Sensor { period: 0.1, dropouts: copy log }
+      setup = Setup { rule: copy rule, sensor, time_limit }
+      name = "a {order} log, with a time limit of {time_limit} s"
+      _ = compare("{name}, without timings", setup, each_setup => {
+        find_boundaries(each_setup, fine, parked_car)
+      })
+
+      for timings in [Timings {}, Timings { every_phase: true }, Timings { extra_dropout: 0.25 }] {
+        _ = compare("{name}, and {timings}", setup, each_setup => {
+          find_worst_boundaries(each_setup, [speeds, gaps], parked_car, timings)
+        })
+      }
+    }
   }
 }
 
