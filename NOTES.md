@@ -20,6 +20,8 @@
     or memory for it.
 15. A pass's least gap doesn't depend on how soon the run was called a pass.
 16. A row with no first contact and no undecided case is safe to its far end.
+17. Dropouts that start long after a search's runs have ended add next to nothing to its time, in any
+    order and at any time limit.
 
 ## Other rules that a user would notice
 - A tick is always 0.01 s. A slower sensor reports every few ticks.

@@ -116,7 +116,7 @@ test "after a pass, driving on brings no contact and no more braking" (seed: u32
   var rng = random.new(seed)
   for _ in 0..10 {
     setup = any_setup(edit rng)
-    var simulation = Simulation.new(setup, any_encounter(edit rng)), ending: Outcome? = none
+    var simulation = Simulation.new(setup, [], any_encounter(edit rng)), ending: Outcome? = none
     while ending is none {
       _ = simulation.sense(setup)
       simulation.obey()
@@ -222,6 +222,7 @@ test "dropouts in any order, before or after the time limit, act as in the direc
     }
 
     encounter = any_tiny_encounter(edit rng)
+    expect simulate(setup, encounter) == model.simulate(setup, encounter)
     expect timeline(setup, encounter) == model.timeline(setup, encounter)
   }
 }

@@ -1,7 +1,7 @@
 // A Setup, worked out once into the numbers and tables that the vector code reads in every step.
 
 import ./encounter { Body }
-import ./sensor { Schedule, Sensor }
+import ./sensor { Schedule, sorted_spans }
 import ./setup { Setup }
 import ./units { Span, loss_per_tick, micrometers, ticks }
 
@@ -102,7 +102,7 @@ fn dropout_edges(setup: Setup, schedule: Schedule) -> List<i32> {
   if setup.sensor.dropouts.is_empty() { return [] }
   limit = ticks(setup.time_limit)
   var edges = List<i32>()
-  for dropout in lost_spans(setup.sensor, schedule) {
+  for dropout in lost_spans(setup, schedule) {
     edges.grow_to(min(dropout.start, limit), i32(dropout.start))
     edges.grow_to(min(dropout.end, limit), i32(-dropout.end))
   }
@@ -113,13 +113,10 @@ fn dropout_edges(setup: Setup, schedule: Schedule) -> List<i32> {
 
 // The spans in which every reading is lost, in order. Each starts and ends as a reading is due, and
 // is as long as it can be, since a lane has to stop at both of its ends.
-fn lost_spans(sensor: Sensor, schedule: Schedule) -> List<Span> {
+fn lost_spans(setup: Setup, schedule: Schedule) -> List<Span> {
   var spans = List<Span>()
-  for dropout in sensor.dropouts.sorted_by(dropout => dropout.start) {
-    span = Span {
-      start: schedule.next_due(dropout.span().start),
-      end: schedule.next_due(dropout.span().end),
-    }
+  for dropout in sorted_spans(setup.sensor.dropouts, setup.time_limit) {
+    span = Span { start: schedule.next_due(dropout.start), end: schedule.next_due(dropout.end) }
 
     if edit spans.last() is some(last) and span.start <= last.end {
       last.end = max(last.end, span.end)

@@ -18,7 +18,8 @@ test "the schedule ends with the last dropout, however long the time limit" {
 test "dropouts that lose no reading are left out, and those that lose readings in a row are joined" {
   dropouts = [Amount(0.11), 0.2, 0.25].map(start => Window { start, duration: 0.02 })
   sensor = Sensor { period: 0.05, dropouts }
-  expect lost_spans(sensor, sensor.schedule()) == [Span { start: 20, end: 30 }]
+  setup = Setup { rule: Rule { stages: [] }, sensor }
+  expect lost_spans(setup, sensor.schedule()) == [Span { start: 20, end: 30 }]
 }
 
 test "the gentlest braking outranks a warning, and the earliest warning counts" {

@@ -11,6 +11,7 @@ import ./narrowing { Narrowing, Verdict, verdict }
 import ./outcome { Run, blank_run }
 import ./plain
 import ./plan { Plan }
+import ./replayer { Replayer }
 import ./report { Boundary, Case, Report }
 import ./rule { Rule }
 import ./scene as scenes { Scene }
@@ -314,9 +315,10 @@ fn confirm_all<n, E>(
     every boundary in boundaries { is_boundary(setup, axes, family, boundary) }
   }
 
+  replayer = Replayer.new(setup)
   parallel.each_index(boundaries.size, k => {
     confirm_points(axes, family, boundaries[k])
-    confirm(setup, boundaries[k])
+    confirm(replayer, boundaries[k])
   })
 }
 
@@ -345,16 +347,16 @@ pub fn confirm_points<n, E>(
 }
 
 // Runs both cases again in the plain version, and panics unless it agrees in every detail.
-fn confirm<n>(setup: Setup, boundary: Boundary<n>) {
-  claim is_confirmed(setup, boundary)
+fn confirm<n>(replayer: Replayer, boundary: Boundary<n>) {
+  claim is_confirmed(replayer.setup, boundary)
 
   Boundary { passing, failing, .. } = boundary
   if not passing.run.is_pass() or failing.run.outcome is not :contact(_) {
     panic("a boundary needs a pass and a contact")
   }
 
-  if plain.simulate(setup, passing.encounter) != passing.run
-      or plain.simulate(setup, failing.encounter) != failing.run {
+  if replayer.simulate(passing.encounter) != passing.run
+      or replayer.simulate(failing.encounter) != failing.run {
     panic("the vector and plain versions disagree")
   }
 }

@@ -2,7 +2,7 @@
 
 import ./contact { Coordinate, Zone }
 import ./units {
-  Delay, Distance, Move, Period, Span, Tick, Wait, Window, micrometers, never_tick, ticks,
+  Delay, Distance, Move, Period, Span, Tick, Time, Wait, Window, micrometers, never_tick, ticks,
 }
 import ./world { World }
 
@@ -17,6 +17,17 @@ pub data Sensor {
   range: Distance = 500,
   // A reading that's due in any of these is lost. They may overlap, and be in any order.
   dropouts: List<Window> = [],
+}
+
+// The dropouts that start by the time limit, from the first to start to the last.
+pub fn sorted_spans(dropouts: [Window], time_limit: Time) -> List<Span> {
+  var spans = List<Span>()
+  for dropout in dropouts {
+    if dropout.start <= time_limit { spans.push(dropout.span()) }
+  }
+
+  spans.sort_by_int(span => span.start)
+  spans
 }
 
 // When readings are due, in ticks.
@@ -53,17 +64,25 @@ pub type Scanner {
   range: Coordinate,
   // The dropouts and the time when the target is hidden, from the last to start to the first.
   blind_spans: List<Span>,
+  // More dropouts, from the first to start to the last. Other runs share them.
+  log: [Span],
   pub readonly due_at: Int,
   // No blind span starts before this tick.
   watches_until: Int = 0,
 }
 
-pub fn Scanner.new(sensor: Sensor, hidden: Window) -> Scanner {
+pub fn Scanner.new(sensor: Sensor, log: [Span], hidden: Window) -> Scanner {
   var blind_spans = sensor.dropouts.map(dropout => dropout.span())
   blind_spans.push(hidden.span())
   blind_spans.sort_by(span => -span.start)
   schedule = sensor.schedule()
-  Scanner { schedule, range: micrometers(sensor.range), blind_spans, due_at: schedule.next_due(0) }
+  Scanner {
+    schedule,
+    range: micrometers(sensor.range),
+    blind_spans,
+    log,
+    due_at: schedule.next_due(0),
+  }
 }
 
 // Returns the reading that's taken in this tick, if there's one.
@@ -95,16 +114,26 @@ pub inline fn Scanner.sees(edit self, gap: Int, tick: Tick) -> Bool {
 
 // Says whether the reading that's due is lost, and if so puts the next one after that blind span.
 fn Scanner.is_blind(edit self, tick: Tick) -> Bool {
-  while @blind_spans.last() is some(span) and span.start <= tick {
-    _ = @blind_spans.pop()
+  while @pop_started(tick) is some(span) {
     if span.end > tick {
       @due_at = @schedule.next_due(span.end)
       return true
     }
   }
 
-  @watches_until = @blind_spans.last()?.start else never_tick
+  @watches_until =
+    min(@blind_spans.last()?.start else never_tick, @log.first()?.start else never_tick)
   false
+}
+
+// Removes a blind span that has started by this tick, from either list.
+inline fn Scanner.pop_started(edit self, tick: Tick) -> Span? {
+  if @log.first() is some(span) and span.start <= tick {
+    @log = @log[1..]
+    return span
+  }
+
+  if @blind_spans.last() is some(span) and span.start <= tick { @blind_spans.pop() } else { none }
 }
 
 // Fills a place until there's a reading for it.

@@ -2,9 +2,9 @@
 
 import ./encounter { Body, passenger_car }
 import ./rule { Rule }
-import ./sensor { Sensor }
+import ./sensor { Sensor, sorted_spans }
 import ./timing { Timing }
-import ./units { Deceleration, Delay, Time, ticks }
+import ./units { Deceleration, Delay, Span, Time, ticks }
 
 pub data Brakes {
   // The time from a command until the brakes begin to follow it.
@@ -30,6 +30,21 @@ pub fn Setup.with_timing(self, timing: Timing) -> Setup {
   timed.sensor.phase = timing.phase
   if timing.extra_dropout is some(dropout) { timed.sensor.dropouts.push(dropout) }
   timed
+}
+
+// A setup whose first dropouts have been moved to a log, in order. Many runs can share that, and
+// each only reads as far as it gets.
+pub data SortedSetup { rest: Setup, log: List<Span> }
+
+// The last dropout stays where it is. A timing's extra one comes last, so a search of timings can
+// give the plain version just what a caller's replay would, without sorting the others again.
+internal fn Setup.sorted(self) -> SortedSetup { @with_log_of(max(@sensor.dropouts.size - 1, 0)) }
+
+internal fn Setup.with_log_of(self, count: Size) -> SortedSetup {
+  SortedSetup {
+    rest: Setup { ..self, sensor: Sensor { ..@sensor, dropouts: copy @sensor.dropouts[count..] } },
+    log: sorted_spans(@sensor.dropouts[..count], @time_limit),
+  }
 }
 
 // After this many ticks, no older reading or command can still have an effect.

@@ -10,6 +10,7 @@ import ./narrowing { Narrowing, Verdict, verdict }
 import ./outcome { blank_run }
 import ./plain
 import ./plan { Plan }
+import ./replayer { Replayer }
 import ./report { Boundary, Case }
 import ./scene as scenes { Scene }
 import ./search { confirm_points, is_member, is_narrowed, unbraked_plan }
@@ -28,7 +29,9 @@ pub spec fn is_judged_fairly<n>(car: Body, case: TimedCase<n>) -> Bool {
 }
 
 spec fn is_replayed<n>(setup: Setup, case: TimedCase<n>) -> Bool {
-  case.run == plain.simulate(setup.with_timing(case.timing), case.encounter)
+  if setup.with_timing(case.timing) returns timed {
+    case.run == plain.simulate(timed, case.encounter)
+  }
 }
 
 spec fn is_confirmed<n>(setup: Setup, boundary: TimedBoundary<n>) -> Bool {
@@ -193,9 +196,10 @@ fn confirm_all<n, E>(
     every boundary in boundaries { is_boundary(setup, axes, family, boundary) }
   }
 
+  replayer = Replayer.new(setup)
   parallel.each_index(boundaries.size, k => {
     confirm_points(axes, family, untimed(boundaries[k]))
-    confirm(setup, timings, boundaries[k])
+    confirm(replayer, timings, boundaries[k])
   })
 }
 
@@ -216,23 +220,20 @@ fn untimed_case<n>(case: TimedCase<n>) -> Case<n> {
 
 // Runs the failing case at its timing in the plain version, and the passing case at every timing.
 // Panics unless it finds the same runs, and the same worst timing for the pass.
-fn confirm<n>(setup: Setup, timings: Timings, boundary: TimedBoundary<n>) {
-  claim is_confirmed(setup, boundary)
+fn confirm<n>(replayer: Replayer, timings: Timings, boundary: TimedBoundary<n>) {
+  claim is_confirmed(replayer.setup, boundary)
 
   TimedBoundary { passing, failing, .. } = boundary
   if not passing.run.is_pass() or failing.run.outcome is not :contact(_) {
     panic("a boundary needs a pass and a contact")
   }
 
-  trials = Trials.new(setup.sensor, timings, some_timings => {
-    parallel.map(
-      some_timings,
-      timing => plain.simulate(setup.with_timing(timing), passing.encounter),
-    )
+  trials = Trials.new(replayer.setup.sensor, timings, some_timings => {
+    parallel.map(some_timings, timing => replayer.simulate_at(timing, passing.encounter))
   })
 
   if trials.worst() != (passing.run, passing.timing)
-      or plain.simulate(setup.with_timing(failing.timing), failing.encounter) != failing.run {
+      or replayer.simulate_at(failing.timing, failing.encounter) != failing.run {
     panic("the vector and plain versions disagree")
   }
 }

@@ -112,7 +112,7 @@ test "a close call's case is the plain version's, over every timing" (seed: u32)
 }
 
 fn is_accepted(setup: Setup, asked: Timings, boundary: TimedBoundary<1>) -> Bool {
-  tasks.isolated(() => confirm(setup, asked, boundary)) catch _ { return false }
+  tasks.isolated(() => confirm(Replayer.new(setup), asked, boundary)) catch _ { return false }
   true
 }
 
