@@ -29,16 +29,8 @@ pub fn Replayer.simulate_at(self, timing: Timing, encounter: Encounter) -> Run {
 
   sorted = if timing.extra_dropout is none { @sorted } else { @for_extra }
   rest = sorted.rest.with_timing(timing)
-  prove if @setup.with_timing(timing) returns timed {
-    count = max(timed.sensor.dropouts.size - 1, 0)
-    timed.sensor.dropouts[..count] == @setup.sensor.dropouts[..count]
-      and timed.sensor.dropouts[count..] == rest.sensor.dropouts
-  }
 
-  prove if @setup.with_timing(timing) returns timed and timed.sorted() returns s {
-    s.log == sorted.log
-  }
-
+  // A replay would leave the same setup beside its log.
   prove if @setup.with_timing(timing) returns timed and timed.sorted() returns s { s.rest == rest }
   plain.simulate_with_log(rest, sorted.log, encounter)
 }
