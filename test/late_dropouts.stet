@@ -54,6 +54,9 @@ fn search_any_log() {
   })
 
   sorted = shuffled.sorted_by(dropout => dropout.start)
+
+  // Each search is large enough to dwarf the millisecond that it may take to sort the log once.
+  axes = [Axis { ..speeds, step: 0.5 }, Axis { ..gaps, step: 0.05 }]
   fine = [Axis { ..speeds, step: 0.1 }, Axis { ..gaps, step: 0.05 }]
   for (order, log) in [
     ("shuffled", shuffled),
@@ -70,7 +73,7 @@ fn search_any_log() {
 
       for timings in [Timings {}, Timings { every_phase: true }, Timings { extra_dropout: 0.25 }] {
         _ = compare("{name}, and {timings}", setup, each_setup => {
-          find_worst_boundaries(each_setup, [speeds, gaps], parked_car, timings)
+          find_worst_boundaries(each_setup, axes, parked_car, timings)
         })
       }
     }
