@@ -1,12 +1,10 @@
 import random { Rng }
 
-import ../braking { Axis, Case, Encounter, Rule, Setup, Stage, Timings, lead_car }
+import ../braking { Axis, Case, Encounter, Setup, Timings, lead_car }
+import ../tests/fixtures { one_stage }
 import ./narrowing
 
-const brief = Setup {
-  rule: Rule { stages: [Stage { time_to_contact: 2, action: :brake(8) }] },
-  time_limit: 1,
-}
+const brief = Setup { rule: one_stage(2), time_limit: 1 }
 
 // It may have a single value, end partway through a step, and go unrefined.
 fn any_axis(edit rng: Rng) -> Axis {

@@ -2,9 +2,10 @@ import random { Rng }
 import sim
 import tasks
 
+import ../tests/fixtures { one_point }
 import ./model
 import ./outcome { Run }
-import ./rule { Rule, Stage }
+import ./rule { Rule }
 import ./samples { any_close_call, any_encounter, any_restless_setup, any_setup }
 import ./samples { any_tiny_encounter, any_tiny_setup }
 import ./search as untimed_search
@@ -74,7 +75,7 @@ fn slow_case(
 }
 
 fn fast_case(setup: Setup, asked: Timings, encounter: Encounter) -> TimedCase<1> {
-  search(setup, [Axis { from: 0, to: 0, step: 1 }], _ => encounter, asked, 1).cases[0]
+  search(setup, [one_point], _ => encounter, asked, 1).cases[0]
 }
 
 fn any_timings(edit rng: Rng, usual_length: Amount) -> Timings {
@@ -118,11 +119,7 @@ fn is_accepted(setup: Setup, asked: Timings, boundary: TimedBoundary<1>) -> Bool
 
 test "a boundary isn't confirmed if its pass fails at another timing, or its contact doesn't replay" {
   sim.allow_panics(2)
-  setup = Setup {
-    rule: Rule { stages: [Stage { time_to_contact: 1, action: :brake(8) }] },
-    sensor: Sensor { period: 0.1 },
-  }
-
+  setup = fixtures.setup
   (phases, both) =
     (Timings { every_phase: true }, Timings { every_phase: true, extra_dropout: 0.3 })
   passing = fast_case(setup, phases, Encounter { car_speed: 10, gap: 30 })

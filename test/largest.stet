@@ -3,6 +3,9 @@
 
 import braking { Amount, Axis, Body, Brakes, Encounter, Rule, Sensor, Setup, Shift, Slowing, Stage }
 
+import ../tests/fixtures { one_stage }
+import ./checks { check }
+
 const largest = Body { length: 50, width: 50 }
 
 const slowest = Setup {
@@ -36,10 +39,6 @@ fn pick(corner: Int, bit: Int, low: Amount, high: Amount) -> Amount {
   if ((corner >> bit) & 1) == 0 { low } else { high }
 }
 
-fn check(holds: Bool, rule: Str) {
-  if not holds { panic("it isn't true that {rule}") }
-}
-
 fn main() {
   encounters = List.filled_by(128, corner => extreme_encounter(corner))
   runs = braking.simulate_all(slowest, encounters)
@@ -55,7 +54,7 @@ fn main() {
   )
 
   // Braking starts at once, so each boundary is at the textbook stopping distance.
-  setup = Setup { rule: Rule { stages: [Stage { time_to_contact: 10, action: :brake(8) }] } }
+  setup = Setup { rule: one_stage(10) }
   axes = [
     Axis { from: 10.1, to: 30, step: 0.1, tolerance: 0.1 },
     Axis { from: 0.5, to: 100, step: 0.5 },

@@ -2,10 +2,11 @@
 
 import random
 
-import braking { Amount, Axis, Encounter, Rule, Sensor, Setup, Stage, Timings, Window }
+import braking { Amount, Axis, Encounter, Sensor, Setup, Timings, Window }
 import braking { GridError, find_boundaries, find_worst_boundaries, lead_car }
 
-const rule = Rule { stages: [Stage { time_to_contact: 1, action: :brake(8) }] }
+import ../tests/fixtures { one_stage }
+import ./checks { check }
 
 // No run on these axes lasts 10 s.
 const speeds = Axis { from: 5, to: 25, step: 1 }
@@ -13,8 +14,8 @@ const gaps = Axis { from: 10, to: 40, step: 0.1 }
 
 fn parked_car(point: [Amount; 2]) -> Encounter { lead_car(point[0], point[1]) }
 
-fn check(holds: Bool, what: Str) {
-  if not holds { panic("it isn't true that {what}") }
+fn with_log(log: [Window], time_limit: Amount) -> Setup {
+  Setup { rule: one_stage(1), sensor: Sensor { period: 0.1, dropouts: copy log }, time_limit }
 }
 
 fn main() {
@@ -29,12 +30,7 @@ fn search_an_hours_log() {
 
   timings = Timings { every_phase: true, extra_dropout: 0.25 }
   for time_limit in [Amount(60), 3600] {
-    setup = Setup {
-      rule: copy rule,
-      sensor: Sensor { period: 0.1, dropouts: copy log },
-      time_limit,
-    }
-
+    setup = with_log(log, time_limit)
     report = compare("an hour's log, with a time limit of {time_limit} s", setup, each_setup => {
       find_worst_boundaries(each_setup, [speeds, gaps], parked_car, timings)
     })
@@ -64,8 +60,7 @@ fn search_any_log() {
     ("reversed", sorted.reversed()),
   ] {
     for time_limit in [Amount(60), 600, 3600] {
-      sensor = Sensor { period: 0.1, dropouts: copy log }
-      setup = Setup { rule: copy rule, sensor, time_limit }
+      setup = with_log(log, time_limit)
       name = "a {order} log, with a time limit of {time_limit} s"
       _ = compare("{name}, without timings", setup, each_setup => {
         find_boundaries(each_setup, fine, parked_car)

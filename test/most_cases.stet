@@ -1,8 +1,10 @@
 // Runs searches at the default limit of 10,000,000 cases, and far over it, in the built package.
 
-import braking { Axis, Rule, Setup, Stage, find_boundaries, lead_car }
+import braking { Axis, Setup, find_boundaries, lead_car }
 
-const setup = Setup { rule: Rule { stages: [Stage { time_to_contact: 2, action: :brake(8) }] } }
+import ../tests/fixtures { one_stage }
+
+const setup = Setup { rule: one_stage(2) }
 
 type Refused {}
 

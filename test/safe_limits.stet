@@ -1,15 +1,9 @@
 // Reads tables of safe limits from a report of a million cases, in the built package.
 
-import braking { Axis, Rule, Sensor, Setup, Stage, find_boundaries, lead_car }
+import braking { Axis, find_boundaries, lead_car }
 
-const setup = Setup {
-  rule: Rule { stages: [Stage { time_to_contact: 1, action: :brake(8) }] },
-  sensor: Sensor { period: 0.1 },
-}
-
-fn check(holds: Bool, rule: Str) {
-  if not holds { panic("it isn't true that {rule}") }
-}
+import ../tests/fixtures { setup }
+import ./checks { check }
 
 fn main() {
   axes = [Axis { from: 10, to: 19.99, step: 0.01 }, Axis { from: 10, to: 109.9, step: 0.1 }]

@@ -1,20 +1,14 @@
 // Runs searches of timings through the built package: the longest runs and dropouts, a thousand
 // points, and early endings under a long time limit.
 
-import braking { Amount, Axis, Rule, Sensor, Setup, Stage, Timings }
+import braking { Amount, Axis, Sensor, Setup, Timings }
 import braking { find_worst_boundaries, lead_car }
 
-const setup = Setup {
-  rule: Rule { stages: [Stage { time_to_contact: 1, action: :brake(8) }] },
-  sensor: Sensor { period: 0.1 },
-  time_limit: 3600,
-}
+import ../tests/fixtures
+import ./checks { check }
 
+const setup = Setup { ..fixtures.setup, time_limit: 3600 }
 const both = Timings { every_phase: true, extra_dropout: 0.3 }
-
-fn check(holds: Bool, rule: Str) {
-  if not holds { panic("it isn't true that {rule}") }
-}
 
 fn main() {
   end_early()

@@ -1,8 +1,10 @@
-import braking { Amount, Axis, Encounter, GridError, Rule, Setup, Stage, find_boundaries, lead_car }
+import braking { Amount, Axis, Encounter, GridError, Setup, find_boundaries, lead_car }
 import braking { Timings, find_worst_boundaries }
 import random { Rng }
 
-const setup = Setup { rule: Rule { stages: [Stage { time_to_contact: 2, action: :brake(8) }] } }
+import ./fixtures { one_stage }
+
+const setup = Setup { rule: one_stage(2) }
 
 test "a grid of 16 billion points is refused, and the program goes on" {
   axes = [

@@ -1,6 +1,8 @@
-import braking { Rule, Setup, Stage, crossing, cut_in, lead_car, simulate }
+import braking { Rule, Setup, crossing, cut_in, lead_car, simulate }
 
-const setup = Setup { rule: Rule { stages: [Stage { time_to_contact: 1.5, action: :brake(8) }] } }
+import ./fixtures { one_stage }
+
+const setup = Setup { rule: one_stage(1.5) }
 const unbraked = Setup { rule: Rule { stages: [] } }
 
 test "the car slows behind a slower lead, and stops behind one that brakes" {

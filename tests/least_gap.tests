@@ -1,26 +1,11 @@
-import braking { Amount, Axis, Encounter, MeasuredLength, Rule, Run, Sensor, Setup, Shift, Slowing }
-import braking { Stage, Timing, Timings, Window, crossing, cut_in }
+import braking { Amount, Encounter, MeasuredLength, Rule, Setup, Shift, Slowing }
+import braking { Timing, Timings, Window, crossing, cut_in }
 
-const setup = Setup {
-  rule: Rule { stages: [Stage { time_to_contact: 1, action: :brake(8) }] },
-  sensor: Sensor { period: 0.1 },
-}
-
-const one_point = Axis { from: 0, to: 0, step: 1 }
-
-// The run that every call agrees on.
-fn run_of(system: Setup, encounter: Encounter) -> Run {
-  run = braking.simulate(system, encounter)
-  expect braking.simulate_all(system, [encounter]) == [run]
-  expect braking.timeline(system, encounter).run == run
-  expect braking.find_boundaries(system, [one_point], _ => encounter).cases[0].run == run
-  timed = braking.find_worst_boundaries(system, [one_point], _ => encounter, Timings {})
-  expect timed.cases[0].run == run
-  run
-}
+import ./fixtures { one_point, setup }
+import ./helpers { agreed_run }
 
 fn expect_clear(system: Setup, encounter: Encounter, duration: Amount, least_gap: MeasuredLength?) {
-  run = run_of(system, encounter)
+  run = agreed_run(system, encounter)
   expect run.outcome == :clear and run.duration == duration
   expect run.least_gap == least_gap
 }
@@ -69,7 +54,7 @@ test "the least gap is measured up to the tick that takes the two over 2 km apar
 
 test "the worst timing of a crossing is the one that stops nearest to the cyclist" {
   cyclist = crossing(4, 4, aim: -1.5)
-  run = run_of(setup, cyclist)
+  run = agreed_run(setup, cyclist)
   expect run.outcome == :stopped and run.duration == 4.5 and run.least_gap == 3
 
   timings = Timings { every_phase: true, extra_dropout: 0.3 }

@@ -1,9 +1,9 @@
-import braking { Amount, Axis, Encounter, Rule, Sensor, Setup, Shift, Stage }
+import braking { Amount, Axis, Encounter, Rule, Sensor, Setup, Shift }
 import braking { find_boundaries, lead_car }
 
-const wary = Setup {
-  rule: Rule { stages: [Stage { time_to_contact: 1.5, action: :brake(8) }], margin: 0.5 },
-}
+import ./fixtures { one_point, one_stage }
+
+const wary = Setup { rule: Rule { ..one_stage(1.5), margin: 0.5 } }
 
 // Returns the offsets at which a parked car gets a needless hard stop. They touch up to 1.8 m.
 fn needless_offsets(setup: Setup, grip: Amount = 20) -> List<Amount> {
@@ -40,23 +40,15 @@ test "a wide margin and a slow sensor don't hide a needless stop near the time l
 }
 
 test "a stop isn't called needless if the run without it is undecided" {
-  eager = Setup {
-    rule: Rule { stages: [Stage { time_to_contact: 10, action: :brake(8) }] },
-    time_limit: 3,
-  }
+  eager = Setup { rule: one_stage(10), time_limit: 3 }
 
   report =
     find_boundaries(eager, [Axis { from: 50, to: 50, step: 1 }], ([gap]) => lead_car(10, gap))
   expect report.cases[0].run.outcome == :stopped and report.needless_stops().is_empty()
 }
 
-const one_point = Axis { from: 0, to: 0, step: 1 }
-
 test "a needless stop is found after the first minute, if the time limit allows" {
-  patient = Setup {
-    rule: Rule { stages: [Stage { time_to_contact: 2, action: :brake(8) }], margin: 0.3 },
-    time_limit: 120,
-  }
+  patient = Setup { rule: Rule { ..one_stage(2), margin: 0.3 }, time_limit: 120 }
 
   encounter = Encounter { car_speed: 5, gap: 400, shift: Shift { start: 70, speed: 1, to: 2 } }
   [case] = find_boundaries(patient, [one_point], _ => encounter).needless_stops()
@@ -68,7 +60,7 @@ type Second = Int where 6 <= it < 3600
 
 test "the run without braking has the setup's time limit, however long" (leaves_at: Second) {
   // The car stops 5 s before the target leaves its path, and would have got there 5 s after.
-  rule = Rule { stages: [Stage { time_to_contact: 10, action: :brake(8) }] }
+  rule = one_stage(10)
   encounter = Encounter {
     car_speed: 0.1,
     gap: Amount(0.1) * (leaves_at + 5),

@@ -1,10 +1,7 @@
-import braking { Amount, Axis, Encounter, End, NoSuchAxis, Report, Row, Rule, Sensor, Setup, Stage }
+import braking { Amount, Axis, Encounter, End, NoSuchAxis, Report, Row }
 import braking { Timing, Timings, Window, find_boundaries, find_worst_boundaries, lead_car }
 
-const setup = Setup {
-  rule: Rule { stages: [Stage { time_to_contact: 1, action: :brake(8) }] },
-  sensor: Sensor { period: 0.1 },
-}
+import ./fixtures { setup }
 
 fn by_speed(speeds: Axis, gap: Amount = 30) -> Report<1> {
   find_boundaries(setup, [speeds], ([speed]) => lead_car(speed, gap))

@@ -1,6 +1,8 @@
-import braking { Axis, Encounter, Rule, Setup, Speed, Stage, crossing, find_boundaries, lead_car }
+import braking { Axis, Encounter, Rule, Setup, Speed, crossing, find_boundaries, lead_car }
 
-const setup = Setup { rule: Rule { stages: [Stage { time_to_contact: 1.5, action: :brake(8) }] } }
+import ./fixtures { one_stage }
+
+const setup = Setup { rule: one_stage(1.5) }
 const unbraked = Setup { rule: Rule { stages: [] } }
 
 test "the highest safe speed is the textbook's" {
@@ -55,10 +57,7 @@ test "a boundary beyond an undecided middle is still found" {
   expect report.boundaries.map(boundary => boundary.failing.point) == [[30]]
 }
 
-const brief = Setup {
-  rule: Rule { stages: [Stage { time_to_contact: 2, action: :brake(8) }] },
-  time_limit: 5,
-}
+const brief = Setup { rule: one_stage(2), time_limit: 5 }
 
 test "a boundary is found below an undecided grid point" {
   report =

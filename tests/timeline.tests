@@ -1,7 +1,9 @@
-import braking { Brakes, Command, Encounter, Frame, Rule, Sensor, Setup, Stage }
+import braking { Brakes, Command, Encounter, Frame, Sensor, Setup }
+
+import ./fixtures { one_stage }
 
 const setup = Setup {
-  rule: Rule { stages: [Stage { time_to_contact: 1.5, action: :brake(8) }] },
+  rule: one_stage(1.5),
   sensor: Sensor { period: 0.05, delay: 0.1 },
   brakes: Brakes { lag: 0.05 },
 }

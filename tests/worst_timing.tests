@@ -1,15 +1,9 @@
-import braking {
-  Amount, Axis, Encounter, Rule, Sensor, Setup, Shift, Speed, Stage, TimedCase, Timing,
-}
+import braking { Amount, Axis, Encounter, Sensor, Setup, Shift, Speed, TimedCase, Timing }
 import braking { Timings, Window, find_boundaries, find_worst_boundaries, lead_car }
 
-const setup = Setup {
-  rule: Rule { stages: [Stage { time_to_contact: 1, action: :brake(8) }] },
-  sensor: Sensor { period: 0.1 },
-}
+import ./fixtures { one_point, setup }
 
 const parked = lead_car(10, 30)
-const one_point = Axis { from: 0, to: 0, step: 1 }
 const every_phase = Timings { every_phase: true }
 const both = Timings { every_phase: true, extra_dropout: 0.3 }
 
