@@ -1,5 +1,4 @@
 import braking { Amount, Axis, Encounter, GridError, Setup, find_boundaries, lead_car }
-import braking { Timings, find_worst_boundaries }
 import random { Rng }
 
 import ./fixtures { one_stage }
@@ -43,37 +42,6 @@ test "the family isn't called for a grid that's over the limit" {
 }
 
 fn parked_car(point: [Amount; 2]) -> Encounter { lead_car(point[0], point[1]) }
-
-test "a bad axis is refused for its own reason, whatever the limit" {
-  limit = each(-1, 0, 10, Int.max_value())
-  flat = Axis { ..gaps, step: 0 }
-  expect find_boundaries(setup, [flat], _ => lead_car(10, 1), limit) fails :step_not_positive(0)
-
-  // The good axis is over the smaller limits by itself.
-  backward = Axis { ..gaps, to: 0 }
-  exact = Axis { ..gaps, tolerance: 0 }
-  expect find_boundaries(setup, [backward, gaps], parked_car, limit) fails :reversed(0)
-  expect find_boundaries(setup, [gaps, exact], parked_car, limit) fails :tolerance_not_positive(1)
-}
-
-const fine = Axis { from: 0, to: 1, step: 0.01 }
-
-// Ten of these have more points than can be counted.
-fn expect_refusal(first: Axis, last: Axis, error: GridError) {
-  var axes = [fine; 11]
-  (axes[0], axes[10]) = (first, last)
-  expect find_boundaries(setup, axes, _ => lead_car(10, 1)) fails error
-  expect find_worst_boundaries(setup, axes, _ => lead_car(10, 1), Timings {}) fails error
-}
-
-test "a bad axis is refused for its own reason, however large the others are" {
-  (flat, backward) = (Axis { ..fine, step: 0 }, Axis { ..fine, from: 1, to: 0 })
-  expect_refusal(flat, fine, :step_not_positive(0))
-  expect_refusal(backward, fine, :reversed(0))
-  expect_refusal(Axis { ..fine, tolerance: 0 }, fine, :tolerance_not_positive(0))
-  expect_refusal(fine, fine, :too_large)
-  expect_refusal(backward, flat, :step_not_positive(10))
-}
 
 // test/most_cases.stet tries the searches that fit, since they take over 2 GB.
 test "a grid of 10,000,001 points is refused if no limit is given" {

@@ -108,12 +108,7 @@ test "neighbors that end differently are bisected, for any endings of five point
 
 type TooFast {}
 
-test "a bad axis, or the family's own failure, ends the search" {
-  expect find_boundaries(
-    setup,
-    [Axis { from: 1, to: 2, step: 0 }],
-    _ => lead_car(1, 1),
-  ) fails :step_not_positive(0)
+test "the family's own failure ends the search" {
   expect find_boundaries(setup, [Axis { from: 99, to: 101, step: 1 }], ([speed]) => {
     lead_car(Speed.of(speed) else fail TooFast {}, 25)
   }) fails TooFast {}

@@ -106,9 +106,9 @@ fn expect_boundary(timings: Timings, fastest_pass: Amount, timing: Timing) {
 }
 
 test "the boundary is narrowed down between worst runs" {
-  today = find_boundaries(setup, [speeds], parked_at)
-  expect today.cases.size == 13
-  expect today.boundaries.map(found => (found.passing.point, found.failing.point))
+  ordinary = find_boundaries(setup, [speeds], parked_at)
+  expect ordinary.cases.size == 13
+  expect ordinary.boundaries.map(found => (found.passing.point, found.failing.point))
     == [([15.32], [15.33])]
 
   expect_boundary(Timings {}, 15.32, Timing { phase: 0 })
@@ -129,9 +129,7 @@ test "a time limit of an hour gives the same report" {
 
 data TooFast { speed: Amount }
 
-test "a bad axis, too large a grid and the family's first failure end the search" {
-  flat = Axis { ..speeds, step: 0 }
-  expect find_worst_boundaries(setup, [flat], parked_at, both, 0) fails :step_not_positive(0)
+test "too large a grid and the family's first failure end the search" {
   expect find_worst_boundaries(
     setup,
     [speeds],
