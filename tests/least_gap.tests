@@ -1,5 +1,5 @@
 import braking { Amount, Encounter, MeasuredLength, Rule, Setup, Shift, Slowing }
-import braking { Timing, Timings, Window, crossing, cut_in }
+import braking { Timing, Timings, Window, crossing, cut_in, lead_car }
 
 import ./fixtures { one_point, setup }
 import ./helpers { agreed_run }
@@ -32,6 +32,23 @@ test "the least gap follows a target that slows after the run is clear" {
 test "a target that's never ahead and in the path has no least gap" {
   beside = Encounter { ..cut_in(20, 1, 22), shift: Shift { speed: 1.5, to: 1.81 } }
   expect_clear(setup, each(beside, cut_in(20, -10, 20)), 0.32, none)
+}
+
+test "a car that cuts in from the right has a least gap only if it reaches the path" {
+  from_right = cut_in(20, 1, 22, offset: -3.5)
+  expect_clear(setup, Encounter { ..from_right, shift: Shift { speed: 1.5, to: -1.8 } }, 0.32, 3.28)
+  expect_clear(
+    setup,
+    Encounter { ..from_right, shift: Shift { speed: 1.5, to: -1.81 } },
+    0.32,
+    none,
+  )
+}
+
+test "a contact's least gap is the last one before the bodies overlap" {
+  run = agreed_run(setup, lead_car(20, 30))
+  expect run.braked_at == 0.5 and run.duration == 1.89 and run.impact()?.closing_speed == 8.96
+  expect run.least_gap == 0.0176
 }
 
 test "a target that moves further in a tick than the path is wide only counts if it stops there" {

@@ -1,5 +1,5 @@
 import braking { Amount, Axis, Encounter, Rule, Sensor, Setup, Shift }
-import braking { find_boundaries, lead_car }
+import braking { Timing, Timings, find_boundaries, find_worst_boundaries, lead_car }
 
 import ./fixtures { one_point, one_stage }
 
@@ -72,4 +72,24 @@ test "the run without braking has the setup's time limit, however long" (leaves_
   report = find_boundaries(setup, [one_point], _ => encounter)
   expect report.cases[0].run.peak_deceleration == 8
   expect report.cases[0].is_needless_stop == (time_limit > leaves_at)
+}
+
+test "a run that's undecided is a needless stop, if there's time for the car to pass unbraked" {
+  (time_limit, is_needless): (Amount, Bool) = each((0.2, true), (0.02, true), (0.01, false))
+  brief = Setup {
+    rule: Rule { ..one_stage(1), margin: 0.5 },
+    sensor: Sensor { period: 0.1 },
+    time_limit,
+  }
+
+  beside = Encounter { car_speed: 10, gap: 5, offset: 2 }
+
+  case = find_boundaries(brief, [one_point], _ => beside).cases[0]
+  expect case.run.outcome == :undecided and case.run.braked_at == 0
+  expect case.is_needless_stop == is_needless
+
+  timed =
+    find_worst_boundaries(brief, [one_point], _ => beside, Timings { every_phase: true }).cases[0]
+  expect timed.run == case.run
+  expect timed.needless_stop == if is_needless { Timing { phase: 0 } } else { none }
 }

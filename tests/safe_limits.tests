@@ -1,4 +1,4 @@
-import braking { Amount, Axis, Encounter, End, NoSuchAxis, Report, Row }
+import braking { Amount, Axis, Encounter, End, NoSuchAxis, Report, Row, Setup }
 import braking { Timing, Timings, Window, find_boundaries, find_worst_boundaries, lead_car }
 
 import ./fixtures { setup }
@@ -133,4 +133,25 @@ test "in a search of timings, a case goes by its worst run and keeps its timing"
   [from_high] = report.safe_limits(0, from: :high) else panic("there's one row")
   expect from_high.safe_limit is none and from_high.first_contact?.point == [12]
   expect report.safe_limits(1) fails NoSuchAxis { axis: 1 }
+}
+
+test "a search of timings has a row for each line, which may have any one of its three cases" {
+  axes = [
+    Axis { from: 5, to: 15, step: 5, tolerance: 5 },
+    Axis { from: 10, to: 70, step: 20, tolerance: 20 },
+  ]
+
+  brief = Setup { ..setup, time_limit: 10 }
+  timings = Timings { every_phase: true }
+  report = find_worst_boundaries(brief, axes, ([speed, gap]) => lead_car(speed, gap), timings)
+
+  rows = report.safe_limits(1, from: :high)
+  expect rows.map(row => row.others) == [[5], [10], [15]]
+  expect rows.map(row => (row.safe_limit?.point, row.undecided?.point, row.first_contact?.point))
+    == [(none, [5, 70], none), ([10, 10], none, none), (none, none, [15, 70])]
+  expect rows[2].first_contact?.timing == Timing { phase: 0.06 }
+
+  slowest = report.safe_limits(1)[0]
+  expect slowest.safe_limit?.point == [5, 50] and slowest.undecided?.point == [5, 70]
+  expect slowest.safe_limit?.timing == Timing { phase: 0.09 }
 }
