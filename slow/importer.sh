@@ -1,6 +1,6 @@
 #!/bin/sh
 # Adds the package to a new program, as a user would, and releases README.md's examples along with
-# the calls that they don't make.
+# the calls that they don't make, and the claims in user_proofs.stet.
 #
 # That release proves some of the package's claims again, and doesn't get proofs/found/. So a proof
 # that only just passes here may stop every user from shipping.
@@ -17,8 +17,10 @@ export STET_CACHE="$scratch/cache"
 
 stet new . tool empty
 rm -f src/* test/*
+sed 's|^import braking|import acme/braking|' "$package/slow/user_proofs.stet" > src/user_proofs.stet
+echo 'import ./user_proofs' > src/main.stet
 sed -n '/^```stet$/,/^```$/p' "$package/README.md" | grep -v '^```' |
-  sed 's/^fn main()/fn example()/' > src/main.stet
+  sed 's/^fn main()/fn example()/' >> src/main.stet
 cat >> src/main.stet <<'END'
 
 data TooFast {}
@@ -45,6 +47,9 @@ fn main() {
 
   timed = braking.find_worst_boundaries(setup, [axis], _ => braking.lead_car(10, 9), braking.Timings {})
   _ = timed.safe_limits(1, from: :high) catch braking.NoSuchAxis(e) { Console.print("{e}") }
+
+  _ = user_proofs.speed_limits(user_proofs.search(setup, [axis; 2]))
+  _ = user_proofs.gap_limits(user_proofs.search_timings(setup, [axis; 2], braking.Timings {}))
 }
 END
 
