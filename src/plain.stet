@@ -6,13 +6,14 @@
 part proofs/plain
 
 import ./contact { Coordinate, Extent, Place, Zone, is_inside_at, skin, starting_drift }
-import ./encounter { Body, Encounter }
+import ./dropouts { Dropouts }
+import ./encounter { Encounter }
 import ./outcome { Impact, Outcome, Run, max_gap }
 import ./rule { Command, Controller }
 import ./scene as scenes { Scene, State }
 import ./sensor { Reading, Scanner }
-import ./setup { Setup, SortedSetup }
-import ./units { Deceleration, Loss, MeasuredLength, MeasuredSpeed, Move, Span, Tick, Time, Wait }
+import ./setup { Setup }
+import ./units { Deceleration, Loss, MeasuredLength, MeasuredSpeed, Move, Tick, Time, Wait }
 import ./units { loss_per_tick, micrometers, never_tick, ticks }
 import ./world { Course, World, closed_between }
 
@@ -23,15 +24,16 @@ pub fn simulate(setup: Setup, encounter: Encounter) -> Run {
   // The rule gets readings in just one place, whose claims say what they show and when.
   claim never uses Controller.decide except [Simulation.consult_rule]
 
-  SortedSetup { rest, log } = setup.sorted()
-  simulate_with_log(rest, log, encounter)
+  dropouts = Dropouts.new(setup.sensor.dropouts, setup.time_limit)
+  simulate_with(setup.without_dropouts(), dropouts, encounter)
 }
 
-// The sensor has the dropouts in `log`, which are in order, as well as its own.
-pub fn simulate_with_log(setup: Setup, log: [Span], encounter: Encounter) -> Run {
+// The sensor has these dropouts, and the setup's own aren't read. Callers leave those out, so that
+// a proof can see when two calls have equal arguments.
+pub fn simulate_with(setup: Setup, dropouts: Dropouts, encounter: Encounter) -> Run {
   claim Scene.of(encounter, setup.car).bears_out(result)
 
-  var simulation = Simulation.new(setup, log, encounter)
+  var simulation = Simulation.new(setup, dropouts, encounter)
   loop {
     // Every tick so far has been the true one, and none has held a touch.
     invariant simulation.is_on_track() and simulation.is_untouched()
@@ -68,7 +70,8 @@ pub fn timeline(setup: Setup, encounter: Encounter) -> Timeline {
   claim Scene.of(encounter, setup.car).bears_out(result.run)
   claim never uses Controller.decide except [Simulation.consult_rule]
 
-  var simulation = Simulation.new(setup, [], encounter), frames = List<Frame>()
+  dropouts = Dropouts.new(setup.sensor.dropouts, setup.time_limit)
+  var simulation = Simulation.new(setup, dropouts, encounter), frames = List<Frame>()
   var in_flight = Deque<Time>(), ending: Run? = none
   loop {
     invariant if ending is some(run) {
@@ -145,7 +148,7 @@ spec fn Simulation.is_in_order(self, setup: Setup) -> Bool {
 
 spec fn Simulation.state(self) -> State { state_of(@world, @tick) }
 
-inline fn Simulation.new(setup: Setup, log: [Span], encounter: Encounter) -> Simulation {
+inline fn Simulation.new(setup: Setup, dropouts: Dropouts, encounter: Encounter) -> Simulation {
   claim result.scene == Scene.of(encounter, setup.car)
   claim result.is_on_track() and result.is_untouched() and result.is_in_order(setup)
 
@@ -159,7 +162,7 @@ inline fn Simulation.new(setup: Setup, log: [Span], encounter: Encounter) -> Sim
     settling_ticks: setup.settling_ticks(),
     time_limit: ticks(setup.time_limit),
     world: World.new(encounter),
-    scanner: Scanner.new(setup.sensor, log, encounter.hidden),
+    scanner: Scanner.new(setup.sensor, dropouts, encounter.hidden),
     controller: Controller.new(setup.rule),
     orders: Deque(),
     demands: Deque(),

@@ -116,7 +116,11 @@ test "after a pass, driving on brings no contact and no more braking" (seed: u32
   var rng = random.new(seed)
   for _ in 0..10 {
     setup = any_setup(edit rng)
-    var simulation = Simulation.new(setup, [], any_encounter(edit rng)), ending: Outcome? = none
+
+    // The run goes on past its time limit, and so do its dropouts.
+    dropouts = Dropouts.new(setup.sensor.dropouts, time_limit: 3600)
+    var simulation = Simulation.new(setup, dropouts, any_encounter(edit rng))
+    var ending: Outcome? = none
     while ending is none {
       _ = simulation.sense(setup)
       simulation.obey()

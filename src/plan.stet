@@ -1,7 +1,8 @@
 // A Setup, worked out once into the numbers and tables that the vector code reads in every step.
 
+import ./dropouts { sorted_spans }
 import ./encounter { Body }
-import ./sensor { Schedule, sorted_spans }
+import ./sensor { Schedule }
 import ./setup { Setup }
 import ./units { Span, loss_per_tick, micrometers, ticks }
 

@@ -1,36 +1,60 @@
 // Runs the plain version many times under one setup, as a search does to confirm its boundaries.
-// The dropouts are sorted once, so a run only pays for those that it reaches.
+// The dropouts aren't sorted again for each run, and yet each is proved to be `plain.simulate`'s.
 
+import ./dropouts { Dropouts, sorted_spans }
 import ./encounter { Encounter }
 import ./outcome { Run }
 import ./plain
-import ./setup { Setup, SortedSetup }
+import ./setup { Setup }
 import ./timing { Timing }
+import ./units { Span }
 
-// `for_extra` has every dropout in its log, since a timing's extra one will be the last.
-pub type Replayer { pub readonly setup: read Setup, sorted: SortedSetup, for_extra: SortedSetup }
-  claim @sorted == @setup.sorted() and @for_extra == @setup.with_log_of(@setup.sensor.dropouts.size)
+const max_list_size = 1 << 48
+
+pub type Replayer {
+  pub readonly setup: read Setup,
+  dropouts: Dropouts,
+  // The sorted list for a run with an extra dropout. That one is then last, so this has all of the
+  // setup's own.
+  before_extra: Frozen<List<Span>>,
+}
+  claim @dropouts == Dropouts.new(@setup.sensor.dropouts, @setup.time_limit)
+  claim @before_extra == Frozen.of(sorted_spans(@setup.sensor.dropouts, @setup.time_limit))
+  claim @setup.sensor.dropouts.size < max_list_size
 
 pub fn Replayer.new(setup: Setup) -> Replayer {
+  // Only a list of petabytes has no room for one more. Ruling that out shows that `with_timing`
+  // returns, though a search never calls it.
+  require setup.sensor.dropouts.size < max_list_size
   claim result.setup == setup
 
-  for_extra = setup.with_log_of(setup.sensor.dropouts.size)
-  Replayer { setup, sorted: setup.sorted(), for_extra }
+  Replayer {
+    setup,
+    dropouts: Dropouts.new(setup.sensor.dropouts, setup.time_limit),
+    before_extra: Frozen.of(sorted_spans(setup.sensor.dropouts, setup.time_limit)),
+  }
 }
 
 pub fn Replayer.simulate(self, encounter: Encounter) -> Run {
   claim result == plain.simulate(@setup, encounter)
 
-  plain.simulate_with_log(@sorted.rest, @sorted.log, encounter)
+  plain.simulate_with(@setup.without_dropouts(), @dropouts, encounter)
 }
 
 pub fn Replayer.simulate_at(self, timing: Timing, encounter: Encounter) -> Run {
-  claim if @setup.with_timing(timing) returns timed { result == plain.simulate(timed, encounter) }
+  claim result == plain.simulate(@setup.with_timing(timing), encounter)
 
-  sorted = if timing.extra_dropout is none { @sorted } else { @for_extra }
-  rest = sorted.rest.with_timing(timing)
+  var bare = @setup.without_dropouts()
+  bare.sensor.phase = timing.phase
+  dropouts = if timing.extra_dropout is some(extra) {
+    Dropouts { sorted: @before_extra, last: extra.span() }
+  } else {
+    @dropouts
+  }
 
-  // A replay would leave the same setup beside its log.
-  prove if @setup.with_timing(timing) returns timed and timed.sorted() returns s { s.rest == rest }
-  plain.simulate_with_log(rest, sorted.log, encounter)
+  // A replay would give the plain version the same arguments.
+  spec replay = @setup.with_timing(timing)
+  prove bare == replay.without_dropouts()
+  prove dropouts == Dropouts.new(replay.sensor.dropouts, replay.time_limit)
+  plain.simulate_with(bare, dropouts, encounter)
 }

@@ -1,8 +1,9 @@
 // Takes readings of the target.
 
 import ./contact { Coordinate, Zone }
+import ./dropouts { Dropouts }
 import ./units {
-  Delay, Distance, Move, Period, Span, Tick, Time, Wait, Window, micrometers, never_tick, ticks,
+  Delay, Distance, Move, Period, Span, Tick, Wait, Window, micrometers, never_tick, ticks,
 }
 import ./world { World }
 
@@ -17,17 +18,6 @@ pub data Sensor {
   range: Distance = 500,
   // A reading that's due in any of these is lost. They may overlap, and be in any order.
   dropouts: List<Window> = [],
-}
-
-// The dropouts that start by the time limit, from the first to start to the last.
-pub fn sorted_spans(dropouts: [Window], time_limit: Time) -> List<Span> {
-  var spans = List<Span>()
-  for dropout in dropouts {
-    if dropout.start <= time_limit { spans.push(dropout.span()) }
-  }
-
-  spans.sort_by_int(span => span.start)
-  spans
 }
 
 // When readings are due, in ticks.
@@ -59,28 +49,28 @@ pub data Reading {
 }
 
 // The sensor during one run. It has to be asked in each tick in which a reading is due.
+//
+// It's blind in any tick of a dropout, or of the time when the target is hidden.
 pub type Scanner {
   schedule: Schedule,
   range: Coordinate,
-  // The dropouts and the time when the target is hidden, from the last to start to the first.
-  blind_spans: List<Span>,
-  // More dropouts, from the first to start to the last. Other runs share them.
-  log: [Span],
+  // The sorted dropouts that may still be to come, and the one that's kept apart from them.
+  dropouts: [Span],
+  last_dropout: Span,
+  hidden: Span,
   pub readonly due_at: Int,
-  // No blind span starts before this tick.
+  // It isn't blind again before this tick.
   watches_until: Int = 0,
 }
 
-pub fn Scanner.new(sensor: Sensor, log: [Span], hidden: Window) -> Scanner {
-  var blind_spans = sensor.dropouts.map(dropout => dropout.span())
-  blind_spans.push(hidden.span())
-  blind_spans.sort_by(span => -span.start)
+pub fn Scanner.new(sensor: Sensor, dropouts: Dropouts, hidden: Window) -> Scanner {
   schedule = sensor.schedule()
   Scanner {
     schedule,
     range: micrometers(sensor.range),
-    blind_spans,
-    log,
+    dropouts: dropouts.sorted[..],
+    last_dropout: dropouts.last,
+    hidden: hidden.span(),
     due_at: schedule.next_due(0),
   }
 }
@@ -114,26 +104,26 @@ pub inline fn Scanner.sees(edit self, gap: Int, tick: Tick) -> Bool {
 
 // Says whether the reading that's due is lost, and if so puts the next one after that blind span.
 fn Scanner.is_blind(edit self, tick: Tick) -> Bool {
-  while @pop_started(tick) is some(span) {
-    if span.end > tick {
-      @due_at = @schedule.next_due(span.end)
-      return true
-    }
+  span = @next_blind_span(tick)
+  if span.start <= tick {
+    @due_at = @schedule.next_due(span.end)
+    return true
   }
 
-  @watches_until =
-    min(@blind_spans.last()?.start else never_tick, @log.first()?.start else never_tick)
+  @watches_until = span.start
   false
 }
 
-// Removes a blind span that has started by this tick, from either list.
-inline fn Scanner.pop_started(edit self, tick: Tick) -> Span? {
-  if @log.first() is some(span) and span.start <= tick {
-    @log = @log[1..]
-    return span
+// Of the blind spans that haven't ended by this tick, the first to start.
+inline fn Scanner.next_blind_span(edit self, tick: Tick) -> Span {
+  while @dropouts.first() is some(span) and span.end <= tick { @dropouts = @dropouts[1..] }
+
+  var next = @dropouts.first() else Span { start: never_tick, end: never_tick }
+  for span in [@last_dropout, @hidden] {
+    if span.end > tick and span.start < next.start { next = span }
   }
 
-  if @blind_spans.last() is some(span) and span.start <= tick { @blind_spans.pop() } else { none }
+  next
 }
 
 // Fills a place until there's a reading for it.

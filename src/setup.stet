@@ -2,9 +2,9 @@
 
 import ./encounter { Body, passenger_car }
 import ./rule { Rule }
-import ./sensor { Sensor, sorted_spans }
+import ./sensor { Sensor }
 import ./timing { Timing }
-import ./units { Deceleration, Delay, Span, Time, ticks }
+import ./units { Deceleration, Delay, Time, ticks }
 
 pub data Brakes {
   // The time from a command until the brakes begin to follow it.
@@ -32,19 +32,9 @@ pub fn Setup.with_timing(self, timing: Timing) -> Setup {
   timed
 }
 
-// A setup whose first dropouts have been moved to a log, in order. Many runs can share that, and
-// each only reads as far as it gets.
-pub data SortedSetup { rest: Setup, log: List<Span> }
-
-// The last dropout stays where it is. A timing's extra one comes last, so a search of timings can
-// give the plain version just what a caller's replay would, without sorting the others again.
-internal fn Setup.sorted(self) -> SortedSetup { @with_log_of(max(@sensor.dropouts.size - 1, 0)) }
-
-internal fn Setup.with_log_of(self, count: Size) -> SortedSetup {
-  SortedSetup {
-    rest: Setup { ..self, sensor: Sensor { ..@sensor, dropouts: copy @sensor.dropouts[count..] } },
-    log: sorted_spans(@sensor.dropouts[..count], @time_limit),
-  }
+// The rest of the setup, for a run that's given its dropouts separately.
+internal fn Setup.without_dropouts(self) -> Setup {
+  Setup { ..self, sensor: Sensor { ..@sensor, dropouts: [] } }
 }
 
 // After this many ticks, no older reading or command can still have an effect.

@@ -29,9 +29,7 @@ pub spec fn is_judged_fairly<n>(car: Body, case: TimedCase<n>) -> Bool {
 }
 
 spec fn is_replayed<n>(setup: Setup, case: TimedCase<n>) -> Bool {
-  if setup.with_timing(case.timing) returns timed {
-    case.run == plain.simulate(timed, case.encounter)
-  }
+  case.run == plain.simulate(setup.with_timing(case.timing), case.encounter)
 }
 
 spec fn is_confirmed<n>(setup: Setup, boundary: TimedBoundary<n>) -> Bool {
