@@ -165,16 +165,8 @@ fn run_job(plan: Plan, encounters: [Encounter], edit runs: [Run]) {
   proved require every at, run in runs { Scene.of(encounters[at], plan.car).bears_out(run) }
   claim every at, run in runs { Scene.of(encounters[at], plan.car).bears_out(run) }
 
-  var pool = Pool.new(plan, proof_only(encounters)), next = 0
-  loop {
-    while next < encounters.size and pool.has_room() {
-      pool.start(next, encounters[next])
-      next += 1
-    }
-
-    (at, run) = pool.finish_one() else break
-    runs[at] = run
-  }
+  var pool = Pool.new(plan, encounters.size, proof_only(encounters))
+  while pool.next_run(at => encounters[at]) is some((at, run)) { runs[at] = run }
 }
 
 // Returns an encounter's run at each timing, in order, on one core.
@@ -184,31 +176,28 @@ pub fn simulate_timings(plan: Plan, encounter: Encounter, timings: [Timing]) -> 
   claim every run in result { Scene.of(encounter, plan.car).bears_out(run) }
 
   var runs = List.filled(timings.size, blank_run)
-  var pool = Pool.new(plan, proof_only(timings.map(_ => encounter))), next = 0
-  loop {
-    while next < timings.size and pool.has_room() {
-      pool.start(next, encounter, timings[next])
-      next += 1
-    }
-
-    (at, run) = pool.finish_one() else return runs
-    runs[at] = run
-  }
+  var pool = Pool.new(plan, timings.size, proof_only(timings.map(_ => encounter)))
+  while pool.next_run(_ => encounter, timings) is some((at, run)) { runs[at] = run }
+  runs
 }
 
-// The lanes of one core. Each mask has a bit for each lane.
+// The lanes of one core, as they work through a list of encounters. Each mask has a bit for each
+// lane.
 pub type Pool {
   lanes: Lanes = Lanes {},
   pub readonly plan: read Plan,
-  // The encounter that each label stands for.
+  // The caller keeps the list, in whatever form suits it. Only its size is needed here.
   pub readonly encounters: ProofOnly<List<Encounter>>,
-  // The number that the caller gave each lane's encounter, and its handedness.
+  count: Size,
+  started_count: Size = 0,
+  // The position of each lane's encounter in that list, and its handedness.
   labels: [Int; width] = [0; width],
   sides: Row = zeros,
   live: u16 = 0,
   // The live lanes that may have an outcome, and haven't been looked at since the last step.
   flagged: u16 = 0,
 }
+  claim @count == @encounters.size
   // No lane takes another step after a touch until its outcome has been looked at.
   claim every k in 0..width { @is_sound(k) }
 
@@ -218,13 +207,38 @@ spec fn Pool.is_sound(self, k: Lane16) -> Bool {
   @lanes.holds(k, Scene.of(encounter, @plan.car), has_bit(@flagged, k), @plan)
 }
 
-pub fn Pool.new(plan: Plan, encounters: ProofOnly<List<Encounter>>) -> Pool {
-  Pool { plan, encounters }
+pub fn Pool.new(plan: Plan, count: Size, encounters: ProofOnly<List<Encounter>>) -> Pool {
+  proved require count == encounters.size
+
+  Pool { plan, encounters, count }
 }
 
-pub inline fn Pool.has_room(self) -> Bool { @live != u16.max_value() }
+// Fills the free lanes, and returns the position and the run of the next encounter to end, or none
+// once they all have. If the plan varies the timing, `timings` has one for each encounter.
+pub inline fn Pool.next_run(
+  edit self,
+  encounter_at: pure fn(Int) -> Encounter,
+  timings: [Timing] = [],
+) -> (Int, Run)? {
+  proved require every at, encounter in @encounters { encounter_at(at) == encounter }
+  claim if result is some((at, run)) {
+    @encounters.get(at) is some(encounter) and Scene.of(encounter, @plan.car).bears_out(run)
+  }
 
-pub fn Pool.start(edit self, label: Int, encounter: Encounter, timing: Timing? = none) {
+  claim if result is some((_, run)) and @plan.triggers.is_empty() { run.peak_deceleration == 0 }
+
+  while @started_count < @count and @has_room() {
+    at = @started_count
+    @start(at, encounter_at(at), timings.get(at))
+    @started_count += 1
+  }
+
+  @finish_one()
+}
+
+inline fn Pool.has_room(self) -> Bool { @live != u16.max_value() }
+
+fn Pool.start(edit self, label: Int, encounter: Encounter, timing: Timing?) {
   require @has_room() and (timing is not none) == @plan.varies_timing
   proved require @encounters.get(label) == encounter
 
@@ -240,7 +254,7 @@ pub fn Pool.start(edit self, label: Int, encounter: Encounter, timing: Timing? =
 
 // Steps until some encounter has an outcome, and returns its label and its run. Returns none if no
 // lane has an encounter.
-pub inline fn Pool.finish_one(edit self) -> (Int, Run)? {
+inline fn Pool.finish_one(edit self) -> (Int, Run)? {
   claim if result is some((label, run)) {
     @encounters.get(label) is some(encounter) and Scene.of(encounter, @plan.car).bears_out(run)
   }

@@ -243,14 +243,8 @@ fn Runner.run_braked<n>(self, edit cases: [Case<n>], edit verdicts: [Verdict]) {
   proved require every case in cases { @is_fair(case) and not case.is_needless_stop }
   claim every case in cases { @is_fair(case) }
 
-  var pool = Pool.new(@braked, proof_only(cases.map(case => case.encounter))), next = 0
-  loop {
-    while next < cases.size and pool.has_room() {
-      pool.start(next, cases[next].encounter)
-      next += 1
-    }
-
-    (at, run) = pool.finish_one() else break
+  var pool = Pool.new(@braked, cases.size, proof_only(cases.map(case => case.encounter)))
+  while pool.next_run(at => cases[at].encounter) is some((at, run)) {
     cases[at].run = run
     verdicts[at] = verdict(run)
   }
@@ -288,14 +282,8 @@ fn Runner.judge_stops<n>(self, edit cases: [Case<n>], suspects: [Int]) {
 
   claim every case in cases { @is_fair(case) }
 
-  var pool = Pool.new(@unbraked, proof_only(suspects.map(at => cases[at].encounter))), next = 0
-  loop {
-    while next < suspects.size and pool.has_room() {
-      pool.start(next, cases[suspects[next]].encounter)
-      next += 1
-    }
-
-    (k, run) = pool.finish_one() else break
+  var pool = Pool.new(@unbraked, suspects.size, proof_only(suspects.map(at => cases[at].encounter)))
+  while pool.next_run(k => cases[suspects[k]].encounter) is some((k, run)) {
     edit case = cases[suspects[k]]
     proof if run.is_pass() {
       scenes.unbraked_pass(Scene.of(case.encounter, @braked.car), run)

@@ -176,9 +176,8 @@ fn Runner.passes_unbraked(self, encounter: Encounter) -> Bool {
   claim if result { scene.is_never_hit(scene.start) }
 
   if encounter.is_collision_course(@setup.car) { return false }
-  var pool = Pool.new(@unbraked, proof_only([encounter]))
-  pool.start(0, encounter)
-  (_, run) = pool.finish_one() else panic("an encounter was just started")
+  var pool = Pool.new(@unbraked, 1, proof_only([encounter]))
+  (_, run) = pool.next_run(_ => encounter) else panic("the pool has an encounter")
   proof if run.is_pass() { scenes.unbraked_pass(scene, run) }
   run.is_pass()
 }
