@@ -6,8 +6,8 @@ import ./units { Amount }
 // narrowed until its cases are at most `tolerance` apart.
 pub data Axis { from: Amount, to: Amount, step: Amount, tolerance: Amount = 0.01 }
 
-// `axis` is a position in the list of axes. A search is `too_large` if it has more cases than its
-// limit, or than can be counted.
+// The first three hold the bad axis's position in the list of axes. A search is `too_large` if it
+// has more cases than its limit, or than can be counted.
 pub type GridError =
   | reversed(Int)
   | step_not_positive(Int)

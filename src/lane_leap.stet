@@ -16,12 +16,12 @@ const forever = 1 << 20
 // How the car and the target slow during a leap, in micrometers per tick per tick.
 data Pace {
   // What the brakes took off in the last tick, and what each further tick adds to that.
-  braking: Row = zeros,
-  ramp: Row = zeros,
-  target_loss: Row = zeros,
+  braking: Vector = zeros,
+  ramp: Vector = zeros,
+  target_loss: Vector = zeros,
   // The least and most that the closing speed falls in a tick.
-  least_fall: Row = zeros,
-  most_fall: Row = zeros,
+  least_fall: Vector = zeros,
+  most_fall: Vector = zeros,
 }
 
 inline fn Lanes.leap(edit self, findings: Findings, plan: Plan) {
@@ -98,7 +98,13 @@ inline fn Lanes.pace(self, plan: Plan) -> Pace {
 }
 
 // How many ticks each lane can leap over.
-inline fn Lanes.leap_length(self, findings: Findings, is_seen: Row, pace: Pace, plan: Plan) -> Row {
+inline fn Lanes.leap_length(
+  self,
+  findings: Findings,
+  is_seen: Vector,
+  pace: Pace,
+  plan: Plan,
+) -> Vector {
   claim every k in 0..width {
     result[k] >= 0 and (findings.may_end[k] == 0 or result[k] == 0)
   }
@@ -304,7 +310,7 @@ inline fn Lanes.room_to_open(self, k: Lane16, plan: Plan) -> i32 {
 }
 
 // For how long the rule would do nothing new, if no reading came.
-inline fn Lanes.ticks_with_same_track(self, findings: Findings, plan: Plan) -> Row {
+inline fn Lanes.ticks_with_same_track(self, findings: Findings, plan: Plan) -> Vector {
   var result = zeros
   for k in 0..width {
     is_holding = (@level[k] != 0) & (findings.keeps_stages[k] != 0)
@@ -338,7 +344,7 @@ inline fn room_beside(offset: i32, path: i32) -> i32 {
 
 // What the rule would make of a reading that's taken now, across the road. `lasts` is for how many
 // ticks that's true of every reading, for as long as it's the latest.
-data Outlook { is_in_path: Row = zeros, will_be_in_path: Row = zeros, lasts: Row = zeros }
+data Outlook { is_in_path: Vector = zeros, will_be_in_path: Vector = zeros, lasts: Vector = zeros }
 
 inline fn Lanes.outlook(self, pace: Pace, plan: Plan) -> Outlook {
   var outlook = Outlook {}
@@ -397,7 +403,7 @@ inline fn Lanes.ticks_on_same_side(self, k: Lane16, time: i32, pace: Pace, plan:
 
 // For how many ticks no reading would start a stage, or change whether the stages are kept on. It
 // takes every reading to be confirmed.
-inline fn Lanes.ticks_of_idle_readings(self, findings: Findings, pace: Pace, plan: Plan) -> Row {
+inline fn Lanes.ticks_of_idle_readings(self, findings: Findings, pace: Pace, plan: Plan) -> Vector {
   outlook = @outlook(pace, plan)
   var result = zeros
   for k in 0..width {
@@ -470,7 +476,7 @@ inline fn triangle(n: i32) -> i32 {
 }
 
 // Gives the track the last reading of the leap, and carries it forward to the leap's last tick.
-inline fn Lanes.catch_up_track(edit self, length: Row, is_seen: Row, pace: Pace, plan: Plan) {
+inline fn Lanes.catch_up_track(edit self, length: Vector, is_seen: Vector, pace: Pace, plan: Plan) {
   var age = zeros
   for k in 0..width {
     first = @next_reading[k]
@@ -505,7 +511,7 @@ inline fn Lanes.catch_up_track(edit self, length: Row, is_seen: Row, pace: Pace,
   }
 }
 
-inline fn Lanes.advance(edit self, length: Row, findings: Findings, pace: Pace, plan: Plan) {
+inline fn Lanes.advance(edit self, length: Vector, findings: Findings, pace: Pace, plan: Plan) {
   claim every k in 0..width { has_advanced(old self, self, k, length[k], pace) }
   claim every k in 0..width {
     if pace.braking[k] == 0 and pace.ramp[k] == 0 { @braking[k] == 0 }

@@ -6,17 +6,17 @@ part of lanes
 data Findings {
   // Whether the target is neither hidden nor in a dropout, and the first tick in which that may
   // change.
-  is_watched: Row = zeros,
-  watch_changes_at: Row = zeros,
+  is_watched: Vector = zeros,
+  watch_changes_at: Vector = zeros,
   // What the rule made of its track. `threat_time` is `unset` unless that's a threat.
-  is_closing: Row = zeros,
-  keeps_stages: Row = zeros,
-  time_to_contact: Row = zeros,
-  threat_time: Row = zeros,
+  is_closing: Vector = zeros,
+  keeps_stages: Vector = zeros,
+  time_to_contact: Vector = zeros,
+  threat_time: Vector = zeros,
   // The longest time to contact at which a threat would now start something, or -1.
-  next_stage: Row = zeros,
-  is_calm: Row = zeros,
-  may_end: Row = zeros,
+  next_stage: Vector = zeros,
+  is_calm: Vector = zeros,
+  may_end: Vector = zeros,
 }
 
 inline fn Lanes.run_tick(edit self, edit findings: Findings, plan: Plan) {
@@ -67,7 +67,7 @@ inline fn Lanes.extrapolate(edit self) {
 }
 
 inline fn Lanes.watch(self, edit findings: Findings, plan: Plan) {
-  var edges: Row = [unset; width]
+  var edges: Vector = [unset; width]
   if not plan.dropout_edges.is_empty() {
     last = u32(plan.dropout_edges.size - 1)
     for k in 0..width { edges[k] = plan.dropout_edges[min(u32.wrap(@tick[k]), last)] }
@@ -154,12 +154,12 @@ inline fn Lanes.assess(edit self, edit findings: Findings, plan: Plan) {
 const demand_bits = 11
 
 // Starts and ends stages. Returns each lane's change of demand, or `unset`.
-inline fn Lanes.decide(edit self, edit findings: Findings, plan: Plan) -> Row {
+inline fn Lanes.decide(edit self, edit findings: Findings, plan: Plan) -> Vector {
   claim every k in 0..width {
     if plan.triggers.is_empty() and (old @level)[k] == 0 { @level[k] == 0 and result[k] == unset }
   }
 
-  var level = zeros, next_stage: Row = [-1; width], demands = zeros
+  var level = zeros, next_stage: Vector = [-1; width], demands = zeros
   for k in 0..width {
     level[k] = if @tick[k] > @held_until[k] { 0 } else { @level[k] }
   }
@@ -190,7 +190,7 @@ inline fn Lanes.decide(edit self, edit findings: Findings, plan: Plan) -> Row {
 }
 
 // Sorts the new demands into the queue, and has the brakes follow the one that's due.
-inline fn Lanes.brake(edit self, new_demands: Row, plan: Plan) {
+inline fn Lanes.brake(edit self, new_demands: Vector, plan: Plan) {
   claim every k in 0..width {
     if (old self).has_sane_brakes(k) { @has_sane_brakes(k) }
   }
@@ -216,7 +216,7 @@ inline fn Lanes.brake(edit self, new_demands: Row, plan: Plan) {
   if masks.bitmask_x16(k => last[k] != unset) != 0 { @later_demands.push(last) }
 
   // The queue moves up by one in each lane whose first demand is due.
-  var behind: Row = [unset; width]
+  var behind: Vector = [unset; width]
   for edit demands in reverse @later_demands {
     for k in 0..width {
       is_due = (first[k] >> demand_bits) == @tick[k]

@@ -20,7 +20,6 @@ import ./outcome { Impact, Outcome, Run, blank_run, max_gap }
 import ./plan { Plan, warning_level }
 import ./rule { max_lookahead }
 import ./scene as scenes { Scene, State }
-import ./sensor { Schedule }
 import ./timing { Timing }
 import ./units { Deceleration, MeasuredLength, MeasuredSpeed, Span, Time }
 import ./units { loss_per_tick, micrometers, micrometers_per_tick, ticks }
@@ -28,52 +27,53 @@ import ./world { Course, World }
 
 const width = 16
 
-type Row = [i32; width]
+// A number for each lane.
+type Vector = [i32; width]
 
-const zeros: Row = [0; width]
+const zeros: Vector = [0; width]
 const unset = 0x7fff_ffff
 
 // What each lane's encounter fixes. One whose target moves to the right is mirrored, so that
 // offsets never fall.
 data Courses {
-  length: Row = zeros,
-  reach: Row = zeros,
-  slowing_start: Row = zeros,
-  slowing: Row = zeros,
-  final_speed: Row = zeros,
-  shift_start: Row = zeros,
-  side_speed: Row = zeros,
-  final_offset: Row = zeros,
-  hidden_start: Row = zeros,
-  hidden_end: Row = zeros,
-  grip: Row = zeros,
+  length: Vector = zeros,
+  reach: Vector = zeros,
+  slowing_start: Vector = zeros,
+  slowing: Vector = zeros,
+  final_speed: Vector = zeros,
+  shift_start: Vector = zeros,
+  side_speed: Vector = zeros,
+  final_offset: Vector = zeros,
+  hidden_start: Vector = zeros,
+  hidden_end: Vector = zeros,
+  grip: Vector = zeros,
   // The first ticks in which the target slows, or moves sideways, at less than its full rate.
-  slowing_end: Row = zeros,
-  shift_end: Row = zeros,
+  slowing_end: Vector = zeros,
+  shift_end: Vector = zeros,
   // The ticks in which the target would move into and out of the car's reach, and the rule's path,
   // if it never stopped moving sideways.
-  reach_entry: Row = zeros,
-  reach_exit: Row = zeros,
-  path_entry: Row = zeros,
-  path_exit: Row = zeros,
+  reach_entry: Vector = zeros,
+  reach_exit: Vector = zeros,
+  path_entry: Vector = zeros,
+  path_exit: Vector = zeros,
 }
 
 data Worlds {
-  gap: Row = zeros,
-  offset: Row = zeros,
-  car_speed: Row = zeros,
-  target_speed: Row = zeros,
-  drift: Row = zeros,
+  gap: Vector = zeros,
+  offset: Vector = zeros,
+  car_speed: Vector = zeros,
+  target_speed: Vector = zeros,
+  drift: Vector = zeros,
 }
 
 // The latest reading, as the rule sees it in the lane's last tick.
 data Tracks {
-  gap: Row = zeros,
-  closing_speed: Row = zeros,
-  offset: Row = zeros,
-  drift: Row = zeros,
-  reading_count: Row = zeros,
-  remembered_until: Row = zeros,
+  gap: Vector = zeros,
+  closing_speed: Vector = zeros,
+  offset: Vector = zeros,
+  drift: Vector = zeros,
+  reading_count: Vector = zeros,
+  remembered_until: Vector = zeros,
 }
 
 // The rule runs ahead of the world by the sensor's delay. It's given a reading in the tick that
@@ -81,33 +81,33 @@ data Tracks {
 // and only the few changes of its demand.
 type Lanes {
   courses: Courses = Courses {},
-  tick: Row = zeros,
+  tick: Vector = zeros,
   now: Worlds = Worlds {},
   // As the last tick began.
-  gap_before: Row = zeros,
-  car_speed_before: Row = zeros,
-  closing_speed_before: Row = zeros,
+  gap_before: Vector = zeros,
+  car_speed_before: Vector = zeros,
+  closing_speed_before: Vector = zeros,
   // The next tick in which a reading is due.
-  next_reading: Row = zeros,
+  next_reading: Vector = zeros,
   // The lane's own dropout, which is only read if the plan varies the timing.
-  extra_dropout_start: Row = zeros,
-  extra_dropout_end: Row = zeros,
+  extra_dropout_start: Vector = zeros,
+  extra_dropout_end: Vector = zeros,
   track: Tracks = Tracks {},
-  level: Row = zeros,
+  level: Vector = zeros,
   // The last tick in which the stages stay on.
-  held_until: Row = zeros,
+  held_until: Vector = zeros,
   // The changes of demand that haven't reached the brakes yet, soonest first, and then `unset`.
-  next_demand: Row = [unset; width],
-  later_demands: List<Row> = [],
+  next_demand: Vector = [unset; width],
+  later_demands: List<Vector> = [],
   // What the brakes are heading for, and the speed that they took off in the last tick.
-  wanted: Row = zeros,
-  braking: Row = zeros,
+  wanted: Vector = zeros,
+  braking: Vector = zeros,
   // The run is clear at the end of this tick, if every tick until then is quiet.
-  clear_in: Row = zeros,
-  warned_at: Row = zeros,
-  braked_at: Row = zeros,
-  peak_loss: Row = zeros,
-  least_gap: Row = zeros,
+  clear_in: Vector = zeros,
+  warned_at: Vector = zeros,
+  braked_at: Vector = zeros,
+  peak_loss: Vector = zeros,
+  least_gap: Vector = zeros,
   histories: ProofOnly<List<History>> = proof_only([]),
 }
 
@@ -192,7 +192,7 @@ pub type Pool {
   started_count: Size = 0,
   // The position of each lane's encounter in that list, and its handedness.
   labels: [Int; width] = [0; width],
-  sides: Row = zeros,
+  sides: Vector = zeros,
   live: u16 = 0,
   // The live lanes that may have an outcome, and haven't been looked at since the last step.
   flagged: u16 = 0,
@@ -382,7 +382,7 @@ fn Lanes.load(edit self, k: Lane16, encounter: Encounter, timing: Timing?, plan:
 }
 
 inline fn Lanes.load_timing(edit self, k: Lane16, timing: Timing, plan: Plan) {
-  @next_reading[k] = i32(Schedule { period: plan.period, phase: ticks(timing.phase) }.next_due(0))
+  @next_reading[k] = i32(plan.schedule.with_phase(timing.phase).next_due(0))
   lost = timing.extra_dropout?.span() else Span { start: past, end: past }
   (@extra_dropout_start[k], @extra_dropout_end[k]) = (i32(lost.start), i32(lost.end))
 }
@@ -431,7 +431,11 @@ inline fn Lanes.run(self, k: Lane16, outcome: Outcome, plan: Plan) -> Run {
   }
 }
 
+// The lane may be mirrored, and needn't be turned back. The car's path is the same on both sides,
+// and the answer is a gap along the road.
 inline fn Lanes.gap_on_entry(self, k: Lane16, plan: Plan) -> Int? {
+  // A target that never slows or never shifts has `past` for that start, which isn't a Tick. It's
+  // at its final speed or offset already, so 0 does as well as any.
   course = Course {
     slowing_start: max(@courses.slowing_start[k], 0),
     slowing: @courses.slowing[k],

@@ -34,6 +34,9 @@ pub data Run {
 
 // Fills a list's places until their runs are known. Its bytes are all zero, so a long list of it
 // costs nothing until it's written, which the cores can then share.
+//
+// It's a contact, and mustn't become a pass. The claims that every pass in a list is a true one
+// rely on that for the places that are still blank.
 pub const blank_run = Run {
   outcome: :contact(Impact { car_speed: 0, closing_speed: 0, side_speed: 0 }),
   duration: 0,

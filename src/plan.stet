@@ -15,6 +15,7 @@ pub data Trigger { time_to_contact: i32, level: i32 }
 // Times are in ticks, and lengths in micrometers.
 pub data Plan {
   car: Body,
+  schedule: Schedule,
   period: i32,
   first_reading: i32,
   readings_per_tick: F32,
@@ -43,6 +44,9 @@ pub data Plan {
   time_limit: i32 where 1 <= it <= 360_000,
 }
 
+// If lanes differ in their phase, a reading may be due in any tick.
+const any_phase = Schedule { period: 1, phase: 0 }
+
 pub fn Plan.new(setup: Setup, varies_timing: Bool = false) -> Plan {
   claim result.car == setup.car and result.varies_timing == varies_timing
   claim if setup.rule.stages.is_empty() { result.triggers.is_empty() }
@@ -59,17 +63,16 @@ pub fn Plan.new(setup: Setup, varies_timing: Bool = false) -> Plan {
     if stage.action is :warn { warning_time = max(warning_time, time_to_contact) }
   }
 
-  // If lanes differ in their phase, a reading may be due in any tick.
-  schedule = if varies_timing { Schedule { period: 1, phase: 0 } } else { setup.sensor.schedule() }
-
-  period = i32(ticks(setup.sensor.period))
+  schedule = setup.sensor.schedule()
+  period = i32(schedule.period)
   delay = i32(ticks(setup.sensor.delay))
   Plan {
     car: setup.car,
+    schedule,
     period,
-    first_reading: i32(setup.sensor.schedule().next_due(0)),
+    first_reading: i32(schedule.next_due(0)),
     readings_per_tick: 1.0 / F32(period),
-    dropout_edges: dropout_edges(setup, schedule),
+    dropout_edges: dropout_edges(setup, if varies_timing { any_phase } else { schedule }),
     varies_timing,
     delay,
     range: i32(micrometers(setup.sensor.range)),

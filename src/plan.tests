@@ -2,14 +2,14 @@ import ./rule { Rule, Stage }
 import ./sensor { Sensor }
 import ./units { Amount, Window }
 
-test "the schedule has the sensor's dropouts" {
+test "the dropout edges say when each of the sensor's dropouts starts and ends" {
   dropouts = [Window { start: 0.06, duration: 9 }, Window { start: 0.01, duration: 0.02 }]
   sensor = Sensor { period: 0.02, dropouts }
   plan = Plan.new(Setup { rule: Rule { stages: [] }, sensor, time_limit: 0.07 })
   expect plan.period == 2 and plan.dropout_edges == [2, 2, -4, -4, 6, 6, -906]
 }
 
-test "the schedule ends with the last dropout, however long the time limit" {
+test "the dropout edges end with the last dropout, however long the time limit" {
   sensor = Sensor { dropouts: [Window { start: 0.01, duration: 0.02 }] }
   plan = Plan.new(Setup { rule: Rule { stages: [] }, sensor, time_limit: 3600 })
   expect plan.dropout_edges == [1, -3, -3, 360_000]

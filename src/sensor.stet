@@ -27,6 +27,10 @@ internal fn Sensor.schedule(self) -> Schedule {
   Schedule { period: ticks(@period), phase: ticks(@phase) }
 }
 
+pub inline fn Schedule.with_phase(self, phase: Delay) -> Schedule {
+  Schedule { ..self, phase: ticks(phase) }
+}
+
 pub spec fn Schedule.is_due(self, tick: Int) -> Bool { (tick - @phase) % @period == 0 }
 
 // The first tick from this one on in which a reading is due.

@@ -35,7 +35,7 @@ internal fn Timings.with_dropout(
   phase: Delay,
   duration: Time,
 ) -> List<Timing> {
-  schedule = Schedule { period: ticks(sensor.period), phase: ticks(phase) }
+  schedule = sensor.schedule().with_phase(phase)
   new_starts(schedule, ticks(@extra_dropout), ticks(duration)).map(start => {
     Timing { phase, extra_dropout: Window { start: Time.units(start), duration: @extra_dropout } }
   })
@@ -56,7 +56,7 @@ spec fn loses_same(schedule: Schedule, one: Int, other: Int, length: Int) -> Boo
 }
 
 // Whether a dropout at this start loses no reading, or just those of a start that's tried no later.
-spec fn is_covered(schedule: Schedule, start: Int, length: Int, tried: [Int]) -> Bool {
+spec fn adds_nothing(schedule: Schedule, start: Int, length: Int, tried: [Int]) -> Bool {
   loses_none(schedule, start, length) or any earlier in tried {
     earlier <= start and loses_same(schedule, earlier, start, length)
   }
@@ -65,12 +65,12 @@ spec fn is_covered(schedule: Schedule, start: Int, length: Int, tried: [Int]) ->
 // The ticks before `end` in which a dropout of this length can start, and lose other readings than
 // it would by starting any earlier.
 fn new_starts(schedule: Schedule, length: Size, end: Int) -> List<Int> {
-  claim every start in 0..end { is_covered(schedule, start, length, result) }
+  claim every start in 0..end { adds_nothing(schedule, start, length, result) }
 
   var starts = List<Int>(), start = 0
   while start < end {
     // Each start that's been passed loses no reading, or just those of one in the list.
-    invariant every earlier in 0..start { is_covered(schedule, earlier, length, starts) }
+    invariant every earlier in 0..start { adds_nothing(schedule, earlier, length, starts) }
 
     (first, first_after) = (schedule.next_due(start), schedule.next_due(start + length))
     if first < start + length { starts.push(start) }

@@ -169,7 +169,7 @@ spec fn Pace.brakings_after(self, k: Lane16, brakings: [Int], t: Int) -> [Int] {
   if t <= 0 { brakings } else { @brakings_after(k, brakings, t - 1) + [@braking_at(k, t)] }
 }
 
-spec fn Lanes.histories_after_leap(self, pace: Pace, length: Row) -> List<History> {
+spec fn Lanes.histories_after_leap(self, pace: Pace, length: Vector) -> List<History> {
   opaque
 
   claim result.size == min(@histories.size, width)
