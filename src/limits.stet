@@ -1,8 +1,9 @@
-// Reads the safe limit of each line from a report's cases. It knows a case only by its point and
-// its run, so it serves both kinds of report.
+// Reads the safe limit of each line from a report's cases. It serves both kinds of report.
+// line.stet says what a row should hold.
 
+import ./any_case { AnyCase }
+import ./line { Line, is_true_table, progress }
 import ./narrowing { Verdict, verdict }
-import ./outcome { Run }
 import ./units { Amount }
 
 // The end of an axis that a table starts from.
@@ -25,188 +26,56 @@ pub NoSuchAxis is Shown {
   fn text(self) -> Text { "the report has no axis {@axis}" }
 }
 
-// How far a value lies in the direction that a table goes.
-spec fn progress(value: Amount, from: End) -> Int {
-  if from == :low { value.units } else { -value.units }
-}
-
-// Whether the row's safe limit is a case on its line, and the line passes all the way to it. Any
-// case beyond it, or any at all if there's no limit, is at or beyond one that doesn't pass.
-pub spec fn has_safe_limit<C: Plain, n>(
-  row: Row<C, n>,
-  cases: [C],
-  axis: Int,
-  from: End,
-  point_of: pure fn(C) -> [Amount; n],
-  run_of: pure fn(C) -> Run,
-) -> Bool {
-  require 0 <= axis < n
-
-  (row.safe_limit is not some(limit)
-      or (without<n>(point_of(limit), axis) == row.others
-        and any case in cases { identical(case, limit) }))
-    and every case in cases {
-      if without<n>(point_of(case), axis) == row.others {
-        here = progress(point_of(case)[axis], from)
-        if row.safe_limit is some(limit) and here <= progress(point_of(limit)[axis], from) {
-          run_of(case).outcome is :stopped | :clear
-        } else {
-          any other in cases {
-            without<n>(point_of(other), axis) == row.others
-              and progress(point_of(other)[axis], from) <= here
-              and run_of(other).outcome is :contact(_) | :undecided
-          }
-        }
-      }
-    }
-}
-
-// Whether the row's first contact is a contact on its line, and no other comes before it. It's
-// only missing if the line has none.
-pub spec fn has_first_contact<C: Plain, n>(
-  row: Row<C, n>,
-  cases: [C],
-  axis: Int,
-  from: End,
-  point_of: pure fn(C) -> [Amount; n],
-  run_of: pure fn(C) -> Run,
-) -> Bool {
-  require 0 <= axis < n
-
-  (row.first_contact is not some(contact)
-      or (without<n>(point_of(contact), axis) == row.others
-        and run_of(contact).outcome is :contact(_)
-        and any case in cases { identical(case, contact) }))
-    and every case in cases {
-      if without<n>(point_of(case), axis) == row.others and run_of(case).outcome is :contact(_) {
-        row.first_contact is some(contact)
-          and progress(point_of(contact)[axis], from) <= progress(point_of(case)[axis], from)
-      }
-    }
-}
-
-// Whether the row's undecided case is one on its line, and the line passes all the way to it. If
-// there's none, any undecided case on the line is at or beyond the first contact.
-pub spec fn has_undecided<C: Plain, n>(
-  row: Row<C, n>,
-  cases: [C],
-  axis: Int,
-  from: End,
-  point_of: pure fn(C) -> [Amount; n],
-  run_of: pure fn(C) -> Run,
-) -> Bool {
-  require 0 <= axis < n
-
-  (row.undecided is not some(stop)
-      or (without<n>(point_of(stop), axis) == row.others
-        and run_of(stop).outcome is :undecided
-        and any case in cases { identical(case, stop) }))
-    and every case in cases {
-      if without<n>(point_of(case), axis) == row.others {
-        here = progress(point_of(case)[axis], from)
-        if row.undecided is some(stop) {
-          run_of(case).outcome is :stopped | :clear or progress(point_of(stop)[axis], from) <= here
-        } else if run_of(case).outcome is :undecided {
-          row.first_contact is some(contact) and progress(point_of(contact)[axis], from) <= here
-        } else {
-          true
-        }
-      }
-    }
-}
-
-// Whether the row's whole line passes, and its safe limit is at the far end.
-pub spec fn is_safe_to_far_end<C: Plain, n>(
-  row: Row<C, n>,
-  cases: [C],
-  axis: Int,
-  from: End,
-  point_of: pure fn(C) -> [Amount; n],
-  run_of: pure fn(C) -> Run,
-) -> Bool {
-  require 0 <= axis < n
-
-  every case in cases {
-    if without<n>(point_of(case), axis) == row.others {
-      run_of(case).outcome is :stopped | :clear
-        and row.safe_limit is some(limit)
-        and progress(point_of(case)[axis], from) <= progress(point_of(limit)[axis], from)
-    }
-  }
-}
-
-// Whether a user who quotes `limit` would take it that `point` is safe.
-pub spec fn is_covered<n>(point: [Amount; n], limit: [Amount; n], axis: Int, from: End) -> Bool {
-  every at in 0..n {
-    point[at] == limit[at] or (at == axis and (point[at] < limit[at]) == (from == :low))
-  }
-}
-
 // A row for each line along `axis`, in the grid's order. The grid has the first `grid_size` cases.
-pub fn rows<C: Plain, n>(
-  cases: [C],
-  grid_size: Size,
-  axis: Int,
-  from: End,
-  point_of: pure fn(C) -> [Amount; n],
-  run_of: pure fn(C) -> Run,
-) -> List<Row<C, n>> fails NoSuchAxis {
+pub fn rows<C: AnyCase<n>, n>(cases: [C], grid_size: Size, axis: Int, from: End) -> List<Row<C, n>>
+    fails NoSuchAxis {
   require n > 0
   claim succeeds == (0 <= axis < n)
-  claim if succeeds {
-    every row in result {
-      has_safe_limit(row, cases, axis, from, point_of, run_of)
-        and has_first_contact(row, cases, axis, from, point_of, run_of)
-        and has_undecided(row, cases, axis, from, point_of, run_of)
-    }
-  }
-
+  claim if succeeds { is_true_table(result, cases, axis, from) }
   claim if succeeds {
     every at, case in cases {
-      at >= grid_size or any row in result { row.others == without<n>(point_of(case), axis) }
+      at >= grid_size or any row in result { row.others == without<n>(case.point(), axis) }
     }
   }
 
   if not 0 <= axis < n { fail NoSuchAxis { axis } }
-  lines = lines_along(cases, grid_size, axis, point_of)
-  lines.map((others, line) => row_for(others, line, cases, axis, from, point_of, run_of))
+  lines = lines_along<C, n>(cases, grid_size, axis)
+  lines.map((others, line) => row_for(others, line, cases, axis, from))
 }
 
 // Whether `line` has the indexes of just the cases whose other values are `others`.
-spec fn is_line<C: Plain, n>(
+spec fn is_line<C: AnyCase<n>, n>(
   line: [Int],
   others: [Amount; n - 1],
   cases: [C],
   axis: Int,
-  point_of: pure fn(C) -> [Amount; n],
 ) -> Bool {
   require 0 <= axis < n
 
   every at in line {
-    0 <= at < cases.size and without<n>(point_of(cases[at]), axis) == others
-  } and every at, case in cases { without<n>(point_of(case), axis) != others or line.has(at) }
+    0 <= at < cases.size and without<n>(cases[at].point(), axis) == others
+  } and every at, case in cases { without<n>(case.point(), axis) != others or line.has(at) }
 }
 
 // The indexes of each line's cases, by its values on the other axes.
-fn lines_along<C: Plain, n>(
+fn lines_along<C: AnyCase<n>, n>(
   cases: [C],
   grid_size: Size,
   axis: Int,
-  point_of: pure fn(C) -> [Amount; n],
 ) -> Map<[Amount; n - 1], List<Int>> {
   require 0 <= axis < n
-  claim every others, line in result { is_line(line, others, cases, axis, point_of) }
+  claim every others, line in result { is_line(line, others, cases, axis) }
   claim every at, case in cases {
-    at >= grid_size or result.has(without<n>(point_of(case), axis))
+    at >= grid_size or result.has(without<n>(case.point(), axis))
   }
 
   var lines = Map<[Amount; n - 1], List<Int>>()
   for at, case in cases {
-    invariant every others, line in lines { is_line(line, others, cases[..at], axis, point_of) }
-    invariant every k in 0..min(at, grid_size) { lines.has(without<n>(point_of(cases[k]), axis)) }
+    invariant every others, line in lines { is_line(line, others, cases[..at], axis) }
+    invariant every k in 0..min(at, grid_size) { lines.has(without<n>(cases[k].point(), axis)) }
 
     // Only the grid starts a line. A case that narrowed another axis down lies between two.
-    others = without<n>(point_of(case), axis)
+    others = without<n>(case.point(), axis)
     if at < grid_size or lines.has(others) { lines.get_or_insert(others, []).push(at) }
   }
 
@@ -227,29 +96,22 @@ fn without<n>(point: [Amount; n], axis: Int) -> [Amount; n - 1] {
   others
 }
 
-fn row_for<C: Plain, n>(
+fn row_for<C: AnyCase<n>, n>(
   others: [Amount; n - 1],
   line: [Int],
   cases: [C],
   axis: Int,
   from: End,
-  point_of: pure fn(C) -> [Amount; n],
-  run_of: pure fn(C) -> Run,
 ) -> Row<C, n> {
   require 0 <= axis < n
 
   // This isn't a `proved require`, since an importer's release can't prove one in `rows`'s closure.
-  claim if is_line(line, others, cases, axis, point_of) {
-    has_safe_limit(result, cases, axis, from, point_of, run_of)
-      and has_first_contact(result, cases, axis, from, point_of, run_of)
-      and has_undecided(result, cases, axis, from, point_of, run_of)
+  claim if is_line(line, others, cases, axis) {
+    Line<C, n> { cases, axis, from, others }.is_described_by(result)
   }
 
-  marks = line.map(at => Mark {
-    at,
-    value: point_of(cases[at])[axis],
-    verdict: verdict(run_of(cases[at])),
-  })
+  marks =
+    line.map(at => Mark { at, value: cases[at].point()[axis], verdict: verdict(cases[at].run()) })
 
   // An undecided case ends the safe stretch too, since with more time it might have ended in
   // contact.

@@ -2,9 +2,11 @@
 
 import parallel
 
+import ./any_case { AnyCase }
 import ./case_lists { blank_cases, map_pages }
 import ./encounter { Encounter }
 import ./limits { End, NoSuchAxis, Row }
+import ./line { is_true_table }
 import ./outcome { Run }
 import ./units { Amount }
 
@@ -15,6 +17,12 @@ pub data Case<n> {
   run: Run,
   // The car braked hard, though it would have passed without braking at all.
   is_needless_stop: Bool,
+}
+
+pub Case<n> is AnyCase<n> {
+  fn point(self) -> [Amount; n] { @point }
+  fn encounter(self) -> Encounter { @encounter }
+  fn run(self) -> Run { @run }
 }
 
 // Two cases that differ only along `axis`, by at most its tolerance. One passes and the other ends
@@ -51,36 +59,9 @@ pub fn Report.safe_limits(self, axis: Int, from: End = :low) -> List<Row<Case<n>
     fails NoSuchAxis {
   require n > 0
   claim succeeds == (0 <= axis < n)
-  claim if succeeds {
-    every row in result {
-      limits.has_safe_limit(row, @cases, axis, from, case => case.point, case => case.run)
-        and limits.has_first_contact(row, @cases, axis, from, case => case.point, case => case.run)
-        and limits.has_undecided(row, @cases, axis, from, case => case.point, case => case.run)
-    }
-  }
+  claim if succeeds { is_true_table(result, @cases, axis, from) }
 
-  // A row that shows nothing wrong hides nothing.
-  claim if succeeds {
-    every row in result {
-      if row.first_contact is none and row.undecided is none {
-        limits.is_safe_to_far_end(row, @cases, axis, from, case => case.point, case => case.run)
-      }
-    }
-  }
-
-  // Nothing that a limit vouches for ended in contact, or ran out of time.
-  claim if succeeds {
-    every row in result {
-      every case in @cases {
-        if row.safe_limit is some(limit)
-            and limits.is_covered(case.point, limit.point, axis, from) {
-          case.run.outcome is :stopped | :clear
-        }
-      }
-    }
-  }
-
-  limits.rows(@cases, @grid_size, axis, from, case => case.point, case => case.run)
+  limits.rows(@cases, @grid_size, axis, from)
 }
 
 // A core looks through this many cases at a time.

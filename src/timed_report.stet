@@ -1,8 +1,10 @@
 // What a search against the worst timing finds. It has its own types, so that the cases of any
 // other search, which are nearly all of its memory, have no timings to hold.
 
+import ./any_case { AnyCase }
 import ./encounter { Encounter }
 import ./limits { End, NoSuchAxis, Row }
+import ./line { is_true_table }
 import ./outcome { Run }
 import ./timing { Timing }
 import ./units { Amount }
@@ -16,6 +18,12 @@ pub data TimedCase<n> {
   // If the car would have passed without braking at all, the first timing at which it braked hard.
   // That needn't be the worst.
   needless_stop: Timing?,
+}
+
+pub TimedCase<n> is AnyCase<n> {
+  fn point(self) -> [Amount; n] { @point }
+  fn encounter(self) -> Encounter { @encounter }
+  fn run(self) -> Run { @run }
 }
 
 // Two cases that differ only along `axis`, by at most its tolerance. One passes at every timing,
@@ -50,34 +58,7 @@ pub fn TimedReport.safe_limits(self, axis: Int, from: End = :low) -> List<Row<Ti
     fails NoSuchAxis {
   require n > 0
   claim succeeds == (0 <= axis < n)
-  claim if succeeds {
-    every row in result {
-      limits.has_safe_limit(row, @cases, axis, from, case => case.point, case => case.run)
-        and limits.has_first_contact(row, @cases, axis, from, case => case.point, case => case.run)
-        and limits.has_undecided(row, @cases, axis, from, case => case.point, case => case.run)
-    }
-  }
+  claim if succeeds { is_true_table(result, @cases, axis, from) }
 
-  // A row that shows nothing wrong hides nothing.
-  claim if succeeds {
-    every row in result {
-      if row.first_contact is none and row.undecided is none {
-        limits.is_safe_to_far_end(row, @cases, axis, from, case => case.point, case => case.run)
-      }
-    }
-  }
-
-  // Nothing that a limit vouches for ended in contact, or ran out of time.
-  claim if succeeds {
-    every row in result {
-      every case in @cases {
-        if row.safe_limit is some(limit)
-            and limits.is_covered(case.point, limit.point, axis, from) {
-          case.run.outcome is :stopped | :clear
-        }
-      }
-    }
-  }
-
-  limits.rows(@cases, @grid_size, axis, from, case => case.point, case => case.run)
+  limits.rows(@cases, @grid_size, axis, from)
 }
