@@ -2,6 +2,7 @@
 
 import ./dropouts { sorted_spans }
 import ./encounter { Body }
+import ./rule { Rule }
 import ./sensor { Schedule }
 import ./setup { Setup }
 import ./units { Span, loss_per_tick, micrometers, ticks }
@@ -90,6 +91,21 @@ pub fn Plan.new(setup: Setup, varies_timing: Bool = false) -> Plan {
     settling_ticks: i32(setup.settling_ticks()),
     time_limit: i32(ticks(setup.time_limit)),
   }
+}
+
+// The plan for a run with the rule switched off, which no timing of the sensor can change.
+pub fn Plan.unbraked(setup: Setup) -> Plan {
+  claim result.car == setup.car and result.triggers.is_empty()
+
+  // The system's margin and delays are left out, since waiting for them could use up the time
+  // limit.
+  bare = Setup {
+    rule: Rule { stages: [], memory: 0 },
+    car: setup.car,
+    time_limit: setup.time_limit,
+  }
+
+  Plan.new(bare)
 }
 
 fn without_outranked(triggers: [Trigger]) -> List<Trigger> {

@@ -1,4 +1,4 @@
-import ./rule { Rule, Stage }
+import ./rule { Stage }
 import ./sensor { Sensor }
 import ./units { Amount, Window }
 

@@ -3,6 +3,7 @@
 
 import parallel
 
+import ./boundary { check_straddles, straddles }
 import ./case_lists { blank_cases, map_pages }
 import ./encounter { Body, Encounter }
 import ./grid { Axis, Grid, GridError }
@@ -13,7 +14,6 @@ import ./plain
 import ./plan { Plan }
 import ./replayer { Replayer }
 import ./report { Boundary, Case, Report }
-import ./rule { Rule }
 import ./scene as scenes { Scene }
 import ./setup { Setup }
 import ./units { Amount, Deceleration }
@@ -21,28 +21,6 @@ import ./units { Amount, Deceleration }
 pub spec fn is_confirmed<n>(setup: Setup, boundary: Boundary<n>) -> Bool {
   boundary.passing.run == plain.simulate(setup, boundary.passing.encounter)
     and boundary.failing.run == plain.simulate(setup, boundary.failing.encounter)
-    and boundary.passing.run.outcome is :stopped | :clear
-    and boundary.failing.run.outcome is :contact(_)
-}
-
-// The two points differ only along the boundary's axis, and by at most its tolerance.
-pub spec fn is_narrowed<n>(axes: [Axis; n], boundary: Boundary<n>) -> Bool {
-  Boundary { axis, passing, failing } = boundary
-  0 <= axis < n
-    and 0
-      < (passing.point[axis].units - failing.point[axis].units).abs()
-      <= axes[axis].tolerance.units
-    and every other in 0..n {
-      other == axis or passing.point[other] == failing.point[other]
-    }
-}
-
-// Whether the family gives the case's encounter for its point.
-pub spec fn is_member<n, E>(
-  family: pure fn([Amount; n]) -> Encounter fails E,
-  case: Case<n>,
-) -> Bool {
-  family(case.point) returns encounter and encounter == case.encounter
 }
 
 // Whether a case's pass is a true one, and a stop that it calls needless was hard, and would never
@@ -63,10 +41,8 @@ pub spec fn is_boundary<n, E>(
   boundary: Boundary<n>,
 ) -> Bool {
   opaque
-  is_confirmed(setup, boundary)
-    and is_narrowed(axes, boundary)
-    and is_member(family, boundary.passing)
-    and is_member(family, boundary.failing)
+  Boundary { axis, passing, failing } = boundary
+  is_confirmed(setup, boundary) and straddles(axes, family, axis, passing, failing)
 }
 
 pub fn search<n, E>(
@@ -162,24 +138,9 @@ spec fn Runner.has_judged<n>(self, results: Results<n>) -> Bool {
 fn Runner.new(setup: Setup) -> Runner {
   Runner {
     braked: Plan.new(setup),
-    unbraked: unbraked_plan(setup),
+    unbraked: Plan.unbraked(setup),
     hard_braking: setup.hard_braking,
   }
-}
-
-// The plan for a run with the rule switched off, which no timing of the sensor can change.
-pub fn unbraked_plan(setup: Setup) -> Plan {
-  claim result.car == setup.car and result.triggers.is_empty()
-
-  // The system's margin and delays are left out, since waiting for them could use up the time
-  // limit.
-  bare = Setup {
-    rule: Rule { stages: [], memory: 0 },
-    car: setup.car,
-    time_limit: setup.time_limit,
-  }
-
-  Plan.new(bare)
 }
 
 // Adds `count` cases. `place` gives a job's cases their points, when told how many new cases come
@@ -305,33 +266,10 @@ fn confirm_all<n, E>(
 
   replayer = Replayer.new(setup)
   parallel.each_index(boundaries.size, k => {
-    confirm_points(axes, family, boundaries[k])
+    Boundary { axis, passing, failing } = boundaries[k]
+    check_straddles(axes, family, axis, passing, failing)
     confirm(replayer, boundaries[k])
   })
-}
-
-// Panics unless the cases are neighbors, and the family gives their encounters again.
-pub fn confirm_points<n, E>(
-  axes: [Axis; n],
-  family: pure fn([Amount; n]) -> Encounter fails E,
-  boundary: Boundary<n>,
-) fails E {
-  claim if succeeds {
-    is_narrowed(axes, boundary)
-      and is_member(family, boundary.passing)
-      and is_member(family, boundary.failing)
-  }
-
-  Boundary { axis, passing, failing } = boundary
-  for at in 0..n {
-    distance = (passing.point[at] - failing.point[at]).abs()
-    is_near = if at == axis { 0 < distance <= axes[at].tolerance } else { distance == 0 }
-    if not is_near or not 0 <= axis < n { panic("a boundary's cases aren't neighbors") }
-  }
-
-  if family(passing.point) != passing.encounter or family(failing.point) != failing.encounter {
-    panic("a boundary's case isn't the family's")
-  }
 }
 
 // Runs both cases again in the plain version, and panics unless it agrees in every detail.
@@ -339,10 +277,6 @@ fn confirm<n>(replayer: Replayer, boundary: Boundary<n>) {
   claim is_confirmed(replayer.setup, boundary)
 
   Boundary { passing, failing, .. } = boundary
-  if not passing.run.is_pass() or failing.run.outcome is not :contact(_) {
-    panic("a boundary needs a pass and a contact")
-  }
-
   if replayer.simulate(passing.encounter) != passing.run
       or replayer.simulate(failing.encounter) != failing.run {
     panic("the vector and plain versions disagree")

@@ -2,7 +2,7 @@ import random
 
 import ../braking
 import ./model
-import ./rule { Stage }
+import ./rule { Rule, Stage }
 import ./samples { any_encounter, any_setup }
 import ./sensor { Sensor }
 import ./setup { Brakes }

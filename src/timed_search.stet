@@ -3,6 +3,7 @@
 
 import parallel
 
+import ./boundary { check_straddles, straddles }
 import ./encounter { Body, Encounter }
 import ./grid { Axis, Grid, GridError }
 import ./lanes { Pool }
@@ -11,9 +12,7 @@ import ./outcome { blank_run }
 import ./plain
 import ./plan { Plan }
 import ./replayer { Replayer }
-import ./report { Boundary, Case }
 import ./scene as scenes { Scene }
-import ./search { confirm_points, is_member, is_narrowed, unbraked_plan }
 import ./setup { Setup }
 import ./timed_report { TimedBoundary, TimedCase, TimedReport }
 import ./timing { Timing, Timings }
@@ -34,10 +33,7 @@ spec fn is_replayed<n>(setup: Setup, case: TimedCase<n>) -> Bool {
 
 spec fn is_confirmed<n>(setup: Setup, boundary: TimedBoundary<n>) -> Bool {
   opaque
-  is_replayed(setup, boundary.passing)
-    and is_replayed(setup, boundary.failing)
-    and boundary.passing.run.outcome is :stopped | :clear
-    and boundary.failing.run.outcome is :contact(_)
+  is_replayed(setup, boundary.passing) and is_replayed(setup, boundary.failing)
 }
 
 // Whether the cases are neighbors in the family, and the plain version gives their runs.
@@ -48,11 +44,8 @@ pub spec fn is_boundary<n, E>(
   boundary: TimedBoundary<n>,
 ) -> Bool {
   opaque
-  points = untimed(boundary)
-  is_confirmed(setup, boundary)
-    and is_narrowed(axes, points)
-    and is_member(family, points.passing)
-    and is_member(family, points.failing)
+  TimedBoundary { axis, passing, failing } = boundary
+  is_confirmed(setup, boundary) and straddles(axes, family, axis, passing, failing)
 }
 
 pub fn search<n, E>(
@@ -120,7 +113,7 @@ type Runner { setup: read Setup, timings: Timings, braked: Plan, unbraked: Plan 
 
 fn Runner.new(setup: Setup, timings: Timings) -> Runner {
   braked = Plan.new(setup, varies_timing: true)
-  Runner { setup, timings, braked, unbraked: unbraked_plan(setup) }
+  Runner { setup, timings, braked, unbraked: Plan.unbraked(setup) }
 }
 
 // Adds a case and a verdict for each point.
@@ -195,24 +188,10 @@ fn confirm_all<n, E>(
 
   replayer = Replayer.new(setup)
   parallel.each_index(boundaries.size, k => {
-    confirm_points(axes, family, untimed(boundaries[k]))
+    TimedBoundary { axis, passing, failing } = boundaries[k]
+    check_straddles(axes, family, axis, passing, failing)
     confirm(replayer, timings, boundaries[k])
   })
-}
-
-// The boundary without its timings, which its points have nothing to do with.
-fn untimed<n>(boundary: TimedBoundary<n>) -> Boundary<n> {
-  TimedBoundary { axis, passing, failing } = boundary
-  Boundary { axis, passing: untimed_case(passing), failing: untimed_case(failing) }
-}
-
-fn untimed_case<n>(case: TimedCase<n>) -> Case<n> {
-  Case {
-    point: case.point,
-    encounter: case.encounter,
-    run: case.run,
-    is_needless_stop: case.needless_stop is not none,
-  }
 }
 
 // Runs the failing case at its timing in the plain version, and the passing case at every timing.
@@ -221,10 +200,6 @@ fn confirm<n>(replayer: Replayer, timings: Timings, boundary: TimedBoundary<n>) 
   claim is_confirmed(replayer.setup, boundary)
 
   TimedBoundary { passing, failing, .. } = boundary
-  if not passing.run.is_pass() or failing.run.outcome is not :contact(_) {
-    panic("a boundary needs a pass and a contact")
-  }
-
   trials = Trials.new(replayer.setup.sensor, timings, some_timings => {
     parallel.map(some_timings, timing => replayer.simulate_at(timing, passing.encounter))
   })

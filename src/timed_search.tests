@@ -5,6 +5,7 @@ import tasks
 import ../tests/fixtures { one_point }
 import ./model
 import ./outcome { Run }
+import ./report { Boundary, Case }
 import ./rule { Rule }
 import ./samples { any_close_call, any_encounter, any_restless_setup, any_setup }
 import ./samples { any_tiny_encounter, any_tiny_setup }
@@ -129,6 +130,20 @@ test "a boundary isn't confirmed if its pass fails at another timing, or its con
   expect not is_accepted(setup, both, boundary)
   mistimed = TimedCase { ..failing, timing: passing.timing }
   expect not is_accepted(setup, phases, TimedBoundary { ..boundary, failing: mistimed })
+}
+
+fn untimed<n>(boundary: TimedBoundary<n>) -> Boundary<n> {
+  TimedBoundary { axis, passing, failing } = boundary
+  Boundary { axis, passing: untimed_case(passing), failing: untimed_case(failing) }
+}
+
+fn untimed_case<n>(case: TimedCase<n>) -> Case<n> {
+  Case {
+    point: case.point,
+    encounter: case.encounter,
+    run: case.run,
+    is_needless_stop: case.needless_stop is not none,
+  }
 }
 
 test "with no timings to try, the report is an ordinary search's" (seed: u32) {
