@@ -9,13 +9,13 @@ import ./src/encounter as encounters
 import ./src/grid
 import ./src/lanes
 import ./src/limits
+import ./src/ordinary_search
 import ./src/outcome
 import ./src/plain
 import ./src/plan { Plan }
 import ./src/report
 import ./src/rule
 import ./src/scene { Scene }
-import ./src/search
 import ./src/sensor
 import ./src/setup as setups
 import ./src/timed_report
@@ -91,14 +91,18 @@ pub fn find_boundaries<n, E>(
   require n > 0
   claim if succeeds { result.cases.size <= max_cases }
   claim if succeeds {
-    every boundary in result.boundaries { search.is_boundary(setup, axes, family, boundary) }
+    every boundary in result.boundaries {
+      ordinary_search.is_boundary(setup, axes, family, boundary)
+    }
   }
 
   claim if succeeds {
-    every case in result.cases { search.is_judged_fairly(setup.car, setup.hard_braking, case) }
+    every case in result.cases {
+      ordinary_search.is_judged_fairly(setup.car, setup.hard_braking, case)
+    }
   }
 
-  search.search(setup, axes, family, max_cases)
+  ordinary_search.search(setup, axes, family, max_cases)
 }
 
 // Searches as `find_boundaries` does, but judges each point by its worst run over the sensor's

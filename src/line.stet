@@ -91,7 +91,7 @@ spec fn Line.is_safe_to_quote(self, row: Row<C, n>) -> Bool {
     and (not shows_nothing_wrong or @is_safe_to_far_end(row))
 }
 
-proof fn right_row_is_safe_to_quote<C: AnyCase<n>, n>(line: Line<C, n>, row: Row<C, n>) {
+pub proof fn right_row_is_safe_to_quote<C: AnyCase<n>, n>(line: Line<C, n>, row: Row<C, n>) {
   require line.is_described_by(row)
   claim line.is_safe_to_quote(row)
 }

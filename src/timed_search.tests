@@ -4,12 +4,12 @@ import tasks
 
 import ../tests/fixtures { one_point }
 import ./model
+import ./ordinary_search
 import ./outcome { Run }
 import ./report { Boundary, Case }
 import ./rule { Rule }
 import ./samples { any_close_call, any_encounter, any_restless_setup, any_setup }
 import ./samples { any_tiny_encounter, any_tiny_setup }
-import ./search as untimed_search
 import ./sensor { Sensor }
 import ./units { Window }
 
@@ -153,7 +153,7 @@ test "with no timings to try, the report is an ordinary search's" (seed: u32) {
   timed =
     search(setup, axes, ([gap, offset]) => Encounter { ..base, gap, offset }, Timings {}, 9999)
   report =
-    untimed_search.search(setup, axes, ([gap, offset]) => Encounter { ..base, gap, offset }, 9999)
+    ordinary_search.search(setup, axes, ([gap, offset]) => Encounter { ..base, gap, offset }, 9999)
 
   expect timed.cases.map(case => untimed_case(case)) == report.cases
   expect timed.boundaries.map(boundary => untimed(boundary)) == report.boundaries
