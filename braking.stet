@@ -5,6 +5,7 @@
 
 pub module
 
+import ./src/boundary { is_boundary }
 import ./src/encounter as encounters
 import ./src/grid
 import ./src/lanes
@@ -92,7 +93,7 @@ pub fn find_boundaries<n, E>(
   claim if succeeds { result.cases.size <= max_cases }
   claim if succeeds {
     every boundary in result.boundaries {
-      ordinary_search.is_boundary(setup, axes, family, boundary)
+      is_boundary(setup, axes, family, boundary.axis, boundary.passing, boundary.failing)
     }
   }
 
@@ -120,7 +121,9 @@ pub fn find_worst_boundaries<n, E>(
   require n > 0
   claim if succeeds { result.cases.size <= max_cases }
   claim if succeeds {
-    every boundary in result.boundaries { timed_search.is_boundary(setup, axes, family, boundary) }
+    every boundary in result.boundaries {
+      is_boundary(setup, axes, family, boundary.axis, boundary.passing, boundary.failing)
+    }
   }
 
   claim if succeeds {

@@ -3,10 +3,26 @@
 import ./any_case { AnyCase }
 import ./encounter { Encounter }
 import ./grid { Axis }
+import ./setup { Setup }
 import ./units { Amount }
 
+// Whether the cases straddle a change from a pass to contact, and the plain version confirms both.
+pub spec fn is_boundary<C: AnyCase<n>, n, E>(
+  setup: Setup,
+  axes: [Axis; n],
+  family: pure fn([Amount; n]) -> Encounter fails E,
+  axis: Int,
+  passing: C,
+  failing: C,
+) -> Bool {
+  opaque
+  straddles(axes, family, axis, passing, failing)
+    and passing.is_replayed(setup)
+    and failing.is_replayed(setup)
+}
+
 // Whether one case passes and the other ends in contact, and they're neighbors in the family.
-pub spec fn straddles<C: AnyCase<n>, n, E>(
+spec fn straddles<C: AnyCase<n>, n, E>(
   axes: [Axis; n],
   family: pure fn([Amount; n]) -> Encounter fails E,
   axis: Int,
@@ -35,7 +51,7 @@ spec fn is_member<C: AnyCase<n>, n, E>(
   family(case.point()) returns encounter and encounter == case.encounter()
 }
 
-// Panics unless that's all true of the cases. It asks the family for their encounters again.
+// Panics unless `straddles` is true of the cases. It asks the family for their encounters again.
 pub fn check_straddles<C: AnyCase<n>, n, E>(
   axes: [Axis; n],
   family: pure fn([Amount; n]) -> Encounter fails E,

@@ -5,6 +5,7 @@ import parallel
 
 import ./case_lists { blank_cases, map_pages }
 import ./encounter { Encounter }
+import ./grid { Grid }
 import ./lanes { Pool }
 import ./narrowing { Verdict, verdict }
 import ./ordinary_search { is_judged_fairly }
@@ -12,12 +13,9 @@ import ./outcome { blank_run }
 import ./plan { Plan }
 import ./report { Case }
 import ./scene as scenes { Scene }
+import ./search { Results }
 import ./setup { Setup }
 import ./units { Amount, Deceleration }
-
-// There's a verdict for each case so far, and any cases beyond those are blank. The verdicts are
-// kept apart since they're far quicker to look through.
-pub data Results<n> { cases: List<Case<n>>, verdicts: List<Verdict> }
 
 // Runs cases. `unbraked` shows what would have happened without a hard stop.
 pub type Runner { braked: Plan, unbraked: Plan, hard_braking: Deceleration }
@@ -27,7 +25,7 @@ spec fn Runner.is_fair<n>(self, case: Case<n>) -> Bool {
   is_judged_fairly(@braked.car, @hard_braking, case)
 }
 
-spec fn Runner.has_judged<n>(self, results: Results<n>) -> Bool {
+spec fn Runner.has_judged<n>(self, results: Results<Case<n>>) -> Bool {
   results.verdicts.size <= results.cases.size
     and every at in 0..results.verdicts.size { @is_fair(results.cases[at]) }
 }
@@ -40,11 +38,48 @@ pub fn Runner.new(setup: Setup) -> Runner {
   }
 }
 
+pub fn Runner.run_grid<n, E>(
+  self,
+  grid: Grid<n>,
+  max_cases: Int,
+  family: pure fn([Amount; n]) -> Encounter fails E,
+) -> Results<Case<n>> fails E {
+  claim if succeeds { @has_judged(result) and result.verdicts.size == grid.size }
+
+  // Spare room costs only address space until it's used. The list grows if it isn't enough.
+  spare = min(min(grid.size, 1_000_000), max_cases - grid.size)
+  var results = Results { cases: blank_cases<n>(grid.size + spare), verdicts: [] }
+  @add_cases(edit results, grid.size, family, (first, edit job) => {
+    var point = grid.point(first)
+    for edit case in job {
+      case.point = point
+      grid.advance(edit point)
+    }
+  })
+
+  results
+}
+
+pub fn Runner.run_points<n, E>(
+  self,
+  edit results: Results<Case<n>>,
+  points: [[Amount; n]],
+  family: pure fn([Amount; n]) -> Encounter fails E,
+) fails E {
+  proved require @has_judged(results)
+  claim if succeeds { @has_judged(results) }
+  claim results.verdicts.size == old results.verdicts.size + points.size
+
+  @add_cases(edit results, points.size, family, (first, edit job) => {
+    for at, edit case in job { case.point = points[first + at] }
+  })
+}
+
 // Adds `count` cases. `place` gives a job's cases their points, when told how many new cases come
 // before them.
-pub fn Runner.add_cases<n, E>(
+fn Runner.add_cases<n, E>(
   self,
-  edit results: Results<n>,
+  edit results: Results<Case<n>>,
   count: Size,
   family: pure fn([Amount; n]) -> Encounter fails E,
   place: pure fn(Int, edit [Case<n>]),

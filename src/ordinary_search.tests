@@ -2,6 +2,7 @@ import random
 
 import ../braking
 import ./model
+import ./plain
 import ./rule { Rule, Stage }
 import ./samples { any_encounter, any_setup }
 import ./sensor { Sensor }

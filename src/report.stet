@@ -8,6 +8,8 @@ import ./encounter { Encounter }
 import ./limits { End, NoSuchAxis, Row }
 import ./line { is_true_table }
 import ./outcome { Run }
+import ./plain
+import ./setup { Setup }
 import ./units { Amount }
 
 // The encounter that the family gave for a point, which has a value for each axis, and its run.
@@ -23,6 +25,8 @@ pub Case<n> is AnyCase<n> {
   fn point(self) -> [Amount; n] { @point }
   fn encounter(self) -> Encounter { @encounter }
   fn run(self) -> Run { @run }
+
+  spec fn is_replayed(self, setup: Setup) -> Bool { @run == plain.simulate(setup, @encounter) }
 }
 
 // Two cases that differ only along `axis`, by at most its tolerance. One passes and the other ends

@@ -6,6 +6,8 @@ import ./encounter { Encounter }
 import ./limits { End, NoSuchAxis, Row }
 import ./line { is_true_table }
 import ./outcome { Run }
+import ./plain
+import ./setup { Setup }
 import ./timing { Timing }
 import ./units { Amount }
 
@@ -24,6 +26,10 @@ pub TimedCase<n> is AnyCase<n> {
   fn point(self) -> [Amount; n] { @point }
   fn encounter(self) -> Encounter { @encounter }
   fn run(self) -> Run { @run }
+
+  spec fn is_replayed(self, setup: Setup) -> Bool {
+    @run == plain.simulate(setup.with_timing(@timing), @encounter)
+  }
 }
 
 // Two cases that differ only along `axis`, by at most its tolerance. One passes at every timing,

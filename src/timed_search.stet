@@ -3,16 +3,16 @@
 
 import parallel
 
-import ./boundary { check_straddles, straddles }
+import ./boundary { is_boundary }
 import ./encounter { Body, Encounter }
 import ./grid { Axis, Grid, GridError }
 import ./lanes { Pool }
-import ./narrowing { Narrowing, Verdict, verdict }
+import ./narrowing { verdict }
 import ./outcome { blank_run }
-import ./plain
 import ./plan { Plan }
 import ./replayer { Replayer }
 import ./scene as scenes { Scene }
+import ./search { Findings, Results, confirm_all, explore }
 import ./setup { Setup }
 import ./timed_report { TimedBoundary, TimedCase, TimedReport }
 import ./timing { Timing, Timings }
@@ -25,27 +25,6 @@ pub spec fn is_judged_fairly<n>(car: Body, case: TimedCase<n>) -> Bool {
   opaque
   scene = Scene.of(case.encounter, car)
   scene.bears_out(case.run) and (case.needless_stop is none or scene.is_never_hit(scene.start))
-}
-
-spec fn is_replayed<n>(setup: Setup, case: TimedCase<n>) -> Bool {
-  case.run == plain.simulate(setup.with_timing(case.timing), case.encounter)
-}
-
-spec fn is_confirmed<n>(setup: Setup, boundary: TimedBoundary<n>) -> Bool {
-  opaque
-  is_replayed(setup, boundary.passing) and is_replayed(setup, boundary.failing)
-}
-
-// Whether the cases are neighbors in the family, and the plain version gives their runs.
-pub spec fn is_boundary<n, E>(
-  setup: Setup,
-  axes: [Axis; n],
-  family: pure fn([Amount; n]) -> Encounter fails E,
-  boundary: TimedBoundary<n>,
-) -> Bool {
-  opaque
-  TimedBoundary { axis, passing, failing } = boundary
-  is_confirmed(setup, boundary) and straddles(axes, family, axis, passing, failing)
 }
 
 pub fn search<n, E>(
@@ -62,49 +41,44 @@ pub fn search<n, E>(
   }
 
   claim if succeeds {
-    every boundary in result.boundaries { is_boundary(setup, axes, family, boundary) }
+    every boundary in result.boundaries {
+      is_boundary(setup, axes, family, boundary.axis, boundary.passing, boundary.failing)
+    }
   }
 
-  report = explore(setup, axes, family, timings, max_cases)
-  confirm_all(setup, axes, family, timings, report.boundaries)
-  report
-}
-
-// Runs the grid and narrows it down, in the vector version alone.
-fn explore<n, E>(
-  setup: Setup,
-  axes: [Axis; n],
-  family: pure fn([Amount; n]) -> Encounter fails E,
-  timings: Timings,
-  max_cases: Int,
-) -> TimedReport<n> fails GridError | E {
-  claim if succeeds { result.cases.size <= max_cases }
-  claim if succeeds {
-    every case in result.cases { is_judged_fairly(setup.car, case) }
-  }
-
-  grid = Grid<n>.new(axes)
-  if grid.size > max_cases { fail GridError.too_large }
   runner = Runner.new(setup, timings)
-
-  var cases = List<TimedCase<n>>(), verdicts = List<Verdict>()
-  runner.add_cases(
-    edit cases,
-    edit verdicts,
-    List.filled_by(grid.size, at => grid.point(at)),
-    family,
+  findings = explore<TimedCase<n>, n, E>(
+    axes,
+    max_cases,
+    grid => runner.run_grid(grid, family),
+    (edit results, points) => runner.run_points(edit results, points, family),
   )
 
-  var narrowing = Narrowing<n>.new(grid, axes, verdicts)
-  while narrowing.next_round(verdicts, max_cases) is some(middles) {
-    runner.add_cases(edit cases, edit verdicts, middles, family)
-  }
+  confirm_all(setup, axes, family, findings, (replayer, passing, failing) => {
+    confirm(replayer, timings, passing, failing)
+  })
 
-  boundaries = narrowing.finish(verdicts).map(pair => {
+  Findings { cases, grid_size, pairs } = take findings
+  boundaries = pairs.map(pair => {
     TimedBoundary { axis: pair.axis, passing: cases[pair.passing], failing: cases[pair.failing] }
   })
 
-  TimedReport { cases, grid_size: grid.size, boundaries }
+  TimedReport { cases, grid_size, boundaries }
+}
+
+// Runs the failing case at its timing in the plain version, and the passing case at every timing.
+// Panics unless it finds the same runs, and the same worst timing for the pass.
+fn confirm<n>(replayer: Replayer, timings: Timings, passing: TimedCase<n>, failing: TimedCase<n>) {
+  claim passing.is_replayed(replayer.setup) and failing.is_replayed(replayer.setup)
+
+  trials = Trials.new(replayer.setup.sensor, timings, some_timings => {
+    parallel.map(some_timings, timing => replayer.simulate_at(timing, passing.encounter))
+  })
+
+  if trials.worst() != (passing.run, passing.timing)
+      or replayer.simulate_at(failing.timing, failing.encounter) != failing.run {
+    panic("the vector and plain versions disagree")
+  }
 }
 
 // Runs cases. `unbraked` shows what would have happened without a hard stop.
@@ -116,27 +90,38 @@ fn Runner.new(setup: Setup, timings: Timings) -> Runner {
   Runner { setup, timings, braked, unbraked: Plan.unbraked(setup) }
 }
 
-// Adds a case and a verdict for each point.
-fn Runner.add_cases<n, E>(
+spec fn Runner.has_judged<n>(self, results: Results<TimedCase<n>>) -> Bool {
+  results.verdicts.size == results.cases.size
+    and every case in results.cases { is_judged_fairly(@setup.car, case) }
+}
+
+fn Runner.run_grid<n, E>(
   self,
-  edit cases: List<TimedCase<n>>,
-  edit verdicts: List<Verdict>,
+  grid: Grid<n>,
+  family: pure fn([Amount; n]) -> Encounter fails E,
+) -> Results<TimedCase<n>> fails E {
+  claim if succeeds { @has_judged(result) and result.verdicts.size == grid.size }
+
+  var results = Results<TimedCase<n>> { cases: [], verdicts: [] }
+  @run_points(edit results, List.filled_by(grid.size, at => grid.point(at)), family)
+  results
+}
+
+fn Runner.run_points<n, E>(
+  self,
+  edit results: Results<TimedCase<n>>,
   points: [[Amount; n]],
   family: pure fn([Amount; n]) -> Encounter fails E,
 ) fails E {
-  proved require every case in cases { is_judged_fairly(@setup.car, case) }
+  proved require @has_judged(results)
   claim if succeeds {
-    every case in cases { is_judged_fairly(@setup.car, case) }
-  }
-
-  claim if succeeds {
-    cases.size == old cases.size + points.size and verdicts.size == old verdicts.size + points.size
+    @has_judged(results) and results.verdicts.size == old results.verdicts.size + points.size
   }
 
   // The family goes first, so that its failure doesn't wait for the runs of other points.
-  first = cases.size
+  first = results.cases.size
   for point in points {
-    cases.push(TimedCase {
+    results.cases.push(TimedCase {
       point,
       encounter: family(point),
       run: blank_run,
@@ -145,8 +130,8 @@ fn Runner.add_cases<n, E>(
     })
   }
 
-  cases[first..].parallel_each((_, edit case) => @judge(edit case))
-  verdicts.append(cases[first..].map(case => verdict(case.run)))
+  results.cases[first..].parallel_each((_, edit case) => @judge(edit case))
+  results.verdicts.append(results.cases[first..].map(case => verdict(case.run)))
 }
 
 // Gives the case its worst run, and finds whether it has a needless stop.
@@ -173,39 +158,4 @@ fn Runner.passes_unbraked(self, encounter: Encounter) -> Bool {
   (_, run) = pool.next_run(_ => encounter) else panic("the pool has an encounter")
   proof if run.is_pass() { scenes.unbraked_pass(scene, run) }
   run.is_pass()
-}
-
-fn confirm_all<n, E>(
-  setup: Setup,
-  axes: [Axis; n],
-  family: pure fn([Amount; n]) -> Encounter fails E,
-  timings: Timings,
-  boundaries: [TimedBoundary<n>],
-) fails E {
-  claim if succeeds {
-    every boundary in boundaries { is_boundary(setup, axes, family, boundary) }
-  }
-
-  replayer = Replayer.new(setup)
-  parallel.each_index(boundaries.size, k => {
-    TimedBoundary { axis, passing, failing } = boundaries[k]
-    check_straddles(axes, family, axis, passing, failing)
-    confirm(replayer, timings, boundaries[k])
-  })
-}
-
-// Runs the failing case at its timing in the plain version, and the passing case at every timing.
-// Panics unless it finds the same runs, and the same worst timing for the pass.
-fn confirm<n>(replayer: Replayer, timings: Timings, boundary: TimedBoundary<n>) {
-  claim is_confirmed(replayer.setup, boundary)
-
-  TimedBoundary { passing, failing, .. } = boundary
-  trials = Trials.new(replayer.setup.sensor, timings, some_timings => {
-    parallel.map(some_timings, timing => replayer.simulate_at(timing, passing.encounter))
-  })
-
-  if trials.worst() != (passing.run, passing.timing)
-      or replayer.simulate_at(failing.timing, failing.encounter) != failing.run {
-    panic("the vector and plain versions disagree")
-  }
 }

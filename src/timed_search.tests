@@ -6,6 +6,7 @@ import ../tests/fixtures { one_point }
 import ./model
 import ./ordinary_search
 import ./outcome { Run }
+import ./plain
 import ./report { Boundary, Case }
 import ./rule { Rule }
 import ./samples { any_close_call, any_encounter, any_restless_setup, any_setup }
@@ -114,7 +115,11 @@ test "a close call's case is the plain version's, over every timing" (seed: u32)
 }
 
 fn is_accepted(setup: Setup, asked: Timings, boundary: TimedBoundary<1>) -> Bool {
-  tasks.isolated(() => confirm(Replayer.new(setup), asked, boundary)) catch _ { return false }
+  TimedBoundary { passing, failing, .. } = boundary
+  tasks.isolated(() => confirm(Replayer.new(setup), asked, passing, failing)) catch _ {
+    return false
+  }
+
   true
 }
 
