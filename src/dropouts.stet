@@ -4,11 +4,7 @@ import ./units { Span, Time, Window }
 
 // The dropouts that start by the time limit, from the first to start to the last.
 pub fn sorted_spans(dropouts: [Window], time_limit: Time) -> List<Span> {
-  var spans = List<Span>()
-  for dropout in dropouts {
-    if dropout.start <= time_limit { spans.push(dropout.span()) }
-  }
-
+  var spans = dropouts.filter(dropout => dropout.start <= time_limit).map(dropout => dropout.span())
   spans.sort_by_int(span => span.start)
   spans
 }
