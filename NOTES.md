@@ -41,6 +41,7 @@
 
 ### How a run is scored
 - Every touch is a contact, even a graze, and even if the target runs into the car's side or rear.
+- A `crossing` whose car is at rest has a gap of 0, so the target grazes the car as it goes by.
 - Impact speeds are those at the start of the tick of contact, so they're off by up to one tick's braking.
 - A run passes as `stopped` or `clear`. It's only clear once the target is out of reach for good, and
   the rule and brakes have been idle for the sensor's delay, the rule's memory and the brakes' lag.

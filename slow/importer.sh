@@ -1,6 +1,7 @@
 #!/bin/sh
-# Adds the package to a new program, as a user would, and releases README.md's examples along with
-# the calls that they don't make, and the claims in user_proofs.stet.
+# Adds the package to a new program, as a user would. It checks that README.md's examples print what
+# they're shown to. Then it releases them along with the calls that they don't make, and the claims
+# in user_proofs.stet.
 #
 # That release proves some of the package's claims again, and doesn't get proofs/found/. So a proof
 # that only just passes here may stop every user from shipping.
@@ -9,28 +10,37 @@ set -eu
 package=$PWD
 scratch=$(mktemp -d)
 trap 'rm -rf "$scratch"' EXIT
-mkdir "$scratch/program" "$scratch/cache"
-cd "$scratch/program"
+mkdir "$scratch/cache"
+cd "$scratch"
 
 # A user has none of the proofs that this machine has found.
 export STET_CACHE="$scratch/cache"
 
-stet new . tool empty
-rm -f src/* test/*
+# Prints README.md's blocks in one language.
+blocks() {
+  sed -n "/^\`\`\`$1\$/,/^\`\`\`\$/p" "$package/README.md" | grep -v '^```'
+}
+
+stet new study tool empty
+cd study
+stet add "$package" acme/braking
+
+# The later examples go inside the first one's main.
+{ blocks stet | grep -v '^}$'; echo '}'; } > src/main.stet
+stet build
+tmp/main > ../printed
+blocks text | diff - ../printed
+
 sed 's|^import braking|import acme/braking|' "$package/slow/user_proofs.stet" > src/user_proofs.stet
-echo 'import ./user_proofs' > src/main.stet
-sed -n '/^```stet$/,/^```$/p' "$package/README.md" | grep -v '^```' |
-  sed 's/^fn main()/fn example()/' >> src/main.stet
-cat >> src/main.stet <<'END'
+{ echo 'import ./user_proofs'; sed 's/^fn main()/fn examples()/' src/main.stet; } > ../examples
+cat ../examples - > src/main.stet <<'END'
 
 data TooFast {}
 
 fn main() {
-  example()
+  examples()
 
   setup = Setup { rule: Rule { stages: [Stage { time_to_contact: 1.5, action: :brake(8) }] } }
-  print_worst(setup)
-  print_limits(setup)
 
   axis = Axis { from: 5, to: 20, step: 5 }
   report = braking.find_boundaries(setup, [axis; 4], ([speed, gap, lead_speed, deceleration]) => {
@@ -53,11 +63,8 @@ fn main() {
 }
 END
 
-stet add "$package" acme/braking
 stet release
-out/main > printed
-grep 'km/h passes, and' printed
-grep 'km/h passes at every timing' printed
-grep 'm passes up to' printed
-grep 'take larger steps or raise the limit' printed
-grep 'the report has no axis 1' printed
+out/main > ../released
+head -n "$(wc -l < ../printed)" ../released | diff - ../printed
+grep 'take larger steps or raise the limit' ../released
+grep 'the report has no axis 1' ../released
