@@ -52,9 +52,12 @@ pub fn Replayer.simulate_at(self, timing: Timing, encounter: Encounter) -> Run {
     @dropouts
   }
 
-  // A replay would give the plain version the same arguments.
   spec replay = @setup.with_timing(timing)
+
+  // A replay would give the plain version the same setup.
   prove bare == replay.without_dropouts()
+
+  // It would give it the same dropouts too.
   prove dropouts == Dropouts.new(replay.sensor.dropouts, replay.time_limit)
   plain.simulate_with(bare, dropouts, encounter)
 }
